@@ -1,0 +1,44 @@
+// menus SEASON
+//
+// Plans a season's weekly menus so that they use up perishable cases.
+import cli
+import io
+import system
+import ./season_file
+
+// Plans a season's weekly menus so that they use up perishable cases.
+data Options {
+  season: cli.File,  // a JSON file of rules, ingredients, recipes and weeks
+}
+
+Options is cli.Cli { season as "SEASON" }
+
+table Failure | exit_code: u8 {
+  bad_input   | 2
+  lost_output | 3
+}
+
+data Stop { failure: Failure, message: Text }
+
+fn run(options: Options) {
+  source = io.read(options.season.path()) catch e {
+    fail Stop { failure: :bad_input, message: "{e}" }
+  }
+
+  season = season_file.parse(source) catch e {
+    fail Stop { failure: :bad_input, message: "{options.season}: {e.message}" }
+  }
+
+  io.write_stdout("{season.recipes.size} recipes for {season.weeks.size} weeks\n") catch e {
+    fail Stop { failure: :lost_output, message: "the output is incomplete: {e}" }
+  }
+}
+
+fn main() -> u8 {
+  options = cli.read<Options>("menus") catch e { return cli.report(e) }
+  run(options) catch stop {
+    return io.report(stop.failure.exit_code, "menus: {system.unquoted_line(stop.message)}")
+  }
+
+  0
+}
