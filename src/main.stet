@@ -4,6 +4,7 @@
 import cli
 import io
 import system
+import ./legacy
 import ./season_file
 
 // Plans a season's weekly menus so that they use up perishable cases.
@@ -16,6 +17,7 @@ Options is cli.Cli { season as "SEASON" }
 table Failure | exit_code: u8 {
   bad_input   | 2
   lost_output | 3
+  python      | 4
 }
 
 data Stop { failure: Failure, message: Text }
@@ -29,7 +31,11 @@ fn run(options: Options) {
     fail Stop { failure: :bad_input, message: "{options.season}: {e.message}" }
   }
 
-  io.write_stdout("{season.recipes.size} recipes for {season.weeks.size} weeks\n") catch e {
+  rotation = legacy.old_rotation(season) catch e {
+    fail Stop { failure: :python, message: "the Python module failed: {e.message}" }
+  }
+
+  io.write_stdout("The old rotation wastes {rotation.cost()}.\n") catch e {
     fail Stop { failure: :lost_output, message: "the output is incomplete: {e}" }
   }
 }

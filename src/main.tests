@@ -13,8 +13,8 @@ fn run_on(season: [u8], arguments: Str = "season.json") -> CommandResult {
   outcome
 }
 
-test "a season is read" with scenarios {
-  expect run_on(small) == CommandResult { stdout: "4 recipes for 2 weeks\n" }
+test "the old rotation is priced" with scenarios {
+  expect run_on(small) == CommandResult { stdout: "The old rotation wastes 81.76.\n" }
 }
 
 test "a missing file exits with 2" with scenarios {

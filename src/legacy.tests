@@ -1,0 +1,55 @@
+// These tests call the real Python, unless they set its answer.
+import ./samples { beef, korma, pesto, small, stroganoff }
+
+test "leftovers of whole cases are wasted each week, unless they keep" {
+  priced = price(small(), [[pesto, korma], [stroganoff, beef]])
+
+  // The second week has 105% of the orders: 42 of stroganoff, and 31.5 or 32 of beef.
+  expect priced.waste == [
+    Waste { amount: 1016, cost: 24.38 },   // 400 g and 616 g of basil
+    Waste { amount: 12.75, cost: 57.38 },  // 6 l and 6.75 l of cream, which costs 30.375
+    Waste { amount: 0, cost: 0 },
+  ]
+  expect priced.cost() == 81.76
+}
+
+test "recipes in one week share a case" {
+  expect price(small(), [[pesto, beef], []]).waste[0] == Waste { amount: 40, cost: 0.96 }
+}
+
+test "an exact number of cases wastes nothing, and one order more opens another" {
+  var season = small()
+  season.recipes[pesto].expected_orders = 200
+  expect price(season, [[pesto], []]).waste[0] == Waste { amount: 0, cost: 0 }
+  season.recipes[pesto].expected_orders = 201
+  expect price(season, [[pesto], []]).waste[0] == Waste { amount: 990, cost: 23.76 }
+}
+
+test "the rotation takes the most popular recipes that have rested" {
+  var season = small()
+  expect old_rotation(season).menus == [[pesto, korma], [stroganoff, beef]]
+  season.recipes[pesto].weeks_since_served = 1
+  expect old_rotation(season).menus == [[korma, stroganoff], [pesto, beef]]
+}
+
+test "the rotation saves a recipe for the week that announced it" {
+  var season = small()
+  season.weeks[1].announced = [beef, pesto]
+  expect old_rotation(season).menus == [[korma, stroganoff], [beef, pesto]]
+}
+
+test "a rotation that doesn't fit the season is refused" {
+  missing_week: List<Menu> = [[0, 1]]
+  unknown_recipe: List<Menu> = [[0, 1], [2, 4]]
+  Kitchen.rotate.answer_next(if each(true, false) { missing_week } else { unknown_recipe })
+  expect old_rotation(small()) fails KitchenError { .. }
+}
+
+test "waste that leaves out an ingredient is refused" {
+  Kitchen.waste.answer_next([Waste { amount: 0, cost: 0 }])
+  expect old_rotation(small()) fails KitchenError { .. }
+}
+
+test "an exception in Python becomes a failure" {
+  expect price(small(), [[9], []]) fails KitchenError { .. }
+}
