@@ -5,6 +5,8 @@ import cli
 import io
 import system
 import ./legacy
+import ./planner
+import ./report
 import ./season_file
 
 // Plans a season's weekly menus so that they use up perishable cases.
@@ -15,6 +17,7 @@ data Options {
 Options is cli.Cli { season as "SEASON" }
 
 table Failure | exit_code: u8 {
+  no_plan     | 1
   bad_input   | 2
   lost_output | 3
   python      | 4
@@ -31,11 +34,17 @@ fn run(options: Options) {
     fail Stop { failure: :bad_input, message: "{options.season}: {e.message}" }
   }
 
-  rotation = legacy.old_rotation(season) catch e {
-    fail Stop { failure: :python, message: "the Python module failed: {e.message}" }
+  plan = planner.plan(season) catch e {
+    fail match e {
+      planner.NoPlan(reason) => Stop { failure: :no_plan, message: reason.describe(season) }
+      legacy.KitchenError(cause) => Stop {
+        failure: :python,
+        message: "the Python module failed: {cause.message}",
+      }
+    }
   }
 
-  io.write_stdout("The old rotation wastes {rotation.cost()}.\n") catch e {
+  io.write_stdout(report.render(plan)) catch e {
     fail Stop { failure: :lost_output, message: "the output is incomplete: {e}" }
   }
 }

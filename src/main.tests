@@ -13,8 +13,39 @@ fn run_on(season: [u8], arguments: Str = "season.json") -> CommandResult {
   outcome
 }
 
-test "the old rotation is priced" with scenarios {
-  expect run_on(small) == CommandResult { stdout: "The old rotation wastes 81.76.\n" }
+test "the menus are printed, and their waste beside the old rotation's" with scenarios {
+  expected = """
+    1 March
+      Pesto pasta          Italian  vegetarian
+      Chicken korma        Indian
+
+    8 March
+      Mushroom stroganoff  Russian  vegetarian
+      Basil beef           Thai
+
+    Waste  Old rotation   Cost  These menus   Cost  Saved
+    basil       1,016 g  24.38      1,016 g  24.38   0.00
+    cream       12.75 l  57.38      12.75 l  57.38   0.00
+    Total                81.76               81.76   0.00
+
+    """
+  expect run_on(small) == CommandResult { stdout: expected }
+}
+
+test "an announced week is marked" with scenarios {
+  season = small.replace(`"8 March"`, `"8 March", "announced": ["Basil beef", "Pesto pasta"]`)
+  expect run_on(season).stdout
+    .contains("\n8 March (announced)\n  Basil beef           Thai\n  Pesto pasta          Italian")
+}
+
+test "a name can't add lines or escapes to the report" with scenarios {
+  season = small.replace("1 March", `1\nMarch`).replace("Pesto pasta", `Pesto\n\u001bpasta`)
+  expect run_on(season).stdout.starts_with("1\u{fffd}March\n  Pesto\u{fffd}\u{fffd}pasta ")
+}
+
+test "rules that can't be kept exit with 1, and no menus are printed" with scenarios {
+  outcome = run_on(small.replace(`"vegetarian": 1`, `"vegetarian": 2`))
+  expect outcome.exit_code == 1 and outcome.stdout == ""
 }
 
 test "a missing file exits with 2" with scenarios {

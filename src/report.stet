@@ -1,0 +1,61 @@
+// Lays out a plan for people to read.
+import printf
+import unicode
+import ./legacy { Waste }
+import ./planner { Plan }
+import ./season { Money, Season }
+
+pub fn render(plan: Plan) -> Text { [menus(plan), comparison(plan)].join("\n") }
+
+fn recipe_row(season: Season, position: Size) -> List<Text> {
+  recipe = season.recipes[position]
+  diets = season.diets.filter(diet => diet.recipes.has(position)).map(diet => diet.name)
+  var row: List<Text> = ["  {recipe.name}", season.cuisines[recipe.cuisine]]
+  if not diets.is_empty() { row.push(diets.join(", ")) }
+  row
+}
+
+fn menus(plan: Plan) -> Text {
+  // All the recipes are laid out at once, so that the columns line up from week to week.
+  rows = List.filled_by(plan.season.recipes.size, position => recipe_row(plan.season, position))
+  table = unicode.format_table(rows, [])
+  recipe_lines = table.lines()
+
+  var blocks = List<Text>()
+  for number, week in plan.season.weeks {
+    var block = printf.replace_control_chars(week.name)
+    block.add(if week.announced is none { "\n" } else { " (announced)\n" })
+    for recipe in plan.chosen.menus[number] { block.add("{recipe_lines[recipe]}\n") }
+    blocks.push(block)
+  }
+
+  blocks.join("\n")
+}
+
+fn money(amount: Money) -> Text { amount.text().with_commas() }
+
+fn amount(waste: Waste, unit: Str) -> Text {
+  "{waste.amount.text().without_trailing_zeros().with_commas()} {unit}"
+}
+
+fn comparison(plan: Plan) -> Text {
+  var rows: List<List<Text>> = [["Waste", "Old rotation", "Cost", "These menus", "Cost", "Saved"]]
+  for position, ingredient in plan.season.ingredients {
+    if not ingredient.is_perishable { continue }
+    before = plan.rotation.waste[position]
+    after = plan.chosen.waste[position]
+    rows.push([
+      ingredient.name,
+      amount(before, ingredient.unit),
+      money(before.cost),
+      amount(after, ingredient.unit),
+      money(after.cost),
+      money(before.cost - after.cost),
+    ])
+  }
+
+  old_cost = plan.rotation.cost()
+  new_cost = plan.chosen.cost()
+  rows.push(["Total", "", money(old_cost), "", money(new_cost), money(old_cost - new_cost)])
+  unicode.format_table(rows, [:left, :right, :right, :right, :right, :right])
+}
