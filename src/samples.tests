@@ -1,5 +1,6 @@
 // Seasons for tests.
-import ./season { Season }
+import random { Rng }
+import ./season { Diet, Ingredient, Menu, Money, Positive, Quantity, Recipe, Season, Use, Week }
 import ./season_file
 
 pub const small_json: [u8] = embed "../examples/small.json"
@@ -13,3 +14,111 @@ pub const pesto: Size = 0       // vegetarian, with basil
 pub const korma: Size = 1       // with cream
 pub const stroganoff: Size = 2  // vegetarian, with cream
 pub const beef: Size = 3        // with basil
+
+// How large a made-up season is.
+pub data Shape { weeks: Size, per_week: Positive, wait: Positive, recipes: Size }
+
+pub data Planted { season: Season, menus: List<Menu> }
+
+fn positions(size: Size) -> List<Size> { List.filled_by(size, position => Size(position)) }
+
+fn random_recipe(edit rng: Rng, name: Text, season: Season) -> Recipe {
+  var uses = List<Use>()
+  for ingredient in rng.sample(positions(season.ingredients.size), Size(rng.below(4))) {
+    uses.push(Use { ingredient, per_order: Quantity.units(rng.below(3000)) })
+  }
+
+  Recipe {
+    name,
+    cuisine: Size(rng.below(season.cuisines.size)),
+    expected_orders: rng.below(200),
+    uses,
+    weeks_since_served: if rng.chance(0.2) { 1 + rng.below(4) } else { none },
+  }
+}
+
+// A season with random recipes and prices, and no rules yet on diet or cuisine.
+pub fn random_season(edit rng: Rng, shape: Shape) -> Season {
+  var season = Season {
+    recipes_per_week: shape.per_week,
+    repeat_after_weeks: shape.wait,
+    max_per_cuisine: shape.per_week,
+    diets: [],
+    cuisines: ["Indian", "Italian", "Mexican", "Thai"],
+    ingredients: List.filled_by(5, number => Ingredient {
+      name: "ingredient {number}",
+      unit: "g",
+      case_size: Quantity.units(1 + rng.below(500_000)),
+      case_price: Money.units(rng.below(9000)),
+      is_perishable: number > 0,
+    }),
+    recipes: [],
+    weeks: List.filled_by(shape.weeks, number => {
+      Week { name: "week {number}", demand_percent: 80 + rng.below(40), announced: none }
+    }),
+  }
+
+  for number in 0..shape.recipes {
+    season.recipes.push(random_recipe(edit rng, "recipe {number}", season))
+  }
+
+  season
+}
+
+pub fn random_diet(edit rng: Rng, name: Text, season: Season) -> Diet {
+  Diet {
+    name,
+    minimum: 0,
+    recipes: Set.of(positions(season.recipes.size).filter(_ => rng.chance(0.5))),
+  }
+}
+
+// Makes up menus first, and then the strictest rules that they keep, so the season has an answer.
+pub fn planted(seed: Int, shape: Shape) -> Planted {
+  require shape.recipes >= shape.per_week * shape.wait
+
+  var rng = random.new(seed)
+  var season = random_season(edit rng, shape), menus = List<Menu>()
+  for week in 0..shape.weeks {
+    recent = menus.last_items(shape.wait - 1)
+    rested = positions(shape.recipes).filter(recipe => not recent.any(menu => menu.has(recipe)))
+    menu = rng.sample(rested, shape.per_week)
+    for recipe in menu {
+      edit since = season.recipes[recipe].weeks_since_served
+      if since is some(weeks) and week + weeks < shape.wait { since = none }
+    }
+
+    if rng.chance(0.2) { season.weeks[week].announced = menu }
+    menus.push(menu)
+  }
+
+  for name in ["vegetarian", "gluten-free"] {
+    var diet = random_diet(edit rng, name, season)
+    diet.minimum = menus.map(menu => menu.count(recipe => diet.recipes.has(recipe))).min() else 0
+    season.diets.push(diet)
+  }
+
+  season.max_per_cuisine = menus.flat_map(menu => cuisine_counts(season, menu)).max() else 1
+  Planted { season, menus }
+}
+
+pub fn cuisine_counts(season: Season, menu: Menu) -> List<Size> {
+  positions(season.cuisines.size).map(cuisine => {
+    menu.count(recipe => season.recipes[recipe].cuisine == cuisine)
+  })
+}
+
+// The recipes beyond their cuisine's limit, in the open weeks.
+pub fn crowding(season: Season, menus: [Menu]) -> Int {
+  var total = 0
+  for week, menu in menus {
+    if season.weeks[week].announced is none {
+      total += cuisine_counts(season, menu).sum(count => max(count - season.max_per_cuisine, 0))
+    }
+  }
+
+  total
+}
+
+// Every serving of the season, in an order that doesn't depend on the weeks.
+pub fn servings(menus: [Menu]) -> List<Size> { menus.flat_map(menu => menu).sorted() }

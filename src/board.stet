@@ -1,0 +1,149 @@
+// Menus that are being rearranged, with running counts of what's wrong with them, so that a search
+// can judge a move without looking at the whole season. rules.stet has the last word.
+import random { Rng }
+import ./season { Menu, Season }
+
+// A move is a list of these, each in a different week.
+pub data Substitution { week: Size, removed: Size, added: Size }
+
+pub type Board {
+  season: read Season,
+  pub readonly menus: List<Menu>,
+  pub readonly open_weeks: List<Size>,
+  // The recipes that diets are short of, plus the returns that come too soon.
+  pub readonly faults: Int = 0,
+  // The recipes beyond their cuisine's limit, in the open weeks.
+  pub readonly crowding: Int = 0,
+  // The servings that the board began with, and that have since gone to other recipes.
+  pub readonly replaced: Int = 0,
+  diets_by_recipe: List<List<Size>>,
+  is_served: List<List<Bool>>,      // by recipe, then week
+  diet_counts: List<List<Int>>,     // by week, then diet
+  cuisine_counts: List<List<Int>>,  // by week, then cuisine
+  extra_servings: List<Int>,        // by recipe, compared with the start
+}
+
+// Each menu has to be full, with no recipe twice. Moves keep it so, and leave announced weeks
+// alone.
+pub fn Board.new(season: read Season, menus: [Menu]) -> Board {
+  weeks = season.weeks.size
+  recipes = season.recipes.size
+  var board = Board {
+    season,
+    menus,
+    open_weeks: List
+      .filled_by(weeks, week => Size(week))
+      .filter(week => season.weeks[week].announced is none),
+    faults: weeks * season.diets.sum(diet => diet.minimum),
+    diets_by_recipe: List.filled_by(recipes, recipe => diets_of(season, Size(recipe))),
+    is_served: List.filled(recipes, List.filled(weeks, false)),
+    diet_counts: List.filled(weeks, List.filled(season.diets.size, 0)),
+    cuisine_counts: List.filled(weeks, List.filled(season.cuisines.size, 0)),
+    extra_servings: List.filled(recipes, 0),
+  }
+
+  for week, menu in menus {
+    for recipe in menu { board.count(week, recipe, 1) }
+  }
+
+  board
+}
+
+fn diets_of(season: Season, recipe: Size) -> List<Size> {
+  var diets = List<Size>()
+  for position, diet in season.diets {
+    if diet.recipes.has(recipe) { diets.push(position) }
+  }
+
+  diets
+}
+
+// How many other servings of the recipe, last season's included, are too close to this week.
+fn Board.clashes(self, week: Size, recipe: Size) -> Int {
+  wait = @season.repeat_after_weeks
+  reach = min(wait - 1, @menus.size)
+  var clashes = 0
+  for other in max(week - reach, 0)..min(week + reach + 1, @menus.size) {
+    if other != week and @is_served[recipe][other] { clashes += 1 }
+  }
+
+  if @season.recipes[recipe].weeks_since_served is some(since) and since < wait - week {
+    clashes += 1
+  }
+
+  clashes
+}
+
+// Adds `step` to the counter, and returns how much the part of it above `limit` grew.
+fn add_above(edit counter: Int, step: Int, limit: Int) -> Int {
+  before = max(counter - limit, 0)
+  counter += step
+  max(counter - limit, 0) - before
+}
+
+// Counts a serving if `step` is 1, and stops counting it if `step` is -1.
+fn Board.count(edit self, week: Size, recipe: Size, step: Int) {
+  @is_served[recipe][week] = step > 0
+  @faults += step * @clashes(week, recipe)
+  for diet in @diets_by_recipe[recipe] {
+    // Whatever part of the step isn't above the minimum changes the shortfall.
+    @faults -= step - add_above(edit @diet_counts[week][diet], step, @season.diets[diet].minimum)
+  }
+
+  if @season.weeks[week].announced is none {
+    cuisine = @season.recipes[recipe].cuisine
+    @crowding += add_above(edit @cuisine_counts[week][cuisine], step, @season.max_per_cuisine)
+  }
+}
+
+fn Board.substitute(edit self, week: Size, removed: Size, added: Size) {
+  slot = @menus[week].find(removed) else panic("a move removes only what's on the menu")
+  @menus[week][slot] = added
+  @count(week, removed, -1)
+  @count(week, added, 1)
+  @replaced += add_above(edit @extra_servings[removed], -1, 0)
+  @replaced += add_above(edit @extra_servings[added], 1, 0)
+}
+
+pub fn Board.apply(edit self, move: [Substitution]) {
+  for each in move { @substitute(each.week, each.removed, each.added) }
+}
+
+pub fn Board.undo(edit self, move: [Substitution]) {
+  for each in move { @substitute(each.week, each.added, each.removed) }
+}
+
+pub fn Board.open_slots(self) -> Int { @open_weeks.size * @season.recipes_per_week }
+
+fn Board.random_serving(self, edit rng: Rng) -> (Size, Size) {
+  week = @open_weeks[rng.below(@open_weeks.size)]
+  (week, @menus[week][rng.below(@menus[week].size)])
+}
+
+// Adds to the move, if the week is open and has just one of the two recipes.
+fn Board.trade(self, week: Size, a: Size, b: Size, edit move: List<Substitution>) {
+  has_a = @is_served[a][week]
+  if has_a == @is_served[b][week] or @season.weeks[week].announced is not none { return }
+  move.push(Substitution {
+    week,
+    removed: if has_a { a } else { b },
+    added: if has_a { b } else { a },
+  })
+}
+
+// Sets `move` to a random one in which two recipes trade places. It may be empty.
+pub fn Board.draw_exchange(self, edit rng: Rng, edit move: List<Substitution>) {
+  require not @open_weeks.is_empty()
+
+  move.clear()
+  (a_week, a) = @random_serving(edit rng)
+  (b_week, b) = @random_serving(edit rng)
+  if a_week == b_week { return }
+  if rng.chance(0.5) {
+    @trade(a_week, a, b, edit move)
+    @trade(b_week, a, b, edit move)
+  } else {
+    // When recipes return as soon as they may, one can only move if its returns move with it.
+    for week in min(a_week, b_week)..=max(a_week, b_week) { @trade(week, a, b, edit move) }
+  }
+}

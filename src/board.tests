@@ -1,0 +1,28 @@
+import ./rules
+import ./samples { Planted, Shape, crowding, planted, servings }
+
+test "the running counts match a recount after each move, and undo restores them" (seed: Int) {
+  Planted { season, menus } = planted(seed, Shape { weeks: 6, per_week: 3, wait: 2, recipes: 12 })
+  var board = Board(season, menus), rng = random.new(seed), move = List<Substitution>()
+  if board.open_weeks.is_empty() { return }
+  for _ in 0..40 {
+    before = (board.menus, board.faults, board.crowding, board.replaced)
+    board.draw_exchange(edit rng, edit move)
+    board.apply(move)
+
+    expect (board.faults == 0) == (rules.first_breach(season, board.menus) is none)
+    expect board.faults == Board(season, board.menus).faults
+    expect board.crowding == crowding(season, board.menus)
+    var lost = servings(menus)
+    for recipe in servings(board.menus) {
+      if lost.find(recipe) is some(position) { _ = lost.remove(position) }
+    }
+
+    expect board.replaced == lost.size
+
+    if board.faults > 1 {
+      board.undo(move)
+      expect (board.menus, board.faults, board.crowding, board.replaced) == before
+    }
+  }
+}
