@@ -37,6 +37,11 @@ def _weeks(season):
     ]
 
 
+def forecast(season):
+    recipes = _recipes(season).values()
+    return [[kitchen.expected_orders(recipe, week) for recipe in recipes] for week in _weeks(season)]
+
+
 def rotate(season):
     menus = kitchen.rotate(
         _recipes(season), _weeks(season), season.recipes_per_week, season.repeat_after_weeks

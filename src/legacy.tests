@@ -25,6 +25,13 @@ test "an exact number of cases wastes nothing, and one order more opens another"
   expect price(season, [[pesto], []]).waste[0] == Waste { amount: 990, cost: 23.76 }
 }
 
+expect forecast(small()) == [[60, 50, 40, 30], [63, 53, 42, 32]]
+
+test "a forecast that leaves out a recipe is refused" {
+  Kitchen.forecast.answer_next([[60, 50, 40, 30], [63]])
+  expect forecast(small()) fails KitchenError { .. }
+}
+
 test "the rotation takes the most popular recipes that have rested" {
   var season = small()
   expect old_rotation(season).menus == [[pesto, korma], [stroganoff, beef]]

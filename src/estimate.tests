@@ -1,0 +1,37 @@
+import random
+import ./board { Board }
+import ./legacy
+import ./samples { Planted, Shape, planted, small }
+
+// If this fails after a change to the Python, the search is aiming at the wrong figure.
+test "the estimate is Python's price to the cent, after moves and undos" (seed: Int) {
+  Planted { season, menus } = planted(seed, Shape { weeks: 5, per_week: 3, wait: 2, recipes: 10 })
+  forecast = legacy.forecast(season)
+  var board = Board(season, menus), estimate = Estimate(season, forecast, menus)
+  var rng = random.new(seed), move = List<Substitution>()
+  for _ in 0..board.open_slots() {
+    board.draw_exchange(edit rng, edit move)
+    estimate.apply(move)
+    if rng.chance(0.5) { board.apply(move) } else { estimate.undo(move) }
+  }
+
+  expect estimate.cents == legacy.price(season, board.menus).cost().units
+}
+
+test "the largest numbers that a file may have don't overflow" {
+  var season = small()
+  for edit week in season.weeks { week.demand_percent = 1000 }
+  for edit ingredient in season.ingredients {
+    ingredient.case_size = 999_999.997
+    ingredient.case_price = 1_000_000
+  }
+
+  for edit recipe in season.recipes {
+    recipe.expected_orders = 100_000_000
+    for edit use in recipe.uses { use.per_order = 1_000_000 }
+  }
+
+  menus: List<Menu> = [[0, 3], [1, 2]]
+  forecast = legacy.forecast(season)
+  expect Estimate(season, forecast, menus).cents == legacy.price(season, menus).cost().units
+}
