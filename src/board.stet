@@ -3,7 +3,7 @@
 import random { Rng }
 import ./season { Menu, Season }
 
-// A move is a list of these, each in a different week.
+// A move is a list of these. No two have a recipe and a week in common, so their order is free.
 pub data Substitution { week: Size, removed: Size, added: Size }
 
 pub type Board {
@@ -115,9 +115,10 @@ pub fn Board.undo(edit self, move: [Substitution]) {
 
 pub fn Board.open_slots(self) -> Int { @open_weeks.size * @season.recipes_per_week }
 
-fn Board.random_serving(self, edit rng: Rng) -> (Size, Size) {
-  week = @open_weeks[rng.below(@open_weeks.size)]
-  (week, @menus[week][rng.below(@menus[week].size)])
+fn Board.random_week(self, edit rng: Rng) -> Size { @open_weeks[rng.below(@open_weeks.size)] }
+
+fn Board.random_recipe(self, week: Size, edit rng: Rng) -> Size {
+  @menus[week][rng.below(@menus[week].size)]
 }
 
 // Adds to the move, if the week is open and has just one of the two recipes.
@@ -131,19 +132,42 @@ fn Board.trade(self, week: Size, a: Size, b: Size, edit move: List<Substitution>
   })
 }
 
-// Sets `move` to a random one in which two recipes trade places. It may be empty.
+// Trades over a run of weeks that includes these two. When recipes return as soon as they may, one
+// can only move if its returns move with it.
+fn Board.trade_over_run(
+  self,
+  weeks: (Size, Size),
+  a: Size,
+  b: Size,
+  edit rng: Rng,
+  edit move: List<Substitution>,
+) {
+  first = if rng.chance(0.5) { 0 } else { min(weeks.0, weeks.1) }
+  last = if rng.chance(0.5) { @menus.size - 1 } else { max(weeks.0, weeks.1) }
+  for week in first..=last { @trade(week, a, b, edit move) }
+}
+
+// Sets `move` to a random one in which recipes trade places. It may be empty.
 pub fn Board.draw_exchange(self, edit rng: Rng, edit move: List<Substitution>) {
   require not @open_weeks.is_empty()
 
   move.clear()
-  (a_week, a) = @random_serving(edit rng)
-  (b_week, b) = @random_serving(edit rng)
-  if a_week == b_week { return }
+  here = @random_week(edit rng)
+  there = @random_week(edit rng)
+  if here == there { return }
+  a = @random_recipe(here, edit rng)
+  b = @random_recipe(there, edit rng)
   if rng.chance(0.5) {
-    @trade(a_week, a, b, edit move)
-    @trade(b_week, a, b, edit move)
-  } else {
-    // When recipes return as soon as they may, one can only move if its returns move with it.
-    for week in min(a_week, b_week)..=max(a_week, b_week) { @trade(week, a, b, edit move) }
+    return @trade_over_run((here, there), a, b, edit rng, edit move)
+  }
+
+  for week in [here, there] { @trade(week, a, b, edit move) }
+
+  // When a week only just meets its diets, it may take a second trade to make up for the first.
+  if rng.chance(0.2) {
+    c = @random_recipe(here, edit rng)
+    d = @random_recipe(there, edit rng)
+    if c == a or c == b or d == a or d == b { return }
+    for week in [here, there] { @trade(week, c, d, edit move) }
   }
 }

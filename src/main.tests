@@ -17,16 +17,16 @@ test "the menus are printed, and their waste beside the old rotation's" with sce
   expected = """
     1 March
       Pesto pasta          Italian  vegetarian
-      Chicken korma        Indian
-
-    8 March
-      Mushroom stroganoff  Russian  vegetarian
       Basil beef           Thai
 
-    Waste  Old rotation   Cost  These menus   Cost  Saved
-    basil       1,016 g  24.38      1,016 g  24.38   0.00
-    cream       12.75 l  57.38      12.75 l  57.38   0.00
-    Total                81.76               81.76   0.00
+    8 March
+      Chicken korma        Indian
+      Mushroom stroganoff  Russian  vegetarian
+
+    Waste  Old rotation   Cost  These menus  Cost  Saved
+    basil       1,016 g  24.38         40 g  0.96  23.42
+    cream       12.75 l  57.38       0.39 l  1.76  55.62
+    Total                81.76               2.72  79.04
 
     """
   expect run_on(small) == CommandResult { stdout: expected }

@@ -1,4 +1,5 @@
 // Decides which menus to serve.
+import ./exchange
 import ./legacy { Priced }
 import ./rules { Breach, keeps_rules }
 import ./season { Season }
@@ -23,8 +24,21 @@ pub fn NoPlan.describe(self, season: Season) -> Text {
   }
 }
 
-pub fn plan(season: Season) -> Plan {
+// The moves that a search tries for each place on an open week's menu.
+pub const usual_effort: Size = 20_000
+
+pub fn plan(season: Season, effort: Size = usual_effort) -> Plan {
   rotation = legacy.old_rotation(season)
   if rules.first_breach(season, rotation.menus) is some(breach) { fail NoPlan.not_found(breach) }
-  Plan { season, chosen: rotation, rotation }
+
+  menus = exchange.reduce_waste(season, legacy.forecast(season), rotation.menus, effort)
+  if rules.first_breach(season, menus) is not none { panic("exchanges keep the rules") }
+  proposed = legacy.price(season, menus)
+
+  // The search went by an estimate, so Python's prices decide.
+  Plan {
+    season,
+    chosen: if proposed.cost() < rotation.cost() { proposed } else { rotation },
+    rotation,
+  }
 }

@@ -24,8 +24,10 @@ fn menus(plan: Plan) -> Text {
   var blocks = List<Text>()
   for number, week in plan.season.weeks {
     var block = printf.replace_control_chars(week.name)
-    block.add(if week.announced is none { "\n" } else { " (announced)\n" })
-    for recipe in plan.chosen.menus[number] { block.add("{recipe_lines[recipe]}\n") }
+    var menu = copy plan.chosen.menus[number]
+    if week.announced is none { menu.sort() } else { block.add(" (announced)") }
+    block.add("\n")
+    for recipe in menu { block.add("{recipe_lines[recipe]}\n") }
     blocks.push(block)
   }
 

@@ -21,7 +21,7 @@ expect_text() {
 examples=$(dirname "$0")/../examples
 
 expect_exit 0 "$PROGRAM" "$examples/small.json"
-expect_text out '81.76'
+expect_text out '2.72  79.04'
 
 expect_exit 2 "$PROGRAM" missing
 expect_text err 'no such file or folder'

@@ -1,0 +1,59 @@
+import ./legacy
+import ./rules
+import ./samples { Planted, Shape, crowding, planted, servings, small }
+
+test "exchanges keep the rules and every serving, and never add waste or crowding" (seed: Int) {
+  start = planted(seed, Shape { weeks: 6, per_week: 3, wait: 2, recipes: 9 })
+  season = Season { ..start.season, max_per_cuisine: 1 }
+  menus = reduce_waste(season, legacy.forecast(season), start.menus, 30)
+
+  expect rules.first_breach(season, menus) is none
+  expect servings(menus) == servings(start.menus)
+  expect crowding(season, menus) <= crowding(season, start.menus)
+  expect legacy.price(season, menus).cost() <= legacy.price(season, start.menus).cost()
+}
+
+// Tries every way to deal six servings into two weeks of three.
+fn least_waste(season: Season, start: [Menu]) -> Int {
+  forecast = legacy.forecast(season)
+  var least = Int.max_value()
+  for deal in 0..64 {
+    var menus: List<Menu> = [[], []]
+    for position, recipe in servings(start) { menus[(deal >> position) & 1].push(recipe) }
+    for week, each in season.weeks {
+      if each.announced is some(announced) and announced.sorted() == menus[week] {
+        menus[week] = announced
+      }
+    }
+
+    if rules.first_breach(season, menus) is none and crowding(season, menus) == 0 {
+      least = min(least, Estimate(season, forecast, menus).cents)
+    }
+  }
+
+  least
+}
+
+test "on small seasons, it finds what trying every arrangement finds" {
+  Planted { season, menus } =
+    planted(each(0..40), Shape { weeks: 2, per_week: 3, wait: 2, recipes: 6 })
+  found = reduce_waste(season, legacy.forecast(season), menus, 500)
+  expect legacy.price(season, found).cost().units == least_waste(season, menus)
+}
+
+test "recipes that all return as soon as they may are moved together" {
+  var season = small(), start = List<Menu>()
+  season.weeks = List.filled(8, season.weeks[0])
+  for week in 0..8 {
+    start.push(if week % 2 == 0 { [0, 1] } else { [2, 3] })
+  }
+
+  found = reduce_waste(season, legacy.forecast(season), start, 100)
+  expect found.all(menu => menu.sorted() == [0, 3] or menu.sorted() == [1, 2])
+}
+
+test "with nothing perishable, the menus stay as they are" {
+  var season = small()
+  for edit ingredient in season.ingredients { ingredient.is_perishable = false }
+  expect reduce_waste(season, legacy.forecast(season), [[0, 1], [2, 3]], 100) == [[0, 1], [2, 3]]
+}
