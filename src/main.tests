@@ -45,7 +45,10 @@ test "a name can't add lines or escapes to the report" with scenarios {
 
 test "rules that can't be kept exit with 1, and no menus are printed" with scenarios {
   outcome = run_on(small.replace(`"vegetarian": 1`, `"vegetarian": 2`))
-  expect outcome.exit_code == 1 and outcome.stdout == ""
+  expect outcome == CommandResult {
+    exit_code: 1,
+    stderr: "menus: the vegetarian minimum needs at least 4 recipes, and the season has 2\n",
+  }
 }
 
 test "a missing file exits with 2" with scenarios {

@@ -1,6 +1,7 @@
 // Decides which menus to serve.
 import ./exchange
 import ./legacy { Priced }
+import ./obstacles { Obstacle }
 import ./rules { Breach, keeps_rules }
 import ./season { Season }
 
@@ -15,10 +16,11 @@ pub type Plan {
     @chosen.waste.sum(each => each.cost) <= @rotation.waste.sum(each => each.cost)
   }
 
-pub type NoPlan = not_found(Breach)
+pub type NoPlan = impossible(Obstacle) | not_found(Breach)
 
 pub fn NoPlan.describe(self, season: Season) -> Text {
   match self {
+    :impossible(obstacle) => obstacle.describe(season)
     :not_found(breach) =>
       "found no menus that keep the rules. In the closest, {breach.describe(season)}"
   }
@@ -29,7 +31,10 @@ pub const usual_effort: Size = 20_000
 
 pub fn plan(season: Season, effort: Size = usual_effort) -> Plan {
   rotation = legacy.old_rotation(season)
-  if rules.first_breach(season, rotation.menus) is some(breach) { fail NoPlan.not_found(breach) }
+  if rules.first_breach(season, rotation.menus) is some(breach) {
+    if obstacles.find(season) is some(obstacle) { fail NoPlan.impossible(obstacle) }
+    fail NoPlan.not_found(breach)
+  }
 
   menus = exchange.reduce_waste(season, legacy.forecast(season), rotation.menus, effort)
   if rules.first_breach(season, menus) is not none { panic("exchanges keep the rules") }

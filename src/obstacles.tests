@@ -1,0 +1,37 @@
+import ./samples { Shape, beef, korma, pesto, planted, small }
+
+fn verdict(season: Season) -> Text {
+  obstacle = find(season) else return "none"
+  obstacle.describe(season)
+}
+
+test "a season that has menus has no obstacle" (seed: Int) {
+  expect find(planted(seed, Shape { weeks: 5, per_week: 2, wait: 3, recipes: 6 }).season) is none
+}
+
+test "too few recipes are counted over the wait, or the season if that's shorter" {
+  expect verdict(Season { ..small(), repeat_after_weeks: Int.max_value() }) == "none"
+  expect verdict(Season { ..small(), recipes_per_week: 3 })
+    == "the rules need at least 6 recipes, and the season has 4"
+  expect verdict(Season { ..small(), recipes_per_week: Int.max_value() })
+    == "the rules need at least 18446744073709551614 recipes, and the season has 4"
+}
+
+test "a diet's minimum has to fit its recipes, and the week" {
+  var season = small()
+  season.diets[0].minimum = 2
+  expect verdict(season) == "the vegetarian minimum needs at least 4 recipes, and the season has 2"
+  season.diets[0].minimum = 3
+  expect verdict(season) == "the vegetarian minimum is more than a week's 2 recipes"
+}
+
+test "announced weeks have to keep the rules, alone and together" {
+  var season = small()
+  season.weeks[1].announced = [korma, beef]
+  expect verdict(season)
+    == "an announced week breaks a rule: 8 March has 0 vegetarian of the 1 required"
+  season.weeks[0].announced = [pesto, korma]
+  season.weeks[1].announced = [pesto, beef]
+  expect verdict(season)
+    == "an announced week breaks a rule: 8 March brings back Pesto pasta too soon"
+}
