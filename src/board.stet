@@ -171,3 +171,18 @@ pub fn Board.draw_exchange(self, edit rng: Rng, edit move: List<Substitution>) {
     for week in [here, there] { @trade(week, c, d, edit move) }
   }
 }
+
+// Sets `move` to a random one in which a recipe gives way to any other. It may be empty.
+pub fn Board.draw_replacement(self, edit rng: Rng, edit move: List<Substitution>) {
+  require not @open_weeks.is_empty()
+
+  move.clear()
+  week = @random_week(edit rng)
+  a = @random_recipe(week, edit rng)
+  b = Size(rng.below(@season.recipes.size))
+  if rng.chance(0.5) {
+    @trade(week, a, b, edit move)
+  } else {
+    @trade_over_run((week, week), a, b, edit rng, edit move)
+  }
+}

@@ -7,7 +7,12 @@ test "the running counts match a recount after each move, and undo restores them
   if board.open_weeks.is_empty() { return }
   for _ in 0..40 {
     before = (board.menus, board.faults, board.crowding, board.replaced)
-    board.draw_exchange(edit rng, edit move)
+    if rng.chance(0.5) {
+      board.draw_exchange(edit rng, edit move)
+    } else {
+      board.draw_replacement(edit rng, edit move)
+    }
+
     board.apply(move)
 
     expect (board.faults == 0) == (rules.first_breach(season, board.menus) is none)

@@ -1,9 +1,10 @@
 // Decides which menus to serve.
 import ./exchange
 import ./legacy { Priced }
+import ./mend
 import ./obstacles { Obstacle }
 import ./rules { Breach, keeps_rules }
-import ./season { Season }
+import ./season { Menu, Season }
 
 // Only a Plan is printed, so these claims cover all the menus that anyone sees.
 pub type Plan {
@@ -29,21 +30,52 @@ pub fn NoPlan.describe(self, season: Season) -> Text {
 // The moves that a search tries for each place on an open week's menu.
 pub const usual_effort: Size = 20_000
 
-pub fn plan(season: Season, effort: Size = usual_effort) -> Plan {
-  rotation = legacy.old_rotation(season)
-  if rules.first_breach(season, rotation.menus) is some(breach) {
-    if obstacles.find(season) is some(obstacle) { fail NoPlan.impossible(obstacle) }
-    fail NoPlan.not_found(breach)
-  }
+// Exchanges recipes in menus that keep the rules, and has Python price the result.
+fn rearranged(season: Season, start: [Menu], effort: Size) -> Priced {
+  claim if succeeds { keeps_rules(season, result.menus) }
 
-  menus = exchange.reduce_waste(season, legacy.forecast(season), rotation.menus, effort)
+  menus = exchange.reduce_waste(season, legacy.forecast(season), start, effort)
   if rules.first_breach(season, menus) is not none { panic("exchanges keep the rules") }
-  proposed = legacy.price(season, menus)
+  legacy.price(season, menus)
+}
 
-  // The search went by an estimate, so Python's prices decide.
-  Plan {
-    season,
-    chosen: if proposed.cost() < rotation.cost() { proposed } else { rotation },
-    rotation,
+// The searches go by an estimate, so it's Python's prices that are compared here.
+fn improve_valid(season: Season, rotation: Priced, effort: Size) -> Priced {
+  uncrowded = mend.mend(season, rotation.menus, effort)
+  if uncrowded != rotation.menus {
+    varied = rearranged(season, uncrowded, effort)
+    if varied.cost() <= rotation.cost() { return varied }
   }
+
+  thrifty = rearranged(season, rotation.menus, effort)
+  if thrifty.cost() < rotation.cost() { thrifty } else { rotation }
+}
+
+fn replace_invalid(season: Season, rotation: Priced, effort: Size) -> Priced {
+  if obstacles.find(season) is some(obstacle) { fail NoPlan.impossible(obstacle) }
+  mended = mend.mend(season, rotation.menus, effort)
+  if rules.first_breach(season, mended) is some(breach) { fail NoPlan.not_found(breach) }
+  rearranged(season, mended, effort)
+}
+
+fn plan_against(season: Season, rotation: Priced, effort: Size) -> Plan {
+  claim if succeeds {
+    identical(result.season, season) and result.rotation == rotation
+  }
+
+  claim if keeps_rules(season, rotation.menus) { never fails NoPlan }
+
+  chosen = if rules.first_breach(season, rotation.menus) is none {
+    improve_valid(season, rotation, effort)
+  } else {
+    replace_invalid(season, rotation, effort)
+  }
+
+  Plan { season, chosen, rotation }
+}
+
+pub fn plan(season: Season, effort: Size = usual_effort) -> Plan {
+  claim if succeeds { identical(result.season, season) }
+
+  plan_against(season, legacy.old_rotation(season), effort)
 }

@@ -1,6 +1,9 @@
+import random
 import ./legacy { Kitchen, Waste }
-import ./samples { small }
-import ./season { Money }
+import ./samples {
+  Shape, beef, crowding, korma, pesto, random_diet, random_season, servings, small, stroganoff,
+}
+import ./season { Diet, Money }
 
 fn costing(dollars: Int) -> List<Waste> {
   nothing = Waste { amount: 0, cost: 0 }
@@ -12,4 +15,96 @@ test "if Python prices the search's menus no lower, the old rotation stays" {
   Kitchen.waste.answer_next(costing(each(5, 6)))
   result = plan(small(), 100)
   expect result.chosen == result.rotation
+}
+
+// In this season, the old rotation serves both basil dishes together, and wastes little.
+fn basil_first() -> Season {
+  var season = small()
+  season.recipes[beef].expected_orders = 55
+  season.recipes[beef].uses[0].per_order = 7
+  season
+}
+
+test "a cuisine's limit is kept when that wastes no more than the old rotation" {
+  var season = Season { ..small(), max_per_cuisine: 1 }
+  season.recipes[korma].cuisine = season.recipes[pesto].cuisine
+  result = plan(season, 500)
+  expect crowding(season, result.rotation.menus) == 1 and crowding(season, result.chosen.menus) == 0
+}
+
+test "a cuisine's limit gives way if keeping it would waste more than a valid rotation" {
+  var season = Season { ..basil_first(), max_per_cuisine: 1 }
+  season.recipes[beef].cuisine = season.recipes[pesto].cuisine
+  result = plan(season, 500)
+  expect crowding(season, result.chosen.menus) == 1
+  expect result.chosen.cost() <= result.rotation.cost()
+}
+
+test "a diet's minimum is kept even if that wastes more than the old rotation" {
+  var season = basil_first()
+  season.diets[0].recipes = Set.of([pesto, beef])
+  result = plan(season, 500)
+  expect result.chosen.menus.all(menu => menu.has(pesto) != menu.has(beef))
+  expect result.chosen.cost() > result.rotation.cost()
+}
+
+test "a season that has no menus, for no plain reason, is refused" {
+  var season = small()
+  season.weeks[0].announced = [pesto, stroganoff]
+  expect plan(season, 100) fails NoPlan.not_found(_)
+}
+
+// Whether any pair of recipes can be added, week by week, until the season is full.
+fn can_be_completed(season: Season, edit menus: List<Menu>, week: Size) -> Bool {
+  if week == menus.size { return true }
+  for a in 0..season.recipes.size {
+    for b in 0..season.recipes.size {
+      menus[week] = [a, b]
+      if rules.week_fault(season, menus, week) is none
+          and (a < b or season.weeks[week].announced is not none)
+          and can_be_completed(season, edit menus, week + 1) {
+        return true
+      }
+    }
+  }
+
+  false
+}
+
+// Its rules are drawn with no thought for whether they can be kept.
+fn careless_season(seed: Int) -> Season {
+  var rng = random.new(seed)
+  shape = Shape { weeks: 4, per_week: 2, wait: 1 + rng.below(3), recipes: Size(3 + rng.below(5)) }
+  var season = random_season(edit rng, shape)
+  season.max_per_cuisine = 1 + rng.below(2)
+  for name in ["vegan", "halal"] {
+    season.diets.push(Diet { ..random_diet(edit rng, name, season), minimum: Size(rng.below(2)) })
+  }
+
+  for edit week in season.weeks {
+    if rng.chance(0.15) {
+      week.announced = List.filled_by(2, _ => Size(rng.below(shape.recipes)))
+    }
+  }
+
+  season
+}
+
+test "a small season is refused only if trying every set of menus finds none" {
+  season = careless_season(each(0..600))
+  var blank = List.filled(season.weeks.size, Menu())
+  is_possible = can_be_completed(season, edit blank, 0)
+  result = plan(season, 300) catch NoPlan(_) {
+    expect not is_possible
+    return
+  }
+
+  expect is_possible
+  rotation = result.rotation.menus
+  if rules.first_breach(season, rotation) is none {
+    expect crowding(season, result.chosen.menus) <= crowding(season, rotation)
+    if crowding(season, rotation) == 0 {
+      expect servings(result.chosen.menus) == servings(rotation)
+    }
+  }
 }

@@ -1,0 +1,46 @@
+import ./legacy
+import ./rules
+import ./samples { Shape, beef, crowding, korma, pesto, planted, servings, small, stroganoff }
+
+fn expect_mended(season: Season, effort: Size) {
+  menus = mend(season, legacy.old_rotation(season).menus, effort)
+  expect rules.first_breach(season, menus) is none
+  expect crowding(season, menus) == 0
+}
+
+test "it finds menus for small seasons that are known to have some" {
+  shape = Shape { weeks: 7, per_week: 3, wait: 2, recipes: each(6, 7, 9) }
+  expect_mended(planted(each(0..100), shape).season, 2000)
+}
+
+test "it finds menus for a year in which few recipes are spare" {
+  shape = Shape { weeks: 52, per_week: 5, wait: 4, recipes: each(20, 22) }
+  expect_mended(planted(each(0..2), shape).season, 2000)
+}
+
+test "a rotation that keeps every rule is left alone" {
+  expect mend(small(), [[pesto, korma], [stroganoff, beef]], 100)
+    == [[pesto, korma], [stroganoff, beef]]
+}
+
+test "a recipe is replaced only if exchanges aren't enough" {
+  var season = small()
+  season.recipes.push(season.recipes[beef])
+  expect servings(mend(season, [[pesto, stroganoff], [korma, beef]], 500)) == [0, 1, 2, 3]
+
+  kept = servings(mend(season, [[pesto, korma], [beef, 4]], 500))
+  expect kept.has(pesto) and kept.has(stroganoff) and Set.of(kept).size == 4
+}
+
+test "a rotation with the wrong sizes, or that ignores an announcement, is mended" {
+  var season = small()
+  rotations: List<List<Menu>> = [[[], [0, 1, 2, 3]], [[1, 1], [2]], [[0, 1], [2, 3]]]
+  season.weeks[0].announced = [beef, stroganoff]
+  expect rules.first_breach(season, mend(season, rotations[each(0..3)], 500)) is none
+}
+
+test "the rules are kept even where a cuisine's limit can't be" {
+  var season = planted(each(0..10), Shape { weeks: 8, per_week: 5, wait: 2, recipes: 11 }).season
+  season.max_per_cuisine = 1
+  expect rules.first_breach(season, mend(season, legacy.old_rotation(season).menus, 500)) is none
+}
