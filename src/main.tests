@@ -1,5 +1,6 @@
 // These tests run the real main on a simulated machine.
 import server/scenarios { CommandResult, run_command }
+import ./legacy { Kitchen }
 
 const small: [u8] = embed "../examples/small.json"
 
@@ -41,6 +42,37 @@ test "an announced week is marked" with scenarios {
 test "a name can't add lines or escapes to the report" with scenarios {
   season = small.replace("1 March", `1\nMarch`).replace("Pesto pasta", `Pesto\n\u001bpasta`)
   expect run_on(season).stdout.starts_with("1\u{fffd}March\n  Pesto\u{fffd}\u{fffd}pasta ")
+}
+
+test "the notes say where the old rotation broke a rule, and what was replaced" with scenarios {
+  salad = `{"name": "Salad", "cuisine": "Greek", "diets": ["vegetarian"], "expected_orders": 1, "uses": {}}`
+  season = small
+    .replace(`"Russian", "diets": ["vegetarian"]`, `"Russian"`)
+    .replace(`"recipes": [`, "\"recipes\": [{salad},")
+    .replace(`"1 March"`, `"1 March", "announced": ["Pesto pasta", "Chicken korma"]`)
+  notes = run_on(season).stdout.lines().filter(line => line.starts_with("Note: "))
+  expect notes.size == 3
+  expect notes[0]
+    == "Note: The old rotation breaks a rule: 8 March has 0 vegetarian of the 1 required."
+  expect notes[1] == "Note: Salad is served in 1 week, against 0 in the old rotation."
+  expect notes[2].ends_with(" is served in 0 weeks, against 1 in the old rotation.")
+}
+
+test "a week that's over a cuisine's limit has a note" with scenarios {
+  season = small
+    .replace(`"diet_minimums"`, `"max_per_cuisine": 1, "diet_minimums"`)
+    .replace("Indian", "Italian")
+    .replace(`"1 March"`, `"1 March", "announced": ["Pesto pasta", "Chicken korma"]`)
+  expect run_on(season).stdout
+    .ends_with("\n\nNote: 1 March has 2 Italian recipes, over the limit of 1.\n")
+}
+
+test "a failure in Python exits with 4, and no menus are printed" with scenarios {
+  Kitchen.waste.answer_next([])
+  expect run_on(small) == CommandResult {
+    exit_code: 4,
+    stderr: "menus: the Python module failed: its waste doesn't match the ingredients\n",
+  }
 }
 
 test "rules that can't be kept exit with 1, and no menus are printed" with scenarios {

@@ -3,9 +3,16 @@ import printf
 import unicode
 import ./legacy { Waste }
 import ./planner { Plan }
-import ./season { Money, Season }
+import ./rules
+import ./season { Menu, Money, Season }
 
-pub fn render(plan: Plan) -> Text { [menus(plan), comparison(plan)].join("\n") }
+pub fn render(plan: Plan) -> Text {
+  var text = "{menus(plan)}\n{comparison(plan)}"
+  notes = rotation_notes(plan) + serving_notes(plan) + cuisine_notes(plan)
+  if not notes.is_empty() { text.add("\n") }
+  for note in notes { text.add("Note: {printf.replace_control_chars(note)}\n") }
+  text
+}
 
 fn recipe_row(season: Season, position: Size) -> List<Text> {
   recipe = season.recipes[position]
@@ -60,4 +67,44 @@ fn comparison(plan: Plan) -> Text {
   new_cost = plan.chosen.cost()
   rows.push(["Total", "", money(old_cost), "", money(new_cost), money(old_cost - new_cost)])
   unicode.format_table(rows, [:left, :right, :right, :right, :right, :right])
+}
+
+fn rotation_notes(plan: Plan) -> List<Text> {
+  breach = rules.first_breach(plan.season, plan.rotation.menus) else return []
+  ["The old rotation breaks a rule: {breach.describe(plan.season)}."]
+}
+
+fn servings(season_menus: [Menu], recipe: Size) -> Size {
+  season_menus.count(menu => menu.has(recipe))
+}
+
+fn serving_notes(plan: Plan) -> List<Text> {
+  var notes = List<Text>()
+  for position, recipe in plan.season.recipes {
+    before = servings(plan.rotation.menus, position)
+    after = servings(plan.chosen.menus, position)
+    if after != before {
+      weeks = after.with_noun("week", "weeks")
+      notes.push("{recipe.name} is served in {weeks}, against {before} in the old rotation.")
+    }
+  }
+
+  notes
+}
+
+fn cuisine_notes(plan: Plan) -> List<Text> {
+  season = plan.season
+  var notes = List<Text>()
+  for number, week in season.weeks {
+    for position, cuisine in season.cuisines {
+      count = plan.chosen.menus[number].count(recipe => season.recipes[recipe].cuisine == position)
+      if count > season.max_per_cuisine {
+        notes.push(
+          "{week.name} has {count} {cuisine} recipes, over the limit of {season.max_per_cuisine}."
+        )
+      }
+    }
+  }
+
+  notes
 }
