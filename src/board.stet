@@ -10,8 +10,10 @@ pub type Board {
   season: read Season,
   pub readonly menus: List<Menu>,
   pub readonly open_weeks: List<Size>,
-  // The recipes that diets are short of, plus the returns that come too soon.
-  pub readonly faults: Int = 0,
+  // The suitable recipes that weeks lack for their diets' minimums.
+  pub readonly shortfall: Int,
+  // The pairs of servings of one recipe that are too close together.
+  pub readonly clashes: Int = 0,
   // The recipes beyond their cuisine's limit, in the open weeks.
   pub readonly crowding: Int = 0,
   // The servings that the board began with, and that have since gone to other recipes.
@@ -34,7 +36,7 @@ pub fn Board.new(season: read Season, menus: [Menu]) -> Board {
     open_weeks: List
       .filled_by(weeks, week => Size(week))
       .filter(week => season.weeks[week].announced is none),
-    faults: weeks * season.diets.sum(diet => diet.minimum),
+    shortfall: weeks * season.diets.sum(diet => diet.minimum),
     diets_by_recipe: List.filled_by(recipes, recipe => diets_of(season, Size(recipe))),
     is_served: List.filled(recipes, List.filled(weeks, false)),
     diet_counts: List.filled(weeks, List.filled(season.diets.size, 0)),
@@ -49,6 +51,17 @@ pub fn Board.new(season: read Season, menus: [Menu]) -> Board {
   board
 }
 
+// Counts `replaced` from these menus instead of those that the board began with.
+pub fn Board.compare_with(edit self, original: [Menu]) {
+  @extra_servings = List.filled(@season.recipes.size, 0)
+  for week, menu in @menus {
+    for recipe in menu { @extra_servings[recipe] += 1 }
+    for recipe in original[week] { @extra_servings[recipe] -= 1 }
+  }
+
+  @replaced = @extra_servings.sum(extra => max(extra, 0))
+}
+
 fn diets_of(season: Season, recipe: Size) -> List<Size> {
   var diets = List<Size>()
   for position, diet in season.diets {
@@ -59,7 +72,7 @@ fn diets_of(season: Season, recipe: Size) -> List<Size> {
 }
 
 // How many other servings of the recipe, last season's included, are too close to this week.
-fn Board.clashes(self, week: Size, recipe: Size) -> Int {
+fn Board.clashes_with(self, week: Size, recipe: Size) -> Int {
   wait = @season.repeat_after_weeks
   reach = min(wait - 1, @menus.size)
   var clashes = 0
@@ -84,10 +97,10 @@ fn add_above(edit counter: Int, step: Int, limit: Int) -> Int {
 // Counts a serving if `step` is 1, and stops counting it if `step` is -1.
 fn Board.count(edit self, week: Size, recipe: Size, step: Int) {
   @is_served[recipe][week] = step > 0
-  @faults += step * @clashes(week, recipe)
+  @clashes += step * @clashes_with(week, recipe)
   for diet in @diets_by_recipe[recipe] {
     // Whatever part of the step isn't above the minimum changes the shortfall.
-    @faults -= step - add_above(edit @diet_counts[week][diet], step, @season.diets[diet].minimum)
+    @shortfall -= step - add_above(edit @diet_counts[week][diet], step, @season.diets[diet].minimum)
   }
 
   if @season.weeks[week].announced is none {
@@ -112,6 +125,9 @@ pub fn Board.apply(edit self, move: [Substitution]) {
 pub fn Board.undo(edit self, move: [Substitution]) {
   for each in move { @substitute(each.week, each.added, each.removed) }
 }
+
+// Zero when the menus keep the rules.
+pub fn Board.faults(self) -> Int { @shortfall + @clashes }
 
 pub fn Board.open_slots(self) -> Int { @open_weeks.size * @season.recipes_per_week }
 

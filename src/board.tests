@@ -6,7 +6,7 @@ test "the running counts match a recount after each move, and undo restores them
   var board = Board(season, menus), rng = random.new(seed), move = List<Substitution>()
   if board.open_weeks.is_empty() { return }
   for _ in 0..40 {
-    before = (board.menus, board.faults, board.crowding, board.replaced)
+    before = (board.menus, board.faults(), board.crowding, board.replaced)
     if rng.chance(0.5) {
       board.draw_exchange(edit rng, edit move)
     } else {
@@ -15,8 +15,8 @@ test "the running counts match a recount after each move, and undo restores them
 
     board.apply(move)
 
-    expect (board.faults == 0) == (rules.first_breach(season, board.menus) is none)
-    expect board.faults == Board(season, board.menus).faults
+    expect (board.faults() == 0) == (rules.first_breach(season, board.menus) is none)
+    expect board.faults() == Board(season, board.menus).faults()
     expect board.crowding == crowding(season, board.menus)
     var lost = servings(menus)
     for recipe in servings(board.menus) {
@@ -24,10 +24,13 @@ test "the running counts match a recount after each move, and undo restores them
     }
 
     expect board.replaced == lost.size
+    var recounted = Board(season, board.menus)
+    recounted.compare_with(menus)
+    expect recounted.replaced == lost.size
 
-    if board.faults > 1 {
+    if board.faults() > 1 {
       board.undo(move)
-      expect (board.menus, board.faults, board.crowding, board.replaced) == before
+      expect (board.menus, board.faults(), board.crowding, board.replaced) == before
     }
   }
 }

@@ -30,7 +30,7 @@ pub fn reduce_waste(season: Season, forecast: Forecast, start: [Menu], effort: S
     cooling.step()
     board.draw_exchange(edit rng, edit move)
     board.apply(move)
-    if board.faults > 0 or board.replaced > 0 or board.crowding > crowding_limit {
+    if board.faults() > 0 or board.replaced > 0 or board.crowding > crowding_limit {
       board.undo(move)
       continue
     }

@@ -4,19 +4,31 @@ import ./board { Board, Substitution }
 import ./cooling { Cooling }
 import ./season { Menu, Season }
 
-// What a round of the search charges for each thing that it counts.
-table Round  | fault: Int | crowding: Int | replaced: Int {
-  gentle     | 12         | 6             | 2
-  free       | 12         | 6             | 0
-  rules_only | 12         | 0             | 0
+// The search is tried with each of these sets of charges in turn, until one leaves nothing wrong.
+// The first stays close to the rotation and preserves its cycle, which is hard to find again when
+// few recipes are spare. The others get past announced weeks that the cycle doesn't fit.
+table Round  | heat: F64 | clash: Int | shortfall: Int | crowding: Int | replaced: Int {
+  careful    | 0.5       | 1000       | 12             | 6             | 2
+  loose      | 3.0       | 12         | 12             | 6             | 2
+  rules_only | 3.0       | 12         | 12             | 0             | 0
 }
 
 fn Round.score(self, board: Board) -> Int {
-  @fault * board.faults + @crowding * board.crowding + @replaced * board.replaced
+  @clash * board.clashes
+    + @shortfall * board.shortfall
+    + @crowding * board.crowding
+    + @replaced * board.replaced
 }
 
 // Lower is better. The rules come first, then cuisines, then keeping the rotation's servings.
-fn rank(board: Board) -> (Int, Int, Int) { (board.faults, board.crowding, board.replaced) }
+data Rank { faults: Int, crowding: Int, replaced: Int }
+Rank is Ordered
+
+fn rank(board: Board) -> Rank {
+  Rank { faults: board.faults(), crowding: board.crowding, replaced: board.replaced }
+}
+
+data Attempt { menus: List<Menu>, rank: Rank }
 
 // Puts the announced weeks back, and makes each other menu full, with no recipe twice.
 fn filled(season: Season, rotation: [Menu]) -> List<Menu> {
@@ -34,35 +46,56 @@ fn filled(season: Season, rotation: [Menu]) -> List<Menu> {
   menus
 }
 
-// Returns the best menus that it finds, which may still break a rule. The season must have no
-// obstacle. Each round tries `effort` moves for each place on an open menu.
-pub fn mend(season: Season, rotation: [Menu], effort: Size) -> List<Menu> {
-  var board = Board(season, filled(season, rotation))
-  var best = copy board.menus, best_rank = rank(board)
-  var rng = random.new(1), move = List<Substitution>()
+fn run_round(round: Round, take board: Board, effort: Size, edit best: Attempt) {
   steps = effort * board.open_slots()
-  for round in Round.all {
-    if best_rank.0 == 0 and (best_rank.1 == 0 or round.crowding == 0) { break }
-    var cooling = Cooling(3.0, 0.3, steps)
-    for _ in 0..steps {
-      if best_rank == (0, 0, 0) { break }
-      cooling.step()
-      if rng.chance(0.5) {
-        board.draw_exchange(edit rng, edit move)
-      } else {
-        board.draw_replacement(edit rng, edit move)
-      }
-
-      before = round.score(board)
-      board.apply(move)
-      if rank(board) < best_rank {
-        best = board.menus
-        best_rank = rank(board)
-      }
-
-      if not cooling.accepts(round.score(board) - before, edit rng) { board.undo(move) }
+  var cooling = Cooling(round.heat, round.heat / 8.0, steps)
+  var rng = random.new(1), move = List<Substitution>()
+  for _ in 0..steps {
+    if best.rank == Rank { faults: 0, crowding: 0, replaced: 0 } { return }
+    cooling.step()
+    if rng.chance(0.5) {
+      board.draw_exchange(edit rng, edit move)
+    } else {
+      board.draw_replacement(edit rng, edit move)
     }
+
+    before = round.score(board)
+    board.apply(move)
+    if rank(board) < best.rank { best = Attempt { menus: board.menus, rank: rank(board) } }
+    if not cooling.accepts(round.score(board) - before, edit rng) { board.undo(move) }
+  }
+}
+
+fn search(season: Season, start: [Menu], rotation: [Menu], effort: Size) -> Attempt {
+  var board = Board(season, start)
+  board.compare_with(rotation)
+  var best = Attempt { menus: start, rank: rank(board) }
+  for round in Round.all {
+    if round.crowding == 0 and best.rank.faults == 0 { break }
+    run_round(round, board, effort, edit best)
+    if best.rank.faults == 0 and best.rank.crowding == 0 { break }
   }
 
   best
+}
+
+// The weeks that decide whether a season has menus. After them, each can repeat an earlier week.
+fn opening_weeks(season: Season) -> Int {
+  last_announced = season.weeks.find_last_where(week => week.announced is not none) else 0
+  max(season.repeat_after_weeks, last_announced + 1)
+}
+
+// Returns the best menus that it finds, which may still break a rule. The season must have no
+// obstacle. Each round tries `effort` moves for each place on an open menu.
+pub fn mend(season: Season, rotation: [Menu], effort: Size) -> List<Menu> {
+  start = filled(season, rotation)
+  whole = search(season, start, start, effort)
+  opening = opening_weeks(season)
+  if whole.rank.faults == 0 or opening >= start.size { return whole.menus }
+
+  // Solve the opening alone, which is much easier, and repeat it. Then win back the variety.
+  short_season = Season { ..season, weeks: season.weeks[..opening] }
+  var menus = search(short_season, start[..opening], start[..opening], effort).menus
+  for week in opening..start.size { menus.push(menus[week - season.repeat_after_weeks]) }
+  search(season, menus, start, effort).menus
 }

@@ -1,6 +1,9 @@
 import ./legacy
 import ./rules
-import ./samples { Shape, beef, crowding, korma, pesto, planted, servings, small, stroganoff }
+import ./samples {
+  Shape, beef, crowding, korma, pesto, planted, random_season, servings, small, stroganoff,
+}
+import ./season { Diet }
 
 fn expect_mended(season: Season, effort: Size) {
   menus = mend(season, legacy.old_rotation(season).menus, effort)
@@ -16,6 +19,15 @@ test "it finds menus for small seasons that are known to have some" {
 test "it finds menus for a year in which few recipes are spare" {
   shape = Shape { weeks: 52, per_week: 5, wait: 4, recipes: each(20, 22) }
   expect_mended(planted(each(0..2), shape).season, 2000)
+}
+
+test "it finds menus when every recipe of a diet has to return as soon as it may" {
+  var rng = random.new(each(0..4))
+  var season = random_season(edit rng, Shape { weeks: 26, per_week: 12, wait: 6, recipes: 90 })
+  for edit recipe in season.recipes { recipe.weeks_since_served = none }
+  vegetarian = Set.of(List.filled_by(30, number => Size(number * 3)))
+  season.diets = [Diet { name: "vegetarian", minimum: 5, recipes: vegetarian }]
+  expect_mended(season, 300)
 }
 
 test "a rotation that keeps every rule is left alone" {

@@ -107,7 +107,8 @@ assert check(spring, False, 0.5) == check(spring, False, 0.5), "the same season 
 # A year, whose old rotation is valid.
 check(json.dumps(made_up(52, 12, 6, 200, {})), True, 0.4)
 
-# A year with no recipe to spare, for the wait, the diet or the cuisines.
+# Years with no recipe to spare, for the wait or the diet.
+check(json.dumps(made_up(52, 12, 6, 72, {"vegetarian": 4}) | {"max_per_cuisine": 2}), False, 0)
 tight = made_up(52, 6, 4, 24, {"vegetarian": 2})
 tight["max_per_cuisine"] = 1
 tight["weeks"][30]["announced"] = [f"dish {n}" for n in range(6)]
