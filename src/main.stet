@@ -1,4 +1,4 @@
-// menus SEASON
+// menus [--effort N] SEASON
 //
 // Plans a season's weekly menus so that they use up perishable cases.
 import cli
@@ -9,12 +9,15 @@ import ./planner
 import ./report
 import ./season_file
 
+type Effort = Int where 1 <= it <= 1_000_000_000
+
 // Plans a season's weekly menus so that they use up perishable cases.
 data Options {
-  season: cli.File,  // a JSON file of rules, ingredients, recipes and weeks
+  season: cli.File,                       // a JSON file of rules, ingredients, recipes and weeks
+  effort: Effort = planner.usual_effort,  // the moves to try for each place on a menu
 }
 
-Options is cli.Cli { season as "SEASON" }
+Options is cli.Cli { season as "SEASON", effort as "--effort N" }
 
 table Failure | exit_code: u8 {
   no_plan     | 1
@@ -34,7 +37,7 @@ fn run(options: Options) {
     fail Stop { failure: :bad_input, message: "{options.season}: {e.message}" }
   }
 
-  plan = planner.plan(season) catch e {
+  plan = planner.plan(season, options.effort) catch e {
     fail match e {
       planner.NoPlan(reason) => Stop { failure: :no_plan, message: reason.describe(season) }
       legacy.KitchenError(cause) => Stop {

@@ -83,6 +83,20 @@ test "rules that can't be kept exit with 1, and no menus are printed" with scena
   }
 }
 
+test "a search that gives up exits with 1, and doesn't say that no menus exist" with scenarios {
+  season =
+    small.replace(`"1 March"`, `"1 March", "announced": ["Pesto pasta", "Mushroom stroganoff"]`)
+  message = "found no menus that keep the rules, though more --effort might."
+  expect run_on(season, "--effort 50 season.json") == CommandResult {
+    exit_code: 1,
+    stderr: "menus: {message} In the closest, 8 March has 0 vegetarian of the 1 required\n",
+  }
+}
+
+test "an effort of 0 exits with 2" with scenarios {
+  expect run_on(small, "--effort 0 season.json").exit_code == 2
+}
+
 test "a missing file exits with 2" with scenarios {
   expect run_on(small, "x")
     == CommandResult { exit_code: 2, stderr: "menus: \"x\": no such file or folder\n" }

@@ -23,7 +23,8 @@ pub fn NoPlan.describe(self, season: Season) -> Text {
   match self {
     :impossible(obstacle) => obstacle.describe(season)
     :not_found(breach) =>
-      "found no menus that keep the rules. In the closest, {breach.describe(season)}"
+      "found no menus that keep the rules, though more --effort might. In the closest, "
+        + breach.describe(season)
   }
 }
 
@@ -74,7 +75,7 @@ fn plan_against(season: Season, rotation: Priced, effort: Size) -> Plan {
   Plan { season, chosen, rotation }
 }
 
-pub fn plan(season: Season, effort: Size = usual_effort) -> Plan {
+pub fn plan(season: Season, effort: Size) -> Plan {
   claim if succeeds { identical(result.season, season) }
 
   plan_against(season, legacy.old_rotation(season), effort)
