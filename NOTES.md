@@ -16,5 +16,20 @@
 3. No recipe returns sooner than allowed.
 4. An announced week never changes.
 5. If the old rotation keeps rules 1 to 4, we get menus, and their waste costs no more than its does.
-6. Saving waste never costs variety: a recipe is served as often as in the old rotation, unless it
-   has to be replaced to keep a rule on diet, repetition or cuisine.
+6. Saving waste never costs variety. If the old rotation keeps every rule, cuisine included, each
+   recipe is served exactly as often as in it.
+
+## Other rules
+- The wait before a return applies on both sides of an announced week.
+- Names, cuisines and diets are matched without regard to case or to spaces at their ends. Two
+  recipes, ingredients, weeks or diet minimums can't share a name.
+- One diet doesn't imply another, so a vegan recipe has to list "vegetarian" too.
+- An unknown field in the file is refused, so that a misspelled rule isn't ignored.
+- A recipe's orders don't depend on what else is on the menu. Part of an order counts as a whole one.
+- The cost of each ingredient's waste is rounded to a cent each week, with halves rounded up.
+- Announced weeks count in both totals of waste.
+- An announced week is printed in its announced order, and any other in the order of the recipes.
+- The search replaces few servings, and not always the fewest. It picks their replacements for the
+  rules alone, and not for popularity or waste.
+- The same file and effort give the same menus. Any edit to the file may change every open week, so
+  list a week as announced once customers have seen it.

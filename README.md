@@ -1,3 +1,78 @@
 # Menus that share ingredients
 
-Arranges a meal kit company's recipes into weekly menus that use up perishable cases.
+Arranges a meal kit company's recipes into weekly menus that use up perishable cases. It starts from
+the old Python module's popularity rotation, and exchanges recipes among the weeks so that those
+which share herbs and cream are served together. It replaces a recipe only to keep a rule. The old
+module still does the purchasing arithmetic, for both sets of menus.
+
+## Running it
+Build it with `stet build`, which needs Python 3.11 or later and a C compiler. Keep the folder
+main.foreign beside the program.
+
+    $ tmp/main examples/small.json
+    1 March
+      Pesto pasta          Italian  vegetarian
+      Basil beef           Thai
+
+    8 March
+      Chicken korma        Indian
+      Mushroom stroganoff  Russian  vegetarian
+
+    Waste  Old rotation   Cost  These menus  Cost  Saved
+    basil       1,016 g  24.38         40 g  0.96  23.42
+    cream       12.75 l  57.38       0.39 l  1.76  55.62
+    Total                81.76               2.72  79.04
+
+Notes below the table say if the old rotation breaks a rule (in which case the new menus may waste
+more), which recipes are served more or less often, and which weeks are over a cuisine's limit.
+
+examples/spring.json is a 13-week season, which takes under a second. A year of 12 recipes a week
+takes about 7 seconds, and of 40 about 35. The time grows with `--effort N`, the moves to try for
+each place on a menu, which is 20000 by default.
+
+| Exit code | Meaning |
+|-|-|
+| 1 | The rules can't be kept, or the search found no way to. The message says which |
+| 2 | The command line or the file is wrong |
+| 3 | The output couldn't be written |
+| 4 | The Python module failed |
+
+## The season's file
+It's JSON, like those in examples/. Fields in brackets are optional.
+
+| Field | Meaning |
+|-|-|
+| `recipes_per_week` | The size of each menu |
+| `repeat_after_weeks` | With 4, a recipe of week 1 may return in week 5 |
+| [`diet_minimums`] | The fewest recipes a week for each diet |
+| [`max_per_cuisine`] | The most recipes a week of one cuisine. It gives way to the other rules, and to wasting no more than a valid old rotation |
+| `ingredients` | Each has a `name`, `unit`, `case_size`, `case_price` and [`perishable`], which is true by default. A perishable's leftovers are thrown away each week, and any other's are never waste |
+| `recipes` | Each has a `name`, `cuisine`, [`diets`], `expected_orders` for a week, which is also its popularity, and `uses`, the amount of each ingredient in one order. [`weeks_since_served`] carries the wait over from last season, and is 1 for a recipe of its last week |
+| `weeks` | One for each week in a row, with a `name`, [`demand_percent`], which scales the orders, and [`announced`], its fixed list of recipes |
+
+Amounts have up to three decimal places and prices two, and both go up to a million. Orders go up to
+100 million, and demand to 1000%.
+
+## The old module
+legacy/kitchen.py is a **stand-in**, since the real module didn't come with the spec. To use the real
+one, list it in requirements.txt and call it from the three functions in src/legacy.py. It runs in a
+sandbox, with no access to your files or the network. The search steers by its own estimate of waste
+(src/estimate.stet), and a test fails if that ever differs from Python's figure.
+
+## What's proved
+These hold for every plan, whatever Python and the search return.
+- Every week has exactly the required number of recipes, all different, and meets each dietary
+  minimum. No recipe returns sooner than allowed, and announced weeks are unchanged. These rules are
+  checked on every run. What's proved is that the check accepts exactly the menus that keep them, and
+  that no plan can skip it.
+- If the old rotation keeps those rules, the plan's total cost of waste is no higher, by Python's
+  figures, and the season is never refused for its rules.
+
+## What's only tested
+- Reading the file, printing the plan, and all of the Python, including its figures. test/seasons.py
+  checks the printed menus and their waste with arithmetic of its own.
+- That each recipe is served as often as in an old rotation that keeps every rule, cuisine included,
+  and the limit on cuisines.
+- That the search finds menus when the old rotation is invalid, and saves much. It's compared with
+  trying everything on small seasons. On large ones it needn't find the least waste, and it can miss
+  menus that exist if announced weeks are scattered through a season with hardly a recipe to spare.
