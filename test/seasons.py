@@ -9,6 +9,7 @@ import os
 import random
 import re
 import subprocess
+from collections import Counter
 from fractions import Fraction
 from pathlib import Path
 
@@ -47,23 +48,74 @@ def number(cell):
     return Fraction(cell.split()[0].replace(",", ""))
 
 
-def check_menus(season, menus):
-    recipes = {recipe["name"]: recipe for recipe in season["recipes"]}
-    last_served = {}
-    for position, (week, menu) in enumerate(zip(season["weeks"], menus, strict=True)):
-        assert len(menu) == len(set(menu)) == season["recipes_per_week"], week
-        assert menu == week.get("announced", menu), week
+def recipes_by_name(season):
+    return {recipe["name"]: recipe for recipe in season["recipes"]}
+
+
+def weeks_served(season, menus, recipe):
+    """The weeks in which a recipe is served. Last season's are negative."""
+    earlier = [-recipe["weeks_since_served"]] if "weeks_since_served" in recipe else []
+    return earlier + [position for position, menu in enumerate(menus) if recipe["name"] in menu]
+
+
+def old_rotation(season):
+    """The stand-in's rotation. This has to change when the real module takes its place."""
+    wait = season["repeat_after_weeks"]
+    announced = [week.get("announced", []) for week in season["weeks"]]
+    menus = []
+    for position, week in enumerate(season["weeks"]):
+        ready, unready = [], []
+        for order, recipe in enumerate(season["recipes"]):
+            rest = position - max(weeks_served(season, menus, recipe), default=-wait)
+            is_promised = any(recipe["name"] in menu for menu in announced[position + 1:position + wait])
+            queue = ready if rest >= wait and not is_promised else unready
+            queue.append((-rest * recipe["expected_orders"], order, recipe["name"]))
+        ranked = [name for _, _, name in sorted(ready) + sorted(unready)]
+        menus.append(week.get("announced", ranked[:season["recipes_per_week"]]))
+    return menus
+
+
+def breaches(season, menus):
+    recipes = recipes_by_name(season)
+    found = []
+    for week, menu in zip(season["weeks"], menus, strict=True):
+        if not len(menu) == len(set(menu)) == season["recipes_per_week"]:
+            found.append((week["name"], "size"))
+        if menu != week.get("announced", menu):
+            found.append((week["name"], "announced"))
         for diet, minimum in season["diet_minimums"].items():
-            assert sum(diet in recipes[name].get("diets", []) for name in menu) >= minimum, week
-        cuisines = [recipes[name]["cuisine"] for name in menu]
-        assert max(map(cuisines.count, cuisines)) <= season.get("max_per_cuisine", len(menu)), week
-        for name in menu:
-            assert position - last_served.get(name, -math.inf) >= season["repeat_after_weeks"], name
-            last_served[name] = position
+            if sum(diet in recipes[name].get("diets", []) for name in menu) < minimum:
+                found.append((week["name"], diet))
+    for recipe in season["recipes"]:
+        served = weeks_served(season, menus, recipe)
+        if any(b - a < season["repeat_after_weeks"] for a, b in zip(served, served[1:])):
+            found.append((recipe["name"], "too soon"))
+    return found
+
+
+def cuisine_notes(season, menus):
+    recipes = recipes_by_name(season)
+    limit = season.get("max_per_cuisine", math.inf)
+    return [
+        f"Note: {week['name']} has {count} {cuisine} recipes, over the limit of {limit}."
+        for week, menu in zip(season["weeks"], menus)
+        for cuisine, count in Counter(recipes[name]["cuisine"] for name in menu).items()
+        if count > limit
+    ]
+
+
+def serving_notes(rotation, menus):
+    before, after = (Counter(name for menu in each for name in menu) for each in (rotation, menus))
+    return [
+        f"Note: {name} is served in {after[name]} week{'' if after[name] == 1 else 's'},"
+        f" against {before[name]} in the old rotation."
+        for name in before | after
+        if before[name] != after[name]
+    ]
 
 
 def waste(season, menus, ingredient):
-    recipes = {recipe["name"]: recipe for recipe in season["recipes"]}
+    recipes = recipes_by_name(season)
     amount = cents = 0
     for week, menu in zip(season["weeks"], menus):
         demand = Fraction(week.get("demand_percent", 100), 100)
@@ -78,27 +130,67 @@ def waste(season, menus, ingredient):
     return amount, Fraction(cents, 100)
 
 
-def check(text, is_rotation_valid, least_saving):
-    Path("season.json").write_text(text)
-    season = json.loads(text, parse_float=Fraction)
-    output = subprocess.run([PROGRAM, "season.json"], check=True, stdout=subprocess.PIPE, text=True).stdout
-    blocks = [block.splitlines() for block in output.split("\n\n")]
-    weeks = len(season["weeks"])
-    menus = [[cells(line)[0] for line in block[1:]] for block in blocks[:weeks]]
-    check_menus(season, menus)
-
-    *rows, total = [cells(line) for line in blocks[weeks][1:]]
+def check_table(season, rotation, menus, lines):
+    """Returns the old rotation's total cost of waste, and the saving."""
+    *rows, total = [cells(line) for line in lines[1:]]
     perishables = [each for each in season["ingredients"] if each.get("perishable", True)]
-    for ingredient, (name, _, old_cost, amount, cost, saved) in zip(perishables, rows, strict=True):
+    for ingredient, (name, old_amount, old_cost, amount, cost, saved) in zip(perishables, rows, strict=True):
         assert name == ingredient["name"]
+        assert (number(old_amount), number(old_cost)) == waste(season, rotation, ingredient), name
         assert (number(amount), number(cost)) == waste(season, menus, ingredient), name
         assert number(saved) == number(old_cost) - number(cost), name
     old_total, new_total, saved = map(number, total[1:])
     assert [old_total, new_total, saved] == [sum(number(row[at]) for row in rows) for at in (2, 4, 5)]
+    return old_total, saved
 
-    assert ("The old rotation breaks a rule" not in output) == is_rotation_valid
-    assert saved >= least_saving * old_total, total
-    return output
+
+def check_output(season, output):
+    """Checks all that holds for any season. Returns the menus, the old total and the saving."""
+    blocks = [block.splitlines() for block in output.split("\n\n")]
+    weeks = len(season["weeks"])
+    headings = [week["name"] + " (announced)" * ("announced" in week) for week in season["weeks"]]
+    assert [block[0] for block in blocks[:weeks]] == headings
+    menus = [[cells(line)[0] for line in block[1:]] for block in blocks[:weeks]]
+    assert breaches(season, menus) == []
+
+    rotation = old_rotation(season)
+    old_total, saved = check_table(season, rotation, menus, blocks[weeks])
+    notes = [line for block in blocks[weeks + 1:] for line in block]
+    if breaches(season, rotation):
+        assert notes.pop(0).startswith("Note: The old rotation breaks a rule: ")
+    else:
+        assert saved >= 0
+        if not cuisine_notes(season, rotation):
+            assert sorted(sum(menus, [])) == sorted(sum(rotation, [])), "a recipe lost a serving"
+            assert cuisine_notes(season, menus) == []
+    assert sorted(notes) == sorted(serving_notes(rotation, menus) + cuisine_notes(season, menus))
+    return menus, old_total, saved
+
+
+def run(text, *options):
+    Path("season.json").write_text(text)
+    result = subprocess.run([PROGRAM, *options, "season.json"], capture_output=True, text=True)
+    return json.loads(text, parse_float=Fraction), result
+
+
+def check(text, is_rotation_valid, least_saving, *options):
+    season, result = run(text, *options)
+    assert (result.returncode, result.stderr) == (0, ""), result.stderr
+    menus, old_total, saved = check_output(season, result.stdout)
+    assert cuisine_notes(season, menus) == []
+    assert (breaches(season, old_rotation(season)) == []) == is_rotation_valid
+    assert saved >= least_saving * old_total, (saved, old_total)
+    return result.stdout
+
+
+def following(last_season):
+    """The same season again, with the waits that the last one's rotation left."""
+    menus = old_rotation(last_season)
+    recipes = []
+    for recipe in last_season["recipes"]:
+        served = weeks_served(last_season, menus, recipe)
+        recipes.append(recipe | ({"weeks_since_served": len(menus) - served[-1]} if served else {}))
+    return last_season | {"recipes": recipes}
 
 
 spring = SPRING.read_text()
@@ -107,8 +199,18 @@ assert check(spring, False, 0.5) == check(spring, False, 0.5), "the same season 
 # A year, whose old rotation is valid.
 check(json.dumps(made_up(52, 12, 6, 200, {})), True, 0.4)
 
+# The year after it, with announced weeks, and with limits that its old rotation only just keeps.
+second = following(made_up(52, 12, 6, 200, {"vegetarian": 1}))
+for position in (0, 1, 20):
+    second["weeks"][position]["announced"] = old_rotation(second)[position][::-1]
+second["max_per_cuisine"] = next(
+    limit for limit in range(1, 13) if not cuisine_notes(second | {"max_per_cuisine": limit}, old_rotation(second))
+)
+check(json.dumps(second), True, 0.3, "--effort", "2000")
+
 # Years with no recipe to spare, for the wait or the diet.
 check(json.dumps(made_up(52, 12, 6, 72, {"vegetarian": 4}) | {"max_per_cuisine": 2}), False, 0)
+check(json.dumps(following(made_up(52, 6, 4, 26, {"vegetarian": 2}))), False, 0, "--effort", "2000")
 tight = made_up(52, 6, 4, 24, {"vegetarian": 2})
 tight["max_per_cuisine"] = 1
 tight["weeks"][30]["announced"] = [f"dish {n}" for n in range(6)]
