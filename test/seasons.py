@@ -215,3 +215,54 @@ tight = made_up(52, 6, 4, 24, {"vegetarian": 2})
 tight["max_per_cuisine"] = 1
 tight["weeks"][30]["announced"] = [f"dish {n}" for n in range(6)]
 check(json.dumps(tight), False, 0)
+
+
+def odd_season(rng):
+    """A small season with ties, zeros, extremes, and rules that it may not be able to keep."""
+    per_week, weeks = rng.randint(1, 3), rng.randint(1, 7)
+    ingredients = [
+        {"name": f"herb {n}", "unit": "g", "case_size": rng.choice([0.001, 0.7, 12, 999.999, 10**6]),
+         "case_price": rng.choice([0, 0.01, 24.99, 10**6]), "perishable": rng.random() < 0.8}
+        for n in range(rng.randint(0, 4))
+    ]
+    recipes = [
+        {"name": f"dish {n}", "cuisine": f"cuisine {rng.randrange(4)}",
+         "diets": ["vegetarian"] * (rng.random() < 0.7),
+         "expected_orders": rng.choice([0, 1, 50, 50, 73, 10**8]),
+         "uses": {each["name"]: rng.choice([0, 0.001, 0.35, 7, 10**6]) for each in ingredients if rng.random() < 0.6}}
+        | ({"weeks_since_served": rng.choice([1, 2, 3, 2**63 - 1])} if rng.random() < 0.3 else {})
+        for n in range(rng.randint(per_week, 14))
+    ]
+    names = [recipe["name"] for recipe in recipes]
+    return {
+        "recipes_per_week": per_week,
+        "repeat_after_weeks": rng.choice([1, 2, 2, 3, 2**63 - 1]),
+        "max_per_cuisine": rng.randint(1, 2),
+        "diet_minimums": {"vegetarian": rng.randint(0, 1)},
+        "ingredients": ingredients,
+        "recipes": recipes,
+        "weeks": [
+            {"name": f"week {n}", "demand_percent": rng.choice([0, 33, 100, 100, 1000])}
+            | ({"announced": rng.sample(names, per_week)} if rng.random() < 0.15 else {})
+            for n in range(weeks)
+        ],
+    }
+
+
+outcomes = Counter()
+for seed in range(200):
+    season, result = run(json.dumps(odd_season(random.Random(seed))), "--effort", "200")
+    try:
+        is_rotation_valid = breaches(season, old_rotation(season)) == []
+        if result.returncode == 1 and not is_rotation_valid:
+            assert result.stdout == ""
+        else:
+            assert (result.returncode, result.stderr) == (0, ""), result.stderr
+            check_output(season, result.stdout)
+    except AssertionError as error:
+        error.add_note(f"odd season {seed}")
+        raise
+    outcomes[is_rotation_valid, result.returncode] += 1
+
+# The seasons include valid rotations, mended ones and refusals.
+assert len(outcomes) == 3 and min(outcomes.values()) >= 10, outcomes
