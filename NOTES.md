@@ -27,6 +27,8 @@
 - An unknown field in the file is refused, so that a misspelled rule isn't ignored.
 - A recipe's orders don't depend on what else is on the menu. Part of an order counts as a whole one.
 - The cost of each ingredient's waste is rounded to a cent each week, with halves rounded up.
+- If Python gives waste for an ingredient that isn't perishable, that's a failure of the module, and
+  no menus are printed. So the table's Total is always the sum of its rows.
 - Announced weeks count in both totals of waste.
 - An announced week is printed in its announced order, and any other in the order of the recipes.
 - The search replaces few servings, and not always the fewest. It picks their replacements for the

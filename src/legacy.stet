@@ -29,19 +29,47 @@ pub fn forecast(season: Season) -> Forecast {
 
 // Menus with their waste, in the order of the season's ingredients. Only `price` makes one, so the
 // waste is always what Python worked out for these menus.
-pub type Priced { pub readonly menus: List<Menu>, pub readonly waste: List<Waste> }
+pub type Priced { pub readonly menus: List<Menu>, pub readonly waste: List<Waste>, total: Money }
+  claim @total >= 0 and @total == @waste.sum(each => each.cost)
 
-pub fn Priced.cost(self) -> Money { @waste.sum(each => each.cost) }
+pub fn Priced.cost(self) -> Money { @total }
 
-pub fn price(season: Season, menus: List<Menu>) -> Priced {
-  claim if succeeds { result.menus == menus }
+// There's a figure for each ingredient, and only perishables are wasted.
+pub spec fn is_waste_of(season: Season, waste: [Waste]) -> Bool {
+  waste.size == season.ingredients.size and every position, each in waste {
+    season.ingredients[position].is_perishable or (each.amount == 0 and each.cost == 0)
+  }
+}
 
-  waste = Kitchen.waste(season, menus) catch e { fail KitchenError { message: e.message } }
+// Adds up Python's figures, unless they can't be this season's.
+fn checked_total(season: Season, waste: [Waste]) -> Money {
+  claim succeeds
+    == (is_waste_of(season, waste) and waste.sum(each => each.cost.units) <= Int.max_value())
+  claim if succeeds { result >= 0 and result == waste.sum(each => each.cost) }
+
   if waste.size != season.ingredients.size {
     fail KitchenError { message: "its waste doesn't match the ingredients" }
   }
 
-  Priced { menus, waste }
+  var total: Money = 0
+  for position, each in waste {
+    ingredient = season.ingredients[position]
+    if not ingredient.is_perishable and (each.amount != 0 or each.cost != 0) {
+      fail KitchenError { message: "it wastes {ingredient.name}, which isn't perishable" }
+    }
+
+    total = total.checked_add(each.cost)
+      else fail KitchenError { message: "its waste costs too much to add up" }
+  }
+
+  total
+}
+
+pub fn price(season: Season, menus: List<Menu>) -> Priced {
+  claim if succeeds { result.menus == menus and is_waste_of(season, result.waste) }
+
+  waste = Kitchen.waste(season, menus) catch e { fail KitchenError { message: e.message } }
+  Priced { menus, waste, total: checked_total(season, waste) }
 }
 
 // The old rotation may break any rule, but it has a menu of known recipes for each week.

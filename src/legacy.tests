@@ -57,6 +57,21 @@ test "waste that leaves out an ingredient is refused" {
   expect old_rotation(small()) fails KitchenError { .. }
 }
 
+test "waste of an ingredient that keeps is refused" {
+  nothing = Waste { amount: 0, cost: 0 }
+  rice = if each(true, false) { Waste { amount: 1, cost: 0 } } else { Waste { amount: 0, cost: 7 } }
+  Kitchen.waste.answer_next([nothing, nothing, rice])
+  expect old_rotation(small()) fails KitchenError {
+    message: "it wastes rice, which isn't perishable",
+  }
+}
+
+test "costs whose total would overflow are refused" {
+  huge = Waste { amount: 1, cost: Money.units(Int.max_value()) }
+  Kitchen.waste.answer_next([huge, huge, Waste { amount: 0, cost: 0 }])
+  expect old_rotation(small()) fails KitchenError { message: "its waste costs too much to add up" }
+}
+
 test "an exception in Python becomes a failure" {
   expect price(small(), [[9], []]) fails KitchenError { .. }
 }

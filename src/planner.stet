@@ -1,6 +1,6 @@
 // Decides which menus to serve.
 import ./exchange
-import ./legacy { Priced }
+import ./legacy { Priced, is_waste_of }
 import ./mend
 import ./obstacles { Obstacle }
 import ./rules { Breach, keeps_rules }
@@ -13,6 +13,7 @@ pub type Plan {
   pub readonly rotation: Priced,
 }
   claim keeps_rules(@season, @chosen.menus)
+  claim is_waste_of(@season, @chosen.waste) and is_waste_of(@season, @rotation.waste)
   claim if keeps_rules(@season, @rotation.menus) {
     @chosen.waste.sum(each => each.cost) <= @rotation.waste.sum(each => each.cost)
   }
@@ -60,6 +61,7 @@ fn replace_invalid(season: Season, rotation: Priced, effort: Size) -> Priced {
 }
 
 fn plan_against(season: Season, rotation: Priced, effort: Size) -> Plan {
+  proved require is_waste_of(season, rotation.waste)
   claim if succeeds {
     identical(result.season, season) and result.rotation == rotation
   }

@@ -4,7 +4,7 @@ import unicode
 import ./legacy { Waste }
 import ./planner { Plan }
 import ./rules
-import ./season { Menu, Money, Season }
+import ./season { Ingredient, Menu, Money, Season }
 
 pub fn render(plan: Plan) -> Text {
   var text = "{menus(plan)}\n{comparison(plan)}"
@@ -47,26 +47,53 @@ fn amount(waste: Waste, unit: Str) -> Text {
   "{waste.amount.text().without_trailing_zeros().with_commas()} {unit}"
 }
 
-fn comparison(plan: Plan) -> Text {
-  var rows: List<List<Text>> = [["Waste", "Old rotation", "Cost", "These menus", "Cost", "Saved"]]
+data WasteRow { ingredient: Ingredient, before: Waste, after: Waste }
+data WasteTable { rows: List<WasteRow>, old_cost: Money, new_cost: Money }
+
+fn waste_table(plan: Plan) -> WasteTable {
+  claim result.rows.map(row => row.ingredient)
+    == plan.season.ingredients.filter(ingredient => ingredient.is_perishable)
+  claim every row in result.rows {
+    any position, ingredient in plan.season.ingredients {
+      row.ingredient == ingredient
+        and row.before == plan.rotation.waste[position]
+        and row.after == plan.chosen.waste[position]
+    }
+  }
+
+  // The totals leave out nothing of Python's, and add nothing to the rows.
+  claim result.old_cost == plan.rotation.waste.sum(each => each.cost)
+  claim result.new_cost == plan.chosen.waste.sum(each => each.cost)
+  claim result.old_cost == result.rows.sum(row => row.before.cost)
+  claim result.new_cost == result.rows.sum(row => row.after.cost)
+
+  var rows = List<WasteRow>()
   for position, ingredient in plan.season.ingredients {
     if not ingredient.is_perishable { continue }
     before = plan.rotation.waste[position]
     after = plan.chosen.waste[position]
-    rows.push([
-      ingredient.name,
-      amount(before, ingredient.unit),
-      money(before.cost),
-      amount(after, ingredient.unit),
-      money(after.cost),
-      money(before.cost - after.cost),
+    rows.push(WasteRow { ingredient, before, after })
+  }
+
+  WasteTable { rows, old_cost: plan.rotation.cost(), new_cost: plan.chosen.cost() }
+}
+
+fn comparison(plan: Plan) -> Text {
+  WasteTable { rows, old_cost, new_cost } = waste_table(plan)
+  var cells: List<List<Text>> = [["Waste", "Old rotation", "Cost", "These menus", "Cost", "Saved"]]
+  for row in rows {
+    cells.push([
+      row.ingredient.name,
+      amount(row.before, row.ingredient.unit),
+      money(row.before.cost),
+      amount(row.after, row.ingredient.unit),
+      money(row.after.cost),
+      money(row.before.cost - row.after.cost),
     ])
   }
 
-  old_cost = plan.rotation.cost()
-  new_cost = plan.chosen.cost()
-  rows.push(["Total", "", money(old_cost), "", money(new_cost), money(old_cost - new_cost)])
-  unicode.format_table(rows, [:left, :right, :right, :right, :right, :right])
+  cells.push(["Total", "", money(old_cost), "", money(new_cost), money(old_cost - new_cost)])
+  unicode.format_table(cells, [:left, :right, :right, :right, :right, :right])
 }
 
 fn rotation_notes(plan: Plan) -> List<Text> {
