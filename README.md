@@ -35,7 +35,7 @@ each place on a menu, which is 20000 by default.
 | 1 | The rules can't be kept, or the search found no way to. The message says which |
 | 2 | The command line or the file is wrong |
 | 3 | The output couldn't be written |
-| 4 | The Python module failed |
+| 4 | The Python module failed, crashed or gave an answer that doesn't fit the season |
 
 ## The season's file
 It's JSON, like those in examples/. Fields in brackets are optional.

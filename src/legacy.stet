@@ -1,6 +1,7 @@
 // The old Python module: its rotation, and the purchasing arithmetic that prices every plan.
 // legacy.py answers the port by calling legacy/kitchen.py.
 import glue
+import tasks
 import ./season { Menu, Money, Quantity, Season }
 
 // What's thrown away of one ingredient, over the whole season.
@@ -18,8 +19,19 @@ pub port Kitchen {
 
 pub data KitchenError { message: Text }
 
+// A call panics if Python's process dies, or if its answer doesn't fit the operation's type. That's
+// as much a failure of the module as an exception is.
+fn ask<R: Copy + Owned>(call: concurrent fn() -> R fails glue.LibraryError) -> R {
+  tasks.isolated(call) catch e {
+    fail match e {
+      glue.LibraryError(error) => KitchenError { message: error.message }
+      tasks.StopReport(_) => KitchenError { message: "it crashed, or its answer is out of range" }
+    }
+  }
+}
+
 pub fn forecast(season: Season) -> Forecast {
-  orders = Kitchen.forecast(season) catch e { fail KitchenError { message: e.message } }
+  orders = ask(() => Kitchen.forecast(season))
   if orders.size != season.weeks.size or orders.any(week => week.size != season.recipes.size) {
     fail KitchenError { message: "its forecast doesn't match the season's weeks and recipes" }
   }
@@ -68,13 +80,13 @@ fn checked_total(season: Season, waste: [Waste]) -> Money {
 pub fn price(season: Season, menus: List<Menu>) -> Priced {
   claim if succeeds { result.menus == menus and is_waste_of(season, result.waste) }
 
-  waste = Kitchen.waste(season, menus) catch e { fail KitchenError { message: e.message } }
+  waste = ask(() => Kitchen.waste(season, menus))
   Priced { menus, waste, total: checked_total(season, waste) }
 }
 
 // The old rotation may break any rule, but it has a menu of known recipes for each week.
 pub fn old_rotation(season: Season) -> Priced {
-  menus = Kitchen.rotate(season) catch e { fail KitchenError { message: e.message } }
+  menus = ask(() => Kitchen.rotate(season))
   if menus.size != season.weeks.size
       or menus.any(menu => menu.any(recipe => recipe >= season.recipes.size)) {
     fail KitchenError { message: "its rotation doesn't match the season's weeks and recipes" }

@@ -1,6 +1,8 @@
 // These tests run the real main on a simulated machine.
+import sim
 import server/scenarios { CommandResult, run_command }
 import ./legacy { Kitchen }
+import ./season { Menu, Season }
 
 const small: [u8] = embed "../examples/small.json"
 
@@ -73,6 +75,23 @@ test "a failure in Python exits with 4, and no menus are printed" with scenarios
     exit_code: 4,
     stderr: "menus: the Python module failed: its waste doesn't match the ingredients\n",
   }
+}
+
+type CrashingKitchen {}
+
+CrashingKitchen is Kitchen {
+  forward forecast, waste
+
+  fn rotate(self, _season: Season) -> List<Menu> { panic("the process died") }
+}
+
+test "a crash in Python exits with 4 too" with scenarios, Kitchen = CrashingKitchen {} {
+  sim.allow_panics(1)
+  outcome = run_on(small)
+  expect outcome.exit_code == 4 and outcome.stdout == ""
+  expect outcome.stderr.ends_with(
+    "menus: the Python module failed: it crashed, or its answer is out of range\n"
+  )
 }
 
 test "rules that can't be kept exit with 1, and no menus are printed" with scenarios {
