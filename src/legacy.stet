@@ -30,7 +30,33 @@ fn ask<R: Copy + Owned>(call: concurrent fn() -> R fails glue.LibraryError) -> R
   }
 }
 
+// What Python has answered so far, for claims.
+
+pub spec fn python_rotated(season: Season, menus: [Menu]) -> Bool {
+  any Kitchen.rotate(asked) returned answer { identical(asked, season) and answer == menus }
+}
+
+pub spec fn python_priced(season: Season, priced: Priced) -> Bool {
+  any Kitchen.waste(asked, menus) returned waste {
+    identical(asked, season) and menus == priced.menus and waste == priced.waste
+  }
+}
+
+// A call failed or crashed, or its answer doesn't fit the season.
+pub spec fn python_failed(season: Season) -> Bool {
+  ask failed _
+    or (any Kitchen.forecast(_) returned orders { not is_forecast_of(season, orders) })
+    or (any Kitchen.rotate(_) returned menus { not is_rotation_of(season, menus) })
+    or (any Kitchen.waste(_, _) returned waste { not is_waste_of(season, waste) })
+}
+
+spec fn is_forecast_of(season: Season, orders: Forecast) -> Bool {
+  orders.size == season.weeks.size and every week in orders { week.size == season.recipes.size }
+}
+
 pub fn forecast(season: Season) -> Forecast {
+  claim if fails { python_failed(season) }
+
   orders = ask(() => Kitchen.forecast(season))
   if orders.size != season.weeks.size or orders.any(week => week.size != season.recipes.size) {
     fail KitchenError { message: "its forecast doesn't match the season's weeks and recipes" }
@@ -46,17 +72,18 @@ pub type Priced { pub readonly menus: List<Menu>, pub readonly waste: List<Waste
 
 pub fn Priced.cost(self) -> Money { @total }
 
-// There's a figure for each ingredient, and only perishables are wasted.
+// There's a figure for each ingredient, only perishables are wasted, and the total fits a Money.
 pub spec fn is_waste_of(season: Season, waste: [Waste]) -> Bool {
-  waste.size == season.ingredients.size and every position, each in waste {
-    season.ingredients[position].is_perishable or (each.amount == 0 and each.cost == 0)
-  }
+  waste.size == season.ingredients.size
+    and waste.sum(each => each.cost.units) <= Int.max_value()
+    and every position, each in waste {
+      season.ingredients[position].is_perishable or (each.amount == 0 and each.cost == 0)
+    }
 }
 
 // Adds up Python's figures, unless they can't be this season's.
 fn checked_total(season: Season, waste: [Waste]) -> Money {
-  claim succeeds
-    == (is_waste_of(season, waste) and waste.sum(each => each.cost.units) <= Int.max_value())
+  claim succeeds == is_waste_of(season, waste)
   claim if succeeds { result >= 0 and result == waste.sum(each => each.cost) }
 
   if waste.size != season.ingredients.size {
@@ -79,13 +106,30 @@ fn checked_total(season: Season, waste: [Waste]) -> Money {
 
 pub fn price(season: Season, menus: List<Menu>) -> Priced {
   claim if succeeds { result.menus == menus and is_waste_of(season, result.waste) }
+  claim if succeeds { python_priced(season, result) } else { python_failed(season) }
 
   waste = ask(() => Kitchen.waste(season, menus))
   Priced { menus, waste, total: checked_total(season, waste) }
 }
 
 // The old rotation may break any rule, but it has a menu of known recipes for each week.
+spec fn is_rotation_of(season: Season, menus: [Menu]) -> Bool {
+  menus.size == season.weeks.size and every menu in menus {
+    every recipe in menu { recipe < season.recipes.size }
+  }
+}
+
 pub fn old_rotation(season: Season) -> Priced {
+  claim if succeeds {
+    is_rotation_of(season, result.menus) and is_waste_of(season, result.waste)
+  }
+
+  claim if succeeds {
+    python_rotated(season, result.menus) and python_priced(season, result)
+  }
+
+  claim if fails { python_failed(season) }
+
   menus = ask(() => Kitchen.rotate(season))
   if menus.size != season.weeks.size
       or menus.any(menu => menu.any(recipe => recipe >= season.recipes.size)) {

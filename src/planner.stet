@@ -1,6 +1,8 @@
 // Decides which menus to serve.
 import ./exchange
-import ./legacy { Priced, is_waste_of }
+import ./legacy {
+  Kitchen, KitchenError, Priced, is_waste_of, python_failed, python_priced, python_rotated,
+}
 import ./mend
 import ./obstacles { Obstacle }
 import ./rules { Breach, keeps_rules }
@@ -77,8 +79,24 @@ fn plan_against(season: Season, rotation: Priced, effort: Size) -> Plan {
   Plan { season, chosen, rotation }
 }
 
-pub fn plan(season: Season, effort: Size) -> Plan {
-  claim if succeeds { identical(result.season, season) }
+pub fn plan(season: Season, effort: Size) -> Plan fails NoPlan | KitchenError {
+  // The plan is for this season, and is compared with the one rotation that Python gave for it.
+  claim Kitchen.rotate.calls.size <= 1
+  claim if succeeds {
+    identical(result.season, season)
+      and python_rotated(season, result.rotation.menus)
+      and python_priced(season, result.rotation)
+      and python_priced(season, result.chosen)
+  }
+
+  // There's a plan unless that rotation breaks a rule, or Python fails.
+  claim if fails NoPlan(_) {
+    any Kitchen.rotate(asked) returned menus {
+      identical(asked, season) and not keeps_rules(season, menus)
+    }
+  }
+
+  claim if fails KitchenError(_) { python_failed(season) }
 
   plan_against(season, legacy.old_rotation(season), effort)
 }
