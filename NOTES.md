@@ -16,6 +16,7 @@
 3. No recipe returns sooner than allowed.
 4. An announced week never changes.
 5. If the old rotation keeps rules 1 to 4, we get menus, and their waste costs no more than its does.
+   Only a failure of the Python module, which has to price them, can prevent that.
 6. Saving waste never costs variety. If the old rotation keeps every rule, cuisine included, each
    recipe is served exactly as often as in it.
 
@@ -33,5 +34,7 @@
 - An announced week is printed in its announced order, and any other in the order of the recipes.
 - The search replaces few servings, and not always the fewest. It picks their replacements for the
   rules alone, and not for popularity or waste.
+- If a bug makes a search crash or break a rule while valid menus are in hand, those menus are kept,
+  with a warning on standard error, and the exit code is still 0.
 - The same file and effort give the same menus. Any edit to the file may change every open week, so
   list a week as announced once customers have seen it.

@@ -47,6 +47,9 @@ fn filled(season: Season, rotation: [Menu]) -> List<Menu> {
 }
 
 fn run_round(round: Round, take board: Board, effort: Size, edit best: Attempt) {
+  proved require best.menus.size == board.menus.size
+  claim best.menus.size == (old best).menus.size
+
   steps = effort * board.open_slots()
   var cooling = Cooling(round.heat, round.heat / 8.0, steps)
   var rng = random.new(1), move = List<Substitution>()
@@ -67,6 +70,8 @@ fn run_round(round: Round, take board: Board, effort: Size, edit best: Attempt) 
 }
 
 fn search(season: Season, start: [Menu], rotation: [Menu], effort: Size) -> Attempt {
+  claim result.menus.size == start.size
+
   var board = Board(season, start)
   board.compare_with(rotation)
   var best = Attempt { menus: start, rank: rank(board) }
@@ -88,6 +93,8 @@ fn opening_weeks(season: Season) -> Int {
 // Returns the best menus that it finds, which may still break a rule. The season must have no
 // obstacle. Each round tries `effort` moves for each place on an open menu.
 pub fn mend(season: Season, rotation: [Menu], effort: Size) -> List<Menu> {
+  claim result.size == season.weeks.size
+
   start = filled(season, rotation)
   whole = search(season, start, start, effort)
   opening = opening_weeks(season)

@@ -1,11 +1,13 @@
 // Decides which menus to serve.
-import ./exchange
+must only panic explicitly
+
 import ./legacy {
   Kitchen, KitchenError, Priced, is_waste_of, python_failed, python_priced, python_rotated,
 }
 import ./mend
 import ./obstacles { Obstacle }
 import ./rules { Breach, keeps_rules }
+import ./searches
 import ./season { Menu, Season }
 
 // Only a Plan is printed, so these claims cover all the menus that anyone sees.
@@ -36,16 +38,17 @@ pub const usual_effort: Size = 20_000
 
 // Exchanges recipes in menus that keep the rules, and has Python price the result.
 fn rearranged(season: Season, start: [Menu], effort: Size) -> Priced {
+  proved require keeps_rules(season, start)
   claim if succeeds { keeps_rules(season, result.menus) }
 
-  menus = exchange.reduce_waste(season, legacy.forecast(season), start, effort)
-  if rules.first_breach(season, menus) is not none { panic("exchanges keep the rules") }
-  legacy.price(season, menus)
+  legacy.price(season, searches.exchanged(season, legacy.forecast(season), start, effort))
 }
 
 // The searches go by an estimate, so it's Python's prices that are compared here.
 fn improve_valid(season: Season, rotation: Priced, effort: Size) -> Priced {
-  uncrowded = mend.mend(season, rotation.menus, effort)
+  proved require keeps_rules(season, rotation.menus)
+
+  uncrowded = searches.uncrowded(season, rotation.menus, effort)
   if uncrowded != rotation.menus {
     varied = rearranged(season, uncrowded, effort)
     if varied.cost() <= rotation.cost() { return varied }
@@ -70,7 +73,7 @@ fn plan_against(season: Season, rotation: Priced, effort: Size) -> Plan {
 
   claim if keeps_rules(season, rotation.menus) { never fails NoPlan }
 
-  chosen = if rules.first_breach(season, rotation.menus) is none {
+  chosen = if rules.are_valid(season, rotation.menus) {
     improve_valid(season, rotation, effort)
   } else {
     replace_invalid(season, rotation, effort)

@@ -1,4 +1,6 @@
 import random
+import sim
+import system { FakeLog }
 import ./legacy { Kitchen, Waste }
 import ./samples {
   Shape, beef, crowding, korma, pesto, random_diet, random_season, servings, small, stroganoff,
@@ -15,6 +17,15 @@ test "if Python prices the search's menus no lower, the old rotation stays" {
   Kitchen.waste.answer_next(costing(each(5, 6)))
   result = plan(small(), 100)
   expect result.chosen == result.rotation
+}
+
+test "if the searches panic, a valid old rotation is still served" with Log = FakeLog.new() {
+  // No file gives a season like this. The searches index by cuisine, and nothing else here does.
+  season = Season { ..small(), cuisines: [] }
+  sim.allow_panics(2)
+  result = plan(season, 100)
+  expect result.chosen == result.rotation
+  expect Log.line.calls.size == 2
 }
 
 // In this season, the old rotation serves both basil dishes together, and wastes little.

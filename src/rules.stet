@@ -117,6 +117,13 @@ pub fn first_breach(season: Season, menus: [Menu]) -> Breach? {
   none
 }
 
+pub fn are_valid(season: Season, menus: [Menu]) -> Bool {
+  claim result == keeps_rules(season, menus)
+  claim never panics
+
+  menus.size == season.weeks.size and first_breach(season, menus) is none
+}
+
 pub fn Breach.describe(self, season: Season) -> Text {
   what = match @fault {
     :wrong_size(recipes) =>

@@ -1,0 +1,23 @@
+import system { FakeLog }
+import ./samples { beef, korma, pesto, small, stroganoff }
+
+with Log = FakeLog.new()
+
+const rotation: List<Menu> = [[pesto, korma], [stroganoff, beef]]
+
+test "menus that keep the rules are used, with no warning" {
+  found: List<Menu> = [[pesto, beef], [stroganoff, korma]]
+  expect checked(small(), rotation, found) == found
+  expect Log.line never called
+}
+
+test "menus that break a rule, or have the wrong number of weeks, give way to the start" {
+  wrong: List<List<Menu>> = [
+    [[pesto, stroganoff], [korma, beef]],
+    [[pesto, korma], [stroganoff, 9]],
+    [[pesto, korma]],
+    [[pesto, korma], [stroganoff, beef], [pesto, korma]],
+  ]
+  expect checked(small(), rotation, wrong[each(0..4)]) == rotation
+  expect Log.line.calls.size == 1
+}
