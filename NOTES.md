@@ -18,7 +18,8 @@
 5. If the old rotation keeps rules 1 to 4, we get menus, and their waste costs no more than its does.
    Only a failure of the Python module, which has to price them, can prevent that.
 6. Saving waste never costs variety. If the old rotation keeps every rule, cuisine included, each
-   recipe is served exactly as often as in it.
+   recipe is served exactly as often as in it, and the cuisines stay within their limit. That holds
+   for the open weeks even if an announced week is over the limit.
 
 ## Other rules
 - The wait before a return applies on both sides of an announced week.

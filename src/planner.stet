@@ -9,6 +9,7 @@ import ./obstacles { Obstacle }
 import ./rules { Breach, keeps_rules }
 import ./searches
 import ./season { Menu, Season }
+import ./variety { keeps_cuisine_limit, keeps_variety, serves_as_often }
 
 // Only a Plan is printed, so these claims cover all the menus that anyone sees.
 pub type Plan {
@@ -20,6 +21,10 @@ pub type Plan {
   claim is_waste_of(@season, @chosen.waste) and is_waste_of(@season, @rotation.waste)
   claim if keeps_rules(@season, @rotation.menus) {
     @chosen.waste.sum(each => each.cost) <= @rotation.waste.sum(each => each.cost)
+  }
+  claim if keeps_rules(@season, @rotation.menus) and keeps_cuisine_limit(@season, @rotation.menus) {
+    serves_as_often(@season, @rotation.menus, @chosen.menus)
+      and keeps_cuisine_limit(@season, @chosen.menus)
   }
 
 pub type NoPlan = impossible(Obstacle) | not_found(Breach)
@@ -39,7 +44,9 @@ pub const usual_effort: Size = 20_000
 // Exchanges recipes in menus that keep the rules, and has Python price the result.
 fn rearranged(season: Season, start: [Menu], effort: Size) -> Priced {
   proved require keeps_rules(season, start)
-  claim if succeeds { keeps_rules(season, result.menus) }
+  claim if succeeds {
+    keeps_rules(season, result.menus) and keeps_variety(season, start, result.menus)
+  }
 
   legacy.price(season, searches.exchanged(season, legacy.forecast(season), start, effort))
 }

@@ -20,8 +20,10 @@ test "if Python prices the search's menus no lower, the old rotation stays" {
 }
 
 test "if the searches panic, a valid old rotation is still served" with Log = FakeLog.new() {
-  // No file gives a season like this. The searches index by cuisine, and nothing else here does.
-  season = Season { ..small(), cuisines: [] }
+  // A crowded rotation sets off both searches, and they panic at a cuisine that isn't listed, which
+  // no file can give them.
+  var season = Season { ..small(), max_per_cuisine: 1, cuisines: [] }
+  season.recipes[korma].cuisine = season.recipes[pesto].cuisine
   sim.allow_panics(2)
   result = plan(season, 100)
   expect result.chosen == result.rotation

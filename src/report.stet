@@ -5,6 +5,7 @@ import ./legacy { Waste }
 import ./planner { Plan }
 import ./rules
 import ./season { Ingredient, Menu, Money, Season }
+import ./variety { servings }
 
 pub fn render(plan: Plan) -> Text {
   var text = "{menus(plan)}\n{comparison(plan)}"
@@ -99,10 +100,6 @@ fn comparison(plan: Plan) -> Text {
 fn rotation_notes(plan: Plan) -> List<Text> {
   breach = rules.first_breach(plan.season, plan.rotation.menus) else return []
   ["The old rotation breaks a rule: {breach.describe(plan.season)}."]
-}
-
-fn servings(season_menus: [Menu], recipe: Size) -> Size {
-  season_menus.count(menu => menu.has(recipe))
 }
 
 fn serving_notes(plan: Plan) -> List<Text> {

@@ -8,6 +8,7 @@ import ./legacy { Forecast }
 import ./mend
 import ./rules { keeps_rules }
 import ./season { Menu, Season }
+import ./variety { keeps_cuisine_limit, keeps_variety }
 
 // Returns none if the search panics.
 fn contained(search: concurrent fn() -> List<Menu>) -> List<Menu>? {
@@ -23,18 +24,37 @@ fn checked(season: Season, start: [Menu], found: List<Menu>?) -> List<Menu> {
   start
 }
 
+// An exchange has to keep variety too.
+fn checked_exchange(season: Season, start: [Menu], found: List<Menu>?) -> List<Menu> {
+  claim never panics
+  claim result
+    == if found is some(menus)
+        and keeps_rules(season, menus)
+        and keeps_variety(season, start, menus) {
+          menus
+        } else {
+          start
+        }
+
+  is_varied = found is some(menus) and variety.is_kept(season, start, menus)
+  checked(season, start, if is_varied { found } else { none })
+}
+
 // Exchanges recipes to lower the waste.
 pub fn exchanged(season: Season, forecast: Forecast, start: [Menu], effort: Size) -> List<Menu> {
   proved require keeps_rules(season, start)
-  claim keeps_rules(season, result)
+  claim keeps_rules(season, result) and keeps_variety(season, start, result)
 
-  checked(season, start, contained(() => exchange.reduce_waste(season, forecast, start, effort)))
+  found = contained(() => exchange.reduce_waste(season, forecast, start, effort))
+  checked_exchange(season, start, found)
 }
 
 // Spreads out the cuisines that are over their limit.
 pub fn uncrowded(season: Season, start: [Menu], effort: Size) -> List<Menu> {
   proved require keeps_rules(season, start)
   claim keeps_rules(season, result)
+  claim if keeps_cuisine_limit(season, start) { result == start }
 
+  if not variety.has_crowded_week(season, start) { return start }
   checked(season, start, contained(() => mend.mend(season, start, effort)))
 }

@@ -21,3 +21,11 @@ test "menus that break a rule, or have the wrong number of weeks, give way to th
   expect checked(small(), rotation, wrong[each(0..4)]) == rotation
   expect Log.line.calls.size == 1
 }
+
+test "an exchange that keeps the rules and drops a recipe gives way to the start" {
+  season = Season { ..small(), repeat_after_weeks: 1 }
+  found: List<Menu> = [[pesto, beef], [pesto, beef]]
+  expect rules.are_valid(season, found)
+  expect checked_exchange(season, rotation, found) == rotation
+  expect Log.line.calls.size == 1
+}

@@ -1,0 +1,72 @@
+// The promise that saving waste never costs variety, and the check that decides whether it does.
+import ./season { Menu, Season }
+
+// The promise.
+
+spec fn weeks_with(menus: [Menu], recipe: Size) -> Int { menus.count(menu => menu.has(recipe)) }
+
+pub spec fn serves_as_often(season: Season, a: [Menu], b: [Menu]) -> Bool {
+  every recipe, _ in season.recipes { weeks_with(a, recipe) == weeks_with(b, recipe) }
+}
+
+spec fn is_crowded(season: Season, menu: [Size]) -> Bool {
+  any recipe in menu {
+    menu.count(other => season.recipes.get(other)?.cuisine == season.recipes.get(recipe)?.cuisine)
+      > season.max_per_cuisine
+  }
+}
+
+// Announced weeks can't change, so they may be over the limit.
+pub spec fn keeps_cuisine_limit(season: Season, menus: [Menu]) -> Bool {
+  every week, menu in menus {
+    season.weeks.get(week)?.announced is not none or not is_crowded(season, menu)
+  }
+}
+
+pub spec fn keeps_variety(season: Season, before: [Menu], after: [Menu]) -> Bool {
+  serves_as_often(season, before, after)
+    and if keeps_cuisine_limit(season, before) { keeps_cuisine_limit(season, after) }
+}
+
+// The check.
+
+pub fn servings(menus: [Menu], recipe: Size) -> Size {
+  claim result == weeks_with(menus, recipe)
+
+  menus.count(menu => menu.has(recipe))
+}
+
+pub fn has_crowded_week(season: Season, menus: [Menu]) -> Bool {
+  claim result == not keeps_cuisine_limit(season, menus)
+
+  for week, menu in menus {
+    if season.weeks.get(week)?.announced is not none { continue }
+    for recipe in menu {
+      cuisine = season.recipes.get(recipe)?.cuisine
+      alike = menu.count(other => season.recipes.get(other)?.cuisine == cuisine)
+      if alike > season.max_per_cuisine { return true }
+    }
+  }
+
+  false
+}
+
+pub fn is_kept(season: Season, before: [Menu], after: [Menu]) -> Bool {
+  claim result == keeps_variety(season, before, after)
+
+  for recipe in 0..season.recipes.size {
+    if servings(before, recipe) != servings(after, recipe) { return false }
+  }
+
+  has_crowded_week(season, before) or not has_crowded_week(season, after)
+}
+
+// What it means for a customer.
+
+// No dish that someone could have ordered drops out of the season.
+pub proof fn no_dish_is_dropped(season: Season, before: [Menu], after: [Menu], recipe: Size) {
+  require keeps_variety(season, before, after), recipe < season.recipes.size
+  require any menu in before { menu.has(recipe) }
+
+  claim any menu in after { menu.has(recipe) }
+}

@@ -1,0 +1,32 @@
+import ./samples { beef, korma, pesto, small, stroganoff }
+
+const rotation: List<Menu> = [[pesto, korma], [stroganoff, beef]]
+const shared_basil: List<Menu> = [[pesto, beef], [stroganoff, korma]]
+
+// The two basil dishes have one cuisine, and a week may have only one of them.
+fn limited() -> Season {
+  var season = Season { ..small(), max_per_cuisine: 1 }
+  season.recipes[beef].cuisine = season.recipes[pesto].cuisine
+  season
+}
+
+expect is_kept(small(), rotation, shared_basil)
+expect not is_kept(small(), rotation, [[pesto, korma], [stroganoff, korma]])
+
+test "serving the same recipes isn't enough, if one takes another's turn" {
+  before = rotation + [[pesto, korma]]
+  expect not is_kept(small(), before, rotation + [[pesto, beef]])
+}
+
+test "a cuisine may go over its limit only if one was over it before" {
+  expect not is_kept(limited(), rotation, shared_basil)
+  expect is_kept(limited(), shared_basil, shared_basil)
+  expect is_kept(limited(), shared_basil, rotation)
+}
+
+test "an announced week doesn't count as crowded" {
+  var season = limited()
+  expect has_crowded_week(season, shared_basil)
+  season.weeks[0].announced = [pesto, beef]
+  expect not has_crowded_week(season, shared_basil)
+}
