@@ -28,7 +28,33 @@ table Failure | exit_code: u8 {
 
 data Stop { failure: Failure, message: Text }
 
+// Only the report of a plan is printed, or the help.
+claim never uses Stdout except [io.write_stdout, cli.read, cli.report]
+
+claim before io.write_stdout(output) {
+  any report.render(_) returned text { output == text.bytes }
+}
+
 fn run(options: Options) {
+  // The plan that's printed is for the season in the file.
+  claim before season_file.parse(source) {
+    any io.read(path) returned contents { path == options.season.path() and contents == source }
+  }
+
+  claim before planner.plan(season, _) {
+    any season_file.parse(_) returned parsed { identical(parsed, season) }
+  }
+
+  claim before report.render(plan) {
+    any planner.plan(_, _) returned planned { identical(planned, plan) }
+  }
+
+  // A season that's read is planned, a plan is printed, and only the planner refuses for the rules.
+  claim after season_file.parse(_) returned _ { planner.plan called }
+  claim after planner.plan(_, _) returned _ { io.write_stdout called }
+  claim succeeds == (io.write_stdout returned _)
+  claim (fails Stop { failure: :no_plan, .. }) == (planner.plan failed planner.NoPlan(_))
+
   source = io.read(options.season.path()) catch e {
     fail Stop { failure: :bad_input, message: "{e}" }
   }

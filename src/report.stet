@@ -23,6 +23,16 @@ fn recipe_row(season: Season, position: Size) -> List<Text> {
   row
 }
 
+// A week's recipes, in the order in which they're printed.
+fn listed(plan: Plan, week: Size) -> Menu {
+  require week < plan.season.weeks.size
+  claim is_permutation(result, plan.chosen.menus[week])
+  claim if plan.season.weeks[week].announced is some(announced) { result == announced }
+
+  menu = plan.chosen.menus[week]
+  if plan.season.weeks[week].announced is none { menu.sorted() } else { menu }
+}
+
 fn menus(plan: Plan) -> Text {
   // All the recipes are laid out at once, so that the columns line up from week to week.
   rows = List.filled_by(plan.season.recipes.size, position => recipe_row(plan.season, position))
@@ -32,10 +42,9 @@ fn menus(plan: Plan) -> Text {
   var blocks = List<Text>()
   for number, week in plan.season.weeks {
     var block = printf.replace_control_chars(week.name)
-    var menu = copy plan.chosen.menus[number]
-    if week.announced is none { menu.sort() } else { block.add(" (announced)") }
+    if week.announced is not none { block.add(" (announced)") }
     block.add("\n")
-    for recipe in menu { block.add("{recipe_lines[recipe]}\n") }
+    for recipe in listed(plan, number) { block.add("{recipe_lines[recipe]}\n") }
     blocks.push(block)
   }
 
