@@ -38,10 +38,17 @@ data WeekEntry { name: Name, demand_percent: Percent = 100, announced: List<Text
 
 pub data InvalidSeason { message: Text }
 
+spec fn match_as_names(a: Str, b: Str) -> Bool { unicode.name_key(a) == unicode.name_key(b) }
+
 // Finds the entries of one of the file's lists by name.
-type Directory { kind: Text, positions: Map<Text, Size> }
+type Directory { kind: Text, names: List<Text>, positions: Map<Text, Size> }
+  claim every key, position in @positions {
+    position < @names.size and unicode.name_key(@names[position]) == key
+  }
 
 fn Directory.new(kind: Str, names: [Text]) -> Directory {
+  claim if succeeds { result.names == names }
+
   var positions = Map<Text, Size>()
   for position, name in names {
     key = unicode.name_key(name)
@@ -52,10 +59,14 @@ fn Directory.new(kind: Str, names: [Text]) -> Directory {
     positions[key] = position
   }
 
-  Directory { kind, positions }
+  Directory { kind, names, positions }
 }
 
 fn Directory.find(self, name: Str, named_by: Str) -> Size {
+  claim if succeeds {
+    result < @names.size and match_as_names(@names[result], name)
+  }
+
   @positions.get(unicode.name_key(name))
     else fail InvalidSeason { message: "\"{named_by}\" has an unknown {@kind}, \"{name}\"" }
 }
@@ -99,7 +110,19 @@ fn RecipeEntry.resolve(self, ingredients: Directory, edit cuisines: List<Text>) 
   }
 }
 
+// The week announces the recipes that the entry names, in the same order, or else both are open.
+spec fn announces_same(entry: WeekEntry, week: Week, recipe_names: [Text]) -> Bool {
+  names = entry.announced else return week.announced is none
+  week.announced is some(menu) and menu.size == names.size and every slot, recipe in menu {
+    recipe < recipe_names.size and match_as_names(recipe_names[recipe], names[slot])
+  }
+}
+
 fn WeekEntry.resolve(self, recipes: Directory) -> Week {
+  claim if succeeds {
+    result.name == @name and announces_same(self, result, recipes.names)
+  }
+
   var week = Week { name: @name, demand_percent: @demand_percent, announced: none }
   if @announced is some(names) {
     week.announced = names.map(name => recipes.find(name, @name))
@@ -108,23 +131,65 @@ fn WeekEntry.resolve(self, recipes: Directory) -> Week {
   week
 }
 
+spec fn are_recipes_for(file: SeasonFile, diet: Str, recipes: Set<Size>) -> Bool {
+  every position, recipe in file.recipes {
+    recipes.has(position) == any name in recipe.diets { match_as_names(name, diet) }
+  }
+}
+
+fn SeasonFile.recipes_for(self, diet: Str) -> Set<Size> {
+  claim are_recipes_for(self, diet, result)
+
+  var recipes = Set<Size>()
+  for position, recipe in @recipes {
+    if recipe.diets.any(name => is_same_name(name, diet)) { recipes.add(position) }
+  }
+
+  recipes
+}
+
+spec fn has_same_diets(file: SeasonFile, diets: [Diet]) -> Bool {
+  (every name, _ in file.diet_minimums {
+    any diet in diets { diet.name == name }
+  })
+    and every diet in diets {
+      file.diet_minimums.get(diet.name) == diet.minimum
+        and are_recipes_for(file, diet.name, diet.recipes)
+    }
+}
+
 fn SeasonFile.diets(self) -> List<Diet> {
+  claim if succeeds { has_same_diets(self, result) }
+
   _ = Directory("diet", @diet_minimums.keys())
   var diets = List<Diet>()
   for name, minimum in @diet_minimums {
-    var recipes = Set<Size>()
-    for position, recipe in @recipes {
-      if recipe.diets.any(diet => is_same_name(diet, name)) { recipes.add(position) }
-    }
-
-    diets.push(Diet { name, minimum, recipes })
+    diets.push(Diet { name, minimum, recipes: @recipes_for(name) })
   }
 
   diets
 }
 
-pub fn parse(source: [u8]) -> Season {
-  file = json.decode_strict<SeasonFile>(source) catch e { fail InvalidSeason { message: "{e}" } }
+// The season has all that the file says about the four rules of rules.stet, and nothing more.
+spec fn has_same_rules(file: SeasonFile, season: Season) -> Bool {
+  season.recipes_per_week == file.recipes_per_week
+    and season.repeat_after_weeks == file.repeat_after_weeks
+    and has_same_diets(file, season.diets)
+    and season.recipes.size == file.recipes.size
+    and season.weeks.size == file.weeks.size
+    and (every position, recipe in season.recipes {
+      recipe.name == file.recipes[position].name
+        and recipe.weeks_since_served == file.recipes[position].weeks_since_served
+    })
+    and every position, week in season.weeks {
+      week.name == file.weeks[position].name
+        and announces_same(file.weeks[position], week, file.recipes.map(entry => entry.name))
+    }
+}
+
+fn resolve(file: SeasonFile) -> Season {
+  claim if succeeds { has_same_rules(file, result) }
+
   if file.weeks.is_empty() { fail InvalidSeason { message: "the season has no weeks" } }
 
   ingredient_names = Directory("ingredient", file.ingredients.map(entry => entry.name))
@@ -144,4 +209,15 @@ pub fn parse(source: [u8]) -> Season {
     recipes,
     weeks: file.weeks.map(entry => entry.resolve(recipe_names)),
   }
+}
+
+pub fn parse(source: [u8]) -> Season {
+  claim if succeeds {
+    any json.decode_strict<SeasonFile>(text) returned file {
+      text == source and has_same_rules(file, result)
+    }
+  }
+
+  file = json.decode_strict<SeasonFile>(source) catch e { fail InvalidSeason { message: "{e}" } }
+  resolve(file)
 }
