@@ -1,5 +1,6 @@
 // These tests call the real Python, unless they set its answer.
 import ./samples { beef, korma, pesto, small, stroganoff }
+import ./season { Recipe }
 
 test "leftovers of whole cases are wasted each week, unless they keep" {
   priced = price(small(), [[pesto, korma], [stroganoff, beef]])
@@ -43,6 +44,30 @@ test "the rotation saves a recipe for the week that announced it" {
   var season = small()
   season.weeks[1].announced = [beef, pesto]
   expect old_rotation(season).menus == [[korma, stroganoff], [beef, pesto]]
+}
+
+test "over a longer season, the rotation goes by popularity times the weeks waited" {
+  var season = small()
+  salad: Size = 4
+  season.recipes.push(Recipe { ..season.recipes[beef], name: "Salad", expected_orders: 20 })
+  season.recipes[beef].weeks_since_served = 5
+  season.weeks = List.filled(7, season.weeks[0])
+  season.weeks[4].announced = [salad, korma]
+  expect old_rotation(season).menus == [
+    [beef, pesto],        // 30 x 5 and 60 x 2, ahead of korma's 50 x 2
+    [korma, stroganoff],  // 50 x 3 and 40 x 3
+    [pesto, salad],       // 60 x 2 and 20 x 4, ahead of beef's 30 x 2
+    [beef, stroganoff],   // 30 x 3 and 40 x 2, since korma is saved for next week
+    [salad, korma],
+    [pesto, stroganoff],  // 60 x 3 and 40 x 2
+    [korma, beef],        // 50 x 2 and 30 x 3
+  ]
+}
+
+test "the rotation gives a tie to the earlier recipe, and repeats one early only if it must" {
+  var season = Season { ..small(), recipes_per_week: 3 }
+  for edit recipe in season.recipes { recipe.expected_orders = 10 }
+  expect old_rotation(season).menus == [[pesto, korma, stroganoff], [beef, pesto, korma]]
 }
 
 test "a rotation that doesn't fit the season is refused" {
