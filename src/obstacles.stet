@@ -1,6 +1,6 @@
 // Reasons why no menus could keep a season's rules, which can be seen without a search.
-import ./rules { Breach }
-import ./season { Menu, Season }
+import ./rules { Breach, keeps_rules }
+import ./season { Diet, Menu, Season }
 
 pub type Obstacle =
   | too_few_recipes(needed: i128)
@@ -44,4 +44,51 @@ pub fn Obstacle.describe(self, season: Season) -> Text {
     }
     :announced(breach) => "an announced week breaks a rule: {breach.describe(season)}"
   }
+}
+
+// An obstacle is real: if any menus keep the rules, none is found.
+pub proof fn is_never_mistaken(season: Season, menus: [Menu]) {
+  require keeps_rules(season, menus)
+  require not season.weeks.is_empty()  // A file with no weeks is refused as it's read.
+  claim find(season) is none
+
+  run = min(season.repeat_after_weeks, season.weeks.size)
+  prove run * season.recipes_per_week <= season.recipes.size by {
+    opening_has_no_repeat(season, menus, run)
+    pigeonhole_in_range(served(menus, run), recipe => recipe, 0, season.recipes.size)
+  }
+
+  prove every diet in season.diets { run * diet.minimum <= diet.recipes.size } by {
+    opening_has_no_repeat(season, menus, run)
+    opening_meets_diet(season, menus, run, diet)
+    pigeonhole(
+      served(menus, run).filter(recipe => diet.recipes.has(recipe)),
+      recipe => recipe,
+      diet.recipes.keys(),
+    )
+  }
+}
+
+// The servings of the first weeks.
+spec fn served(menus: [Menu], weeks: Int) -> [Size] {
+  if weeks <= 0 or weeks > menus.size { [] } else { served(menus, weeks - 1) + menus[weeks - 1] }
+}
+
+proof fn opening_has_no_repeat(season: Season, menus: [Menu], weeks: Int) {
+  require keeps_rules(season, menus), 0 <= weeks <= min(season.repeat_after_weeks, menus.size)
+  claim served(menus, weeks).size == weeks * season.recipes_per_week
+  claim every recipe in served(menus, weeks) {
+    recipe < season.recipes.size and any week in 0..weeks { menus[week].has(recipe) }
+  }
+
+  claim served(menus, weeks).all_distinct(recipe => recipe)
+
+  if weeks > 0 { opening_has_no_repeat(season, menus, weeks - 1) }
+}
+
+proof fn opening_meets_diet(season: Season, menus: [Menu], weeks: Int, diet: Diet) {
+  require keeps_rules(season, menus), 0 <= weeks <= menus.size, season.diets.has(diet)
+  claim served(menus, weeks).count(recipe => diet.recipes.has(recipe)) >= weeks * diet.minimum
+
+  if weeks > 0 { opening_meets_diet(season, menus, weeks - 1, diet) }
 }
