@@ -75,11 +75,8 @@ fn diets_of(season: Season, recipe: Size) -> List<Size> {
 fn Board.clashes_with(self, week: Size, recipe: Size) -> Int {
   wait = @season.repeat_after_weeks
   reach = min(wait - 1, @menus.size)
-  var clashes = 0
-  for other in max(week - reach, 0)..min(week + reach + 1, @menus.size) {
-    if other != week and @is_served[recipe][other] { clashes += 1 }
-  }
-
+  nearby = @is_served[recipe][max(week - reach, 0)..min(week + reach + 1, @menus.size)]
+  var clashes = nearby.count(is_served => is_served) - if @is_served[recipe][week] { 1 } else { 0 }
   if @season.recipes[recipe].weeks_since_served is some(since) and since < wait - week {
     clashes += 1
   }
