@@ -9,7 +9,7 @@ import ./obstacles { Obstacle }
 import ./rules { Breach, keeps_rules }
 import ./searches
 import ./season { Menu, Season }
-import ./variety { keeps_cuisine_limit, keeps_variety, serves_as_often }
+import ./variety { keeps_cuisine_limit, serves_as_often }
 
 // Only a Plan is printed, so these claims cover all the menus that anyone sees.
 pub type Plan {
@@ -44,9 +44,7 @@ pub const usual_effort: Size = 20_000
 // Exchanges recipes in menus that keep the rules, and has Python price the result.
 fn rearranged(season: Season, start: [Menu], effort: Size) -> Priced {
   proved require keeps_rules(season, start)
-  claim if succeeds {
-    keeps_rules(season, result.menus) and keeps_variety(season, start, result.menus)
-  }
+  claim if succeeds { searches.is_fair(season, start, result.menus) }
 
   legacy.price(season, searches.exchanged(season, legacy.forecast(season), start, effort))
 }
@@ -107,6 +105,9 @@ pub fn plan(season: Season, effort: Size) -> Plan fails NoPlan | KitchenError {
   }
 
   claim if fails KitchenError(_) { python_failed(season) }
+
+  // With `obstacles.is_never_mistaken`, a season that's called impossible has no menus.
+  claim if fails NoPlan.impossible(_) { obstacles.find(season) is not none }
 
   plan_against(season, legacy.old_rotation(season), effort)
 }

@@ -25,16 +25,13 @@ fn checked(season: Season, start: [Menu], found: List<Menu>?) -> List<Menu> {
 }
 
 // An exchange has to keep variety too.
+pub spec fn is_fair(season: Season, start: [Menu], menus: [Menu]) -> Bool {
+  keeps_rules(season, menus) and keeps_variety(season, start, menus)
+}
+
 fn checked_exchange(season: Season, start: [Menu], found: List<Menu>?) -> List<Menu> {
   claim never panics
-  claim result
-    == if found is some(menus)
-        and keeps_rules(season, menus)
-        and keeps_variety(season, start, menus) {
-          menus
-        } else {
-          start
-        }
+  claim result == if found is some(menus) and is_fair(season, start, menus) { menus } else { start }
 
   is_varied = found is some(menus) and variety.is_kept(season, start, menus)
   checked(season, start, if is_varied { found } else { none })
@@ -43,7 +40,7 @@ fn checked_exchange(season: Season, start: [Menu], found: List<Menu>?) -> List<M
 // Exchanges recipes to lower the waste.
 pub fn exchanged(season: Season, forecast: Forecast, start: [Menu], effort: Size) -> List<Menu> {
   proved require keeps_rules(season, start)
-  claim keeps_rules(season, result) and keeps_variety(season, start, result)
+  claim is_fair(season, start, result)
 
   found = contained(() => exchange.reduce_waste(season, forecast, start, effort))
   checked_exchange(season, start, found)
