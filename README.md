@@ -60,19 +60,41 @@ sandbox, with no access to your files or the network. The search steers by its o
 (src/estimate.stet), and a test fails if that ever differs from Python's figure.
 
 ## What's proved
-These hold for every plan, whatever Python and the search return.
+These hold whatever Python and the searches return. An old rotation is *valid* if it keeps the rules
+in the first point.
 - Every week has exactly the required number of recipes, all different, and meets each dietary
-  minimum. No recipe returns sooner than allowed, and announced weeks are unchanged. These rules are
-  checked on every run. What's proved is that the check accepts exactly the menus that keep them, and
-  that no plan can skip it.
-- If the old rotation keeps those rules, the plan's total cost of waste is no higher, by Python's
-  figures, and the season is never refused for its rules.
+  minimum. No recipe returns sooner than allowed, and announced weeks are unchanged.
+- If the old rotation is valid, the plan's total cost of waste is no higher.
+- If the old rotation is valid and its open weeks are within the cuisine limit, the plan's are too,
+  and each recipe is served in exactly as many weeks as before.
+- The old rotation is the one that Python gave for this season, and both sets of figures are the ones
+  that Python gave for those menus.
+- If the old rotation is valid, the season is never refused, unless a call to Python fails or its
+  answer doesn't fit the season. A search's result that breaks a rule gives way to the valid menus
+  that it started from, and that check can't panic.
+- A season that's refused for too few recipes, too high a minimum or an announced week has no menus
+  that keep the rules.
+- The waste table has a row for each perishable, with Python's figures for it, and each total cost
+  is the sum of its rows.
+- The week size, the wait, the diets, the announced weeks and `weeks_since_served` reach the planner
+  as they were decoded from the file. Apart from the help, only that plan's report is printed.
+
+The first three are **checked on every run**. What's proved is that the checks of the rules and of
+variety accept exactly the menus that keep them, and that no plan can skip those or the comparison of
+costs. Nothing is proved about how the searches work, or that they save anything.
 
 ## What's only tested
-- Reading the file, printing the plan, and all of the Python, including its figures. test/seasons.py
-  checks the printed menus and their waste with arithmetic of its own.
-- That each recipe is served as often as in an old rotation that keeps every rule, cuisine included,
-  and the limit on cuisines.
+- All of the Python, including its rotation and its figures. test/seasons.py works both out for
+  itself, and checks the printed menus, table and notes on whole years and on 200 small, odd seasons.
+  Its `old_rotation`, and the expected rotations in src/legacy.tests, describe the stand-in, so they
+  have to change with it.
+- That a panic in a search leaves the valid menus in hand, and that a call to Python counts as failed
+  only if it raises an exception, crashes or answers out of range. If the search that mends an
+  *invalid* rotation panicked, the command would stop, since it has no menus to fall back on.
+- Decoding the JSON, refusing a bad file, and reading the ingredients, orders, cuisines and their
+  limit.
+- Turning the plan into text, including the Saved column and the notes, and the exit codes.
+- That a rotation which crowds a cuisine is spread out where it can be.
 - That the search finds menus when the old rotation is invalid, and saves much. It's compared with
   trying everything on small seasons. On large ones it needn't find the least waste, and it can miss
   menus that exist if announced weeks are scattered through a season with hardly a recipe to spare.
