@@ -41,6 +41,14 @@ test "an announced week is marked" with scenarios {
     .contains("\n8 March (announced)\n  Basil beef           Thai\n  Pesto pasta          Italian")
 }
 
+test "an announced week keeps its order, with no note, whatever Python's order" with scenarios {
+  season = small.replace(`"8 March"`, `"8 March", "announced": ["Basil beef", "Pesto pasta"]`)
+  Kitchen.rotate.answer_next([[1, 2], [0, 3]])
+  output = run_on(season).stdout
+  expect output.contains("(announced)\n  Basil beef           Thai\n  Pesto pasta ")
+  expect not output.contains("Note: ")
+}
+
 test "a name can't add lines or escapes to the report" with scenarios {
   season = small.replace("1 March", `1\nMarch`).replace("Pesto pasta", `Pesto\n\u001bpasta`)
   expect run_on(season).stdout.starts_with("1\u{fffd}March\n  Pesto\u{fffd}\u{fffd}pasta ")

@@ -5,7 +5,7 @@ import ./legacy { Kitchen, Waste }
 import ./samples {
   Shape, beef, crowding, korma, pesto, random_diet, random_season, servings, small, stroganoff,
 }
-import ./season { Diet, Money }
+import ./season { Diet, Money, Recipe, Week }
 
 fn costing(dollars: Int) -> List<Waste> {
   nothing = Waste { amount: 0, cost: 0 }
@@ -50,6 +50,20 @@ test "a cuisine's limit gives way if keeping it would waste more than a valid ro
   season.recipes[beef].cuisine = season.recipes[pesto].cuisine
   result = plan(season, 500)
   expect crowding(season, result.chosen.menus) == 1
+  expect result.chosen.cost() <= result.rotation.cost()
+}
+
+test "a rotation is still valid if it lists an announced week in another order" {
+  var season = Season { ..basil_first(), max_per_cuisine: 1 }
+  season.recipes[beef].cuisine = season.recipes[pesto].cuisine
+  for name in ["Salad", "Soup"] {
+    season.recipes.push(Recipe { ..season.recipes[korma], name, uses: [] })
+  }
+
+  season.diets[0].recipes.add(4)
+  season.weeks.push(Week { name: "15 March", demand_percent: 100, announced: [4, 5] })
+  Kitchen.rotate.answer_next([[pesto, beef], [korma, stroganoff], [5, 4]])
+  result = plan(season, 500)
   expect result.chosen.cost() <= result.rotation.cost()
 }
 
