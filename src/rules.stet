@@ -26,7 +26,7 @@ spec fn is_rested(season: Season, menus: [Menu], week: Int, recipe: Size) -> Boo
 }
 
 spec fn is_as_announced(season: Season, week: Int, menu: Menu) -> Bool {
-  if season.weeks.get(week)?.announced is some(announced) { menu == announced }
+  if season.weeks.get(week)?.announced is some(announced) { is_permutation(menu, announced) }
 }
 
 spec fn week_keeps_rules(season: Season, menus: [Menu], week: Int, menu: Menu) -> Bool {
