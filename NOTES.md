@@ -33,6 +33,7 @@
   no menus are printed. So the table's Total is always the sum of its rows.
 - Announced weeks count in both totals of waste.
 - An announced week is printed in its announced order, and any other in the order of the recipes.
+  The old rotation may list an announced week in any order, and still be valid.
 - The search replaces few servings, and not always the fewest. It picks their replacements for the
   rules alone, and not for popularity or waste.
 - If a bug makes a search crash or break a rule while valid menus are in hand, those menus are kept,

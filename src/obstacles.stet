@@ -67,6 +67,13 @@ pub proof fn is_never_mistaken(season: Season, menus: [Menu]) {
       diet.recipes.keys(),
     )
   }
+
+  announced: List<Menu> = season.weeks.map(week => week.announced else [])
+  prove every number, week in season.weeks {
+    if week.announced is not none { rules.week_fault(season, announced, number) is none }
+  } by {
+    rules.announced_week_has_no_fault(season, menus, announced, number)
+  }
 }
 
 // The servings of the first weeks.

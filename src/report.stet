@@ -29,8 +29,7 @@ fn listed(plan: Plan, week: Size) -> Menu {
   claim is_permutation(result, plan.chosen.menus[week])
   claim if plan.season.weeks[week].announced is some(announced) { result == announced }
 
-  menu = plan.chosen.menus[week]
-  if plan.season.weeks[week].announced is none { menu.sorted() } else { menu }
+  plan.season.weeks[week].announced else plan.chosen.menus[week].sorted()
 }
 
 fn menus(plan: Plan) -> Text {

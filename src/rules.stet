@@ -93,7 +93,7 @@ pub fn week_fault(season: Season, menus: [Menu], week: Size) -> Fault? {
   claim (result is none) == week_keeps_rules(season, menus, week, menus[week])
 
   menu = menus[week]
-  if season.weeks[week].announced is some(announced) and menu != announced {
+  if season.weeks[week].announced is some(announced) and menu.sorted() != announced.sorted() {
     return :not_as_announced
   }
 
@@ -159,4 +159,19 @@ pub proof fn nobody_goes_hungry(season: Season, menus: [Menu], diet: Diet, week:
   require season.diets.has(diet), diet.minimum > 0
 
   claim any recipe in menus[week] { diet.recipes.has(recipe) }
+}
+
+// If any menus keep the rules, so does each announced week, with the open weeks left empty.
+pub proof fn announced_week_has_no_fault(
+  season: Season,
+  menus: [Menu],
+  announced: [Menu],
+  week: Size,
+) {
+  require keeps_rules(season, menus), week < menus.size, season.weeks[week].announced is not none
+  require announced.size == menus.size
+  require every number, menu in announced { menu == (season.weeks[number].announced else []) }
+  claim week_keeps_rules(season, announced, week, announced[week])
+
+  prove is_permutation(menus[week], announced[week])
 }

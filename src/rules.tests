@@ -33,10 +33,11 @@ test "the wait carries over from last season" {
     == "1 March brings back Pesto pasta too soon"
 }
 
-test "an announced week keeps even its order" {
+test "an announced week keeps its recipes, in any order" {
   var season = small()
   season.weeks[0].announced = [pesto, korma]
   expect verdict(season, [[pesto, korma], [stroganoff, beef]]) == "valid"
-  expect verdict(season, [[korma, pesto], [stroganoff, beef]])
+  expect verdict(season, [[korma, pesto], [stroganoff, beef]]) == "valid"
+  expect verdict(season, [[pesto, beef], [stroganoff, korma]])
     == "1 March isn't as it was announced"
 }
