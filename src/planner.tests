@@ -3,7 +3,8 @@ import sim
 import system { FakeLog }
 import ./legacy { Kitchen, Waste }
 import ./samples {
-  Shape, beef, crowding, korma, pesto, random_diet, random_season, servings, small, stroganoff,
+  Shape, beef, crowding, cuisine_counts, korma, pesto, random_diet, random_season, servings, small,
+  stroganoff,
 }
 import ./season { Diet, Money, Recipe, Week }
 
@@ -51,6 +52,20 @@ test "a cuisine's limit gives way if keeping it would waste more than a valid ro
   result = plan(season, 500)
   expect crowding(season, result.chosen.menus) == 1
   expect result.chosen.cost() <= result.rotation.cost()
+}
+
+test "where a cuisine's limit can't be kept, saving waste doesn't fill a week with that cuisine" {
+  var season = Season { ..small(), recipes_per_week: 3, max_per_cuisine: 1, diets: [] }
+  italian = season.recipes[pesto].cuisine
+  season.recipes[beef].cuisine = italian
+  season.recipes.push(Recipe { ..season.recipes[pesto], name: "Carbonara", uses: [] })
+  season.recipes.push(Recipe { ..season.recipes[pesto], name: "Caprese", expected_orders: 4 })
+
+  // The three dishes with basil would use exactly one case, but they're all Italian.
+  result = plan(season, 500)
+  expect result.rotation.menus.map(menu => cuisine_counts(season, menu)[italian]) == [2, 2]
+  expect result.chosen.menus.map(menu => cuisine_counts(season, menu)[italian]) == [2, 2]
+  expect result.chosen.cost() < result.rotation.cost()
 }
 
 test "a rotation is still valid if it lists an announced week in another order" {
