@@ -1,6 +1,6 @@
 import ./legacy
 import ./rules
-import ./samples { Planted, Shape, crowding, planted, servings, small }
+import ./samples { Planted, Shape, crowding, most_alike, planted, servings, small }
 
 test "exchanges keep the rules and every serving, and never add waste or crowding" (seed: Int) {
   start = planted(seed, Shape { weeks: 6, per_week: 3, wait: 2, recipes: 9 })
@@ -10,6 +10,7 @@ test "exchanges keep the rules and every serving, and never add waste or crowdin
   expect rules.first_breach(season, menus) is none
   expect servings(menus) == servings(start.menus)
   expect crowding(season, menus) <= crowding(season, start.menus)
+  expect most_alike(season, menus) <= most_alike(season, start.menus)
   expect legacy.price(season, menus).cost() <= legacy.price(season, start.menus).cost()
 }
 

@@ -1,7 +1,8 @@
 import ./legacy
 import ./rules
 import ./samples {
-  Shape, beef, crowding, korma, pesto, planted, random_season, servings, small, stroganoff,
+  Shape, beef, crowding, korma, most_alike, pesto, planted, random_season, servings, small,
+  stroganoff,
 }
 import ./season { Diet }
 
@@ -55,4 +56,11 @@ test "the rules are kept even where a cuisine's limit can't be" {
   var season = planted(each(0..10), Shape { weeks: 8, per_week: 5, wait: 2, recipes: 11 }).season
   season.max_per_cuisine = 1
   expect rules.first_breach(season, mend(season, legacy.old_rotation(season).menus, 500)) is none
+}
+
+test "spreading out the cuisines makes no week more crowded than the worst one was" {
+  start = planted(each(0..40), Shape { weeks: 8, per_week: 5, wait: 2, recipes: 11 })
+  season = Season { ..start.season, max_per_cuisine: 1 }
+  menus = mend(season, start.menus, 200)
+  expect most_alike(season, menus) <= most_alike(season, start.menus)
 }

@@ -9,7 +9,7 @@ import ./obstacles { Obstacle }
 import ./rules { Breach, keeps_rules }
 import ./searches
 import ./season { Menu, Season }
-import ./variety { keeps_cuisine_limit, serves_as_often }
+import ./variety { is_no_more_crowded, keeps_cuisine_limit, serves_as_often }
 
 // Only a Plan is printed, so these claims cover all the menus that anyone sees.
 pub type Plan {
@@ -21,6 +21,9 @@ pub type Plan {
   claim is_waste_of(@season, @chosen.waste) and is_waste_of(@season, @rotation.waste)
   claim if keeps_rules(@season, @rotation.menus) {
     @chosen.waste.sum(each => each.cost) <= @rotation.waste.sum(each => each.cost)
+  }
+  claim if keeps_rules(@season, @rotation.menus) {
+    is_no_more_crowded(@season, @rotation.menus, @chosen.menus)
   }
   claim if keeps_rules(@season, @rotation.menus) and keeps_cuisine_limit(@season, @rotation.menus) {
     serves_as_often(@season, @rotation.menus, @chosen.menus)

@@ -120,5 +120,17 @@ pub fn crowding(season: Season, menus: [Menu]) -> Int {
   total
 }
 
+// The most recipes of one cuisine in an open week.
+pub fn most_alike(season: Season, menus: [Menu]) -> Int {
+  var most = 0
+  for week, menu in menus {
+    if season.weeks[week].announced is none {
+      for count in cuisine_counts(season, menu) { most = max(most, count) }
+    }
+  }
+
+  most
+}
+
 // Every serving of the season, in an order that doesn't depend on the weeks.
 pub fn servings(menus: [Menu]) -> List<Size> { menus.flat_map(menu => menu).sorted() }

@@ -9,23 +9,35 @@ pub spec fn serves_as_often(season: Season, a: [Menu], b: [Menu]) -> Bool {
   every recipe, _ in season.recipes { weeks_with(a, recipe) == weeks_with(b, recipe) }
 }
 
-spec fn is_crowded(season: Season, menu: [Size]) -> Bool {
+spec fn is_crowded(season: Season, menu: [Size], limit: Int) -> Bool {
   any recipe in menu {
     menu.count(other => season.recipes.get(other)?.cuisine == season.recipes.get(recipe)?.cuisine)
-      > season.max_per_cuisine
+      > limit
   }
 }
 
 // Announced weeks can't change, so they may be over the limit.
-pub spec fn keeps_cuisine_limit(season: Season, menus: [Menu]) -> Bool {
+spec fn is_within(season: Season, menus: [Menu], limit: Int) -> Bool {
   every week, menu in menus {
-    season.weeks.get(week)?.announced is not none or not is_crowded(season, menu)
+    season.weeks.get(week)?.announced is not none or not is_crowded(season, menu, limit)
+  }
+}
+
+pub spec fn keeps_cuisine_limit(season: Season, menus: [Menu]) -> Bool {
+  is_within(season, menus, season.max_per_cuisine)
+}
+
+// The season's limit is kept if it was before, and so is any looser one.
+pub spec fn is_no_more_crowded(season: Season, before: [Menu], after: [Menu]) -> Bool {
+  every limit: Int {
+    if limit >= season.max_per_cuisine and is_within(season, before, limit) {
+      is_within(season, after, limit)
+    }
   }
 }
 
 pub spec fn keeps_variety(season: Season, before: [Menu], after: [Menu]) -> Bool {
-  serves_as_often(season, before, after)
-    and if keeps_cuisine_limit(season, before) { keeps_cuisine_limit(season, after) }
+  serves_as_often(season, before, after) and is_no_more_crowded(season, before, after)
 }
 
 // The check.

@@ -104,6 +104,16 @@ def cuisine_notes(season, menus):
     ]
 
 
+def most_alike(season, menus):
+    """The most recipes of one cuisine in an open week."""
+    recipes = recipes_by_name(season)
+    return max(
+        (count for week, menu in zip(season["weeks"], menus) if "announced" not in week
+         for count in Counter(recipes[name]["cuisine"] for name in menu).values()),
+        default=0,
+    )
+
+
 def serving_notes(rotation, menus):
     before, after = (Counter(name for menu in each for name in menu) for each in (rotation, menus))
     return [
@@ -160,6 +170,8 @@ def check_output(season, output):
         assert notes.pop(0).startswith("Note: The old rotation breaks a rule: ")
     else:
         assert saved >= 0
+        limit = season.get("max_per_cuisine", math.inf)
+        assert most_alike(season, menus) <= max(most_alike(season, rotation), limit)
         if not cuisine_notes(season, rotation):
             assert sorted(sum(menus, [])) == sorted(sum(rotation, [])), "a recipe lost a serving"
             assert cuisine_notes(season, menus) == []
