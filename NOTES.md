@@ -19,7 +19,8 @@
    Only a failure of the Python module, which has to price them, can prevent that.
 6. Saving waste never costs variety. If the old rotation keeps every rule, cuisine included, each
    recipe is served exactly as often as in it, and the cuisines stay within their limit. That holds
-   for the open weeks even if an announced week is over the limit.
+   for the open weeks even if an announced week is over the limit. If the old rotation is valid but
+   over the limit, no open week has more of one cuisine than its most crowded open week had.
 
 ## Other rules
 - The wait before a return applies on both sides of an announced week.

@@ -66,7 +66,8 @@ in the first point.
   minimum. No recipe returns sooner than allowed, and announced weeks are unchanged.
 - If the old rotation is valid, the plan's total cost of waste is no higher.
 - If the old rotation is valid and its open weeks are within the cuisine limit, the plan's are too,
-  and each recipe is served in exactly as many weeks as before.
+  and each recipe is served in exactly as many weeks as before. If it's valid and over the limit, no
+  open week of the plan has more of one cuisine than its most crowded open week has.
 - The old rotation is the one that Python gave for this season, and both sets of figures are the ones
   that Python gave for those menus.
 - If the old rotation is valid, the season is never refused, unless a call to Python fails or its

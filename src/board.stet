@@ -2,6 +2,7 @@
 // can judge a move without looking at the whole season. rules.stet has the last word.
 import random { Rng }
 import ./season { Menu, Season }
+import ./variety { cuisine_ceiling }
 
 // A move is a list of these. No two have a recipe and a week in common, so their order is free.
 pub data Substitution { week: Size, removed: Size, added: Size }
@@ -16,8 +17,11 @@ pub type Board {
   pub readonly clashes: Int = 0,
   // The recipes beyond their cuisine's limit, in the open weeks.
   pub readonly crowding: Int = 0,
+  // Those of them that also go beyond the most crowded week that the board began with.
+  pub readonly piled: Int = 0,
   // The servings that the board began with, and that have since gone to other recipes.
   pub readonly replaced: Int = 0,
+  cuisine_ceiling: Int,
   diets_by_recipe: List<List<Size>>,
   is_served: List<List<Bool>>,      // by recipe, then week
   diet_counts: List<List<Int>>,     // by week, then diet
@@ -37,6 +41,7 @@ pub fn Board.new(season: read Season, menus: [Menu]) -> Board {
       .filled_by(weeks, week => Size(week))
       .filter(week => season.weeks[week].announced is none),
     shortfall: weeks * season.diets.sum(diet => diet.minimum),
+    cuisine_ceiling: cuisine_ceiling(season, menus),
     diets_by_recipe: List.filled_by(recipes, recipe => diets_of(season, Size(recipe))),
     is_served: List.filled(recipes, List.filled(weeks, false)),
     diet_counts: List.filled(weeks, List.filled(season.diets.size, 0)),
@@ -51,7 +56,7 @@ pub fn Board.new(season: read Season, menus: [Menu]) -> Board {
   board
 }
 
-// Counts `replaced` from these menus instead of those that the board began with.
+// Counts `replaced` and `piled` from these menus instead of those that the board began with.
 pub fn Board.compare_with(edit self, original: [Menu]) {
   @extra_servings = List.filled(@season.recipes.size, 0)
   for week, menu in @menus {
@@ -60,6 +65,9 @@ pub fn Board.compare_with(edit self, original: [Menu]) {
   }
 
   @replaced = @extra_servings.sum(extra => max(extra, 0))
+
+  @cuisine_ceiling = cuisine_ceiling(@season, original)
+  @piled = @cuisine_counts.sum(counts => counts.sum(count => max(count - @cuisine_ceiling, 0)))
 }
 
 fn diets_of(season: Season, recipe: Size) -> List<Size> {
@@ -101,8 +109,9 @@ fn Board.count(edit self, week: Size, recipe: Size, step: Int) {
   }
 
   if @season.weeks[week].announced is none {
-    cuisine = @season.recipes[recipe].cuisine
-    @crowding += add_above(edit @cuisine_counts[week][cuisine], step, @season.max_per_cuisine)
+    edit alike = @cuisine_counts[week][@season.recipes[recipe].cuisine]
+    @piled += max(alike + step - @cuisine_ceiling, 0) - max(alike - @cuisine_ceiling, 0)
+    @crowding += add_above(edit alike, step, @season.max_per_cuisine)
   }
 }
 

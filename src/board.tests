@@ -1,8 +1,10 @@
 import ./rules
-import ./samples { Planted, Shape, crowding, planted, servings }
+import ./samples { Shape, crowding, most_alike, planted, servings }
 
 test "the running counts match a recount after each move, and undo restores them" (seed: Int) {
-  Planted { season, menus } = planted(seed, Shape { weeks: 6, per_week: 3, wait: 2, recipes: 12 })
+  start = planted(seed, Shape { weeks: 6, per_week: 3, wait: 2, recipes: 12 })
+  menus = start.menus
+  season = Season { ..start.season, max_per_cuisine: each(start.season.max_per_cuisine, 1) }
   var board = Board(season, menus), rng = random.new(seed), move = List<Substitution>()
   if board.open_weeks.is_empty() { return }
   for _ in 0..40 {
@@ -18,6 +20,8 @@ test "the running counts match a recount after each move, and undo restores them
     expect (board.faults() == 0) == (rules.first_breach(season, board.menus) is none)
     expect board.faults() == Board(season, board.menus).faults()
     expect board.crowding == crowding(season, board.menus)
+    ceiling = max(season.max_per_cuisine, most_alike(season, menus))
+    expect board.piled == crowding(Season { ..season, max_per_cuisine: ceiling }, board.menus)
     var lost = servings(menus)
     for recipe in servings(board.menus) {
       if lost.find(recipe) is some(position) { _ = lost.remove(position) }
@@ -26,7 +30,7 @@ test "the running counts match a recount after each move, and undo restores them
     expect board.replaced == lost.size
     var recounted = Board(season, board.menus)
     recounted.compare_with(menus)
-    expect recounted.replaced == lost.size
+    expect recounted.replaced == lost.size and recounted.piled == board.piled
 
     if board.faults() > 1 {
       board.undo(move)

@@ -14,7 +14,8 @@ fn typical_case_cents(season: Season) -> Int {
 }
 
 // Given menus that keep the rules, returns the least wasteful that it finds which keep them too,
-// and are no more crowded with one cuisine. It tries `effort` moves for each place on an open menu.
+// and are no more crowded with one cuisine, in total or in their worst week. It tries `effort`
+// moves for each place on an open menu.
 pub fn reduce_waste(season: Season, forecast: Forecast, start: [Menu], effort: Size) -> List<Menu> {
   scale = typical_case_cents(season)
   if scale == 0 { return start }
@@ -30,7 +31,8 @@ pub fn reduce_waste(season: Season, forecast: Forecast, start: [Menu], effort: S
     cooling.step()
     board.draw_exchange(edit rng, edit move)
     board.apply(move)
-    if board.faults() > 0 or board.replaced > 0 or board.crowding > crowding_limit {
+    is_more_crowded = board.crowding > crowding_limit or board.piled > 0
+    if board.faults() > 0 or board.replaced > 0 or is_more_crowded {
       board.undo(move)
       continue
     }

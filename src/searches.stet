@@ -8,7 +8,7 @@ import ./legacy { Forecast }
 import ./mend
 import ./rules { keeps_rules }
 import ./season { Menu, Season }
-import ./variety { keeps_cuisine_limit, keeps_variety }
+import ./variety { is_no_more_crowded, keeps_cuisine_limit, keeps_variety }
 
 // Returns none if the search panics.
 fn contained(search: concurrent fn() -> List<Menu>) -> List<Menu>? {
@@ -49,9 +49,11 @@ pub fn exchanged(season: Season, forecast: Forecast, start: [Menu], effort: Size
 // Spreads out the cuisines that are over their limit.
 pub fn uncrowded(season: Season, start: [Menu], effort: Size) -> List<Menu> {
   proved require keeps_rules(season, start)
-  claim keeps_rules(season, result)
+  claim keeps_rules(season, result) and is_no_more_crowded(season, start, result)
   claim if keeps_cuisine_limit(season, start) { result == start }
 
   if not variety.has_crowded_week(season, start) { return start }
-  checked(season, start, contained(() => mend.mend(season, start, effort)))
+  found = contained(() => mend.mend(season, start, effort))
+  is_spread = found is some(menus) and variety.keeps_ceiling(season, start, menus)
+  checked(season, start, if is_spread { found } else { none })
 }

@@ -48,19 +48,46 @@ pub fn servings(menus: [Menu], recipe: Size) -> Size {
   menus.count(menu => menu.has(recipe))
 }
 
-pub fn has_crowded_week(season: Season, menus: [Menu]) -> Bool {
-  claim result == not keeps_cuisine_limit(season, menus)
+// The most recipes that the menu has of one cuisine.
+fn most_alike(season: Season, menu: [Size]) -> Int {
+  claim not is_crowded(season, menu, result)
+  claim result == 0 or is_crowded(season, menu, result - 1)
 
+  var most = 0
+  for recipe in menu {
+    cuisine = season.recipes.get(recipe)?.cuisine
+    most = max(most, menu.count(other => season.recipes.get(other)?.cuisine == cuisine))
+  }
+
+  most
+}
+
+// The season's limit on a cuisine, or the most that an open week has of one if that's higher.
+pub fn cuisine_ceiling(season: Season, menus: [Menu]) -> Int {
+  claim every limit: Int {
+    (result <= limit) == (limit >= season.max_per_cuisine and is_within(season, menus, limit))
+  }
+
+  var ceiling: Int = season.max_per_cuisine
   for week, menu in menus {
-    if season.weeks.get(week)?.announced is not none { continue }
-    for recipe in menu {
-      cuisine = season.recipes.get(recipe)?.cuisine
-      alike = menu.count(other => season.recipes.get(other)?.cuisine == cuisine)
-      if alike > season.max_per_cuisine { return true }
+    if season.weeks.get(week)?.announced is none {
+      ceiling = max(ceiling, most_alike(season, menu))
     }
   }
 
-  false
+  ceiling
+}
+
+pub fn has_crowded_week(season: Season, menus: [Menu]) -> Bool {
+  claim result == not keeps_cuisine_limit(season, menus)
+
+  cuisine_ceiling(season, menus) > season.max_per_cuisine
+}
+
+pub fn keeps_ceiling(season: Season, before: [Menu], after: [Menu]) -> Bool {
+  claim result == is_no_more_crowded(season, before, after)
+
+  cuisine_ceiling(season, after) <= cuisine_ceiling(season, before)
 }
 
 pub fn is_kept(season: Season, before: [Menu], after: [Menu]) -> Bool {
@@ -70,7 +97,7 @@ pub fn is_kept(season: Season, before: [Menu], after: [Menu]) -> Bool {
     if servings(before, recipe) != servings(after, recipe) { return false }
   }
 
-  has_crowded_week(season, before) or not has_crowded_week(season, after)
+  keeps_ceiling(season, before, after)
 }
 
 // What it means for a customer.

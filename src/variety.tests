@@ -24,6 +24,14 @@ test "a cuisine may go over its limit only if one was over it before" {
   expect is_kept(limited(), shared_basil, rotation)
 }
 
+test "where a week was over the limit, none may go further over it" {
+  var season = limited()
+  season.recipes[korma].cuisine = season.recipes[pesto].cuisine
+  even: List<Menu> = [[pesto, korma, stroganoff], [pesto, beef, stroganoff]]
+  piled: List<Menu> = [[pesto, korma, beef], [pesto, stroganoff]]
+  expect not keeps_ceiling(season, even, piled) and keeps_ceiling(season, piled, even)
+}
+
 test "an announced week doesn't count as crowded" {
   var season = limited()
   expect has_crowded_week(season, shared_basil)
