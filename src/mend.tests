@@ -1,8 +1,8 @@
 import ./legacy
 import ./rules
 import ./samples {
-  Shape, beef, crowding, korma, most_alike, pesto, planted, random_season, servings, small,
-  stroganoff,
+  Shape, beef, crowding, korma, most_alike, pesto, planted, planted_with_scarce_diet, random_season,
+  servings, small, stroganoff,
 }
 import ./season { Diet }
 
@@ -43,6 +43,17 @@ test "a recipe is replaced only if exchanges aren't enough" {
 
   kept = servings(mend(season, [[pesto, korma], [beef, 4]], 500))
   expect kept.has(pesto) and kept.has(stroganoff) and Set.of(kept).size == 4
+}
+
+const half_year = Shape { weeks: 26, per_week: 8, wait: 6, recipes: 80 }
+
+test "a season that's hard to mend still loses only the servings that its diet needs" {
+  season = planted_with_scarce_diet(1, half_year, minimum: 3, spare: 1)
+  rotation = legacy.old_rotation(season).menus
+  lacking = 26 * 3 - servings(rotation).count(recipe => season.diets[0].recipes.has(recipe))
+  var board = Board(season, mend(season, rotation, 1000))
+  board.compare_with(rotation)
+  expect board.faults() == 0 and board.replaced == lacking
 }
 
 test "a rotation with the wrong sizes, or that ignores an announcement, is mended" {

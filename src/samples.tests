@@ -73,6 +73,12 @@ pub fn random_diet(edit rng: Rng, name: Text, season: Season) -> Diet {
   }
 }
 
+// The recipes that may be served in the week after these menus.
+fn rested(shape: Shape, menus: [Menu]) -> List<Size> {
+  recent = menus.last_items(shape.wait - 1)
+  positions(shape.recipes).filter(recipe => not recent.any(menu => menu.has(recipe)))
+}
+
 // Makes up menus first, and then the strictest rules that they keep, so the season has an answer.
 pub fn planted(seed: Int, shape: Shape) -> Planted {
   require shape.recipes >= shape.per_week * shape.wait
@@ -80,9 +86,7 @@ pub fn planted(seed: Int, shape: Shape) -> Planted {
   var rng = random.new(seed)
   var season = random_season(edit rng, shape), menus = List<Menu>()
   for week in 0..shape.weeks {
-    recent = menus.last_items(shape.wait - 1)
-    rested = positions(shape.recipes).filter(recipe => not recent.any(menu => menu.has(recipe)))
-    menu = rng.sample(rested, shape.per_week)
+    menu = rng.sample(rested(shape, menus), shape.per_week)
     for recipe in menu {
       edit since = season.recipes[recipe].weeks_since_served
       if since is some(weeks) and week + weeks < shape.wait { since = none }
@@ -100,6 +104,24 @@ pub fn planted(seed: Int, shape: Shape) -> Planted {
 
   season.max_per_cuisine = menus.flat_map(menu => cuisine_counts(season, menu)).max() else 1
   Planted { season, menus }
+}
+
+// A season that has menus, though its one diet has only `spare` recipes more than its minimum needs.
+pub fn planted_with_scarce_diet(seed: Int, shape: Shape, minimum: Size, spare: Size) -> Season {
+  var rng = random.new(seed)
+  var season = random_season(edit rng, shape), menus = List<Menu>()
+  for edit recipe in season.recipes { recipe.weeks_since_served = none }
+  suitable = Set.of(rng.sample(positions(shape.recipes), minimum * shape.wait + spare))
+  season.diets = [Diet { name: "vegetarian", minimum, recipes: suitable }]
+  for edit week in season.weeks {
+    pool = rested(shape, menus)
+    menu = rng.sample(pool.filter(recipe => suitable.has(recipe)), minimum)
+      + rng.sample(pool.filter(recipe => not suitable.has(recipe)), shape.per_week - minimum)
+    if rng.chance(0.1) { week.announced = menu }
+    menus.push(menu)
+  }
+
+  season
 }
 
 pub fn cuisine_counts(season: Season, menu: Menu) -> List<Size> {
