@@ -56,6 +56,40 @@ test "a season that's hard to mend still loses only the servings that its diet n
   expect board.faults() == 0 and board.replaced == lacking
 }
 
+// Giving any one serving back to a recipe that lost it would break a rule or crowd a cuisine.
+fn expect_no_needless_loss(season: Season, effort: Size) {
+  rotation = legacy.old_rotation(season).menus
+  menus = mend(season, rotation, effort)
+  expect rules.are_valid(season, menus)
+
+  gains = List.filled_by(season.recipes.size, recipe => {
+    servings(menus).count(each => each == recipe) - servings(rotation).count(each => each == recipe)
+  })
+
+  for week, menu in menus {
+    for slot, recipe in menu {
+      for loser, gain in gains {
+        if gains[recipe] <= 0 or gain >= 0 { continue }
+        var restored = copy menus
+        restored[week][slot] = loser
+        is_as_good = rules.are_valid(season, restored)
+          and crowding(season, restored) <= crowding(season, menus)
+        expect not is_as_good
+      }
+    }
+  }
+}
+
+test "no recipe loses a serving that it could simply have back" {
+  set_time_limit(120s)
+  seed = each(0..12)
+  expect_no_needless_loss(planted_with_scarce_diet(seed, half_year, minimum: 3, spare: 1), 1000)
+  expect_no_needless_loss(
+    planted(seed, Shape { weeks: 7, per_week: 3, wait: 2, recipes: 12 }).season,
+    1000,
+  )
+}
+
 test "a rotation with the wrong sizes, or that ignores an announcement, is mended" {
   var season = small()
   rotations: List<List<Menu>> = [[[], [0, 1, 2, 3]], [[1, 1], [2]], [[0, 1], [2, 3]]]
