@@ -75,6 +75,32 @@ fn run_round(round: Round, take board: Board, effort: Size, edit best: Attempt) 
   }
 }
 
+// Replaces one serving at a time, for as long as that improves the rank.
+fn settled(season: Season, menus: [Menu], rotation: [Menu]) -> Attempt {
+  claim result.menus.size == menus.size
+
+  var board = Board(season, menus)
+  board.compare_with(rotation)
+  loop {
+    before = rank(board)
+    for week in copy board.open_weeks {
+      for slot in 0..season.recipes_per_week { improve_slot(season, edit board, week, slot) }
+    }
+
+    if rank(board) == before { return Attempt { menus: board.menus, rank: before } }
+  }
+}
+
+fn improve_slot(season: Season, edit board: Board, week: Size, slot: Int) {
+  for added in 0..season.recipes.size {
+    if board.menus[week].has(added) { continue }
+    move = [Substitution { week, removed: board.menus[week][slot], added }]
+    before = rank(board)
+    board.apply(move)
+    if rank(board) >= before { board.undo(move) }
+  }
+}
+
 fn search(season: Season, start: [Menu], rotation: [Menu], effort: Size) -> Attempt {
   claim result.menus.size == start.size
 
@@ -82,12 +108,16 @@ fn search(season: Season, start: [Menu], rotation: [Menu], effort: Size) -> Atte
   board.compare_with(rotation)
   var best = Attempt { menus: start, rank: rank(board) }
   for round in Round.all {
-    if round.crowding == 0 and best.rank.faults == 0 { break }
+    if round is :rules_only and best.rank.faults == 0 { break }
     run_round(round, board, effort, edit best)
-    if best.rank.faults == 0 and best.rank.crowding == 0 { break }
+    if best.rank.faults > 0 { continue }
+
+    // This round was blind to variety, so the others have to win it back.
+    if round is :rules_only { return search(season, best.menus, rotation, effort) }
+    if best.rank.crowding == 0 { break }
   }
 
-  best
+  settled(season, best.menus, rotation)
 }
 
 // The weeks that decide whether a season has menus. After them, each can repeat an earlier week.

@@ -106,7 +106,8 @@ pub fn planted(seed: Int, shape: Shape) -> Planted {
   Planted { season, menus }
 }
 
-// A season that has menus, though its one diet has only `spare` recipes more than its minimum needs.
+// A season that has menus, though its one diet has only `spare` recipes more than its minimum
+// needs.
 pub fn planted_with_scarce_diet(seed: Int, shape: Shape, minimum: Size, spare: Size) -> Season {
   var rng = random.new(seed)
   var season = random_season(edit rng, shape), menus = List<Menu>()
