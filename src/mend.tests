@@ -31,6 +31,16 @@ test "it finds menus when every recipe of a diet has to return as soon as it may
   expect_mended(season, 300)
 }
 
+test "it finds menus for a year with no recipe to spare, whose Christmas week is announced" {
+  start = planted(0, Shape { weeks: 52, per_week: 12, wait: 6, recipes: 72 })
+  var season = Season { ..start.season, max_per_cuisine: 12 }
+  for number, edit week in season.weeks {
+    week.announced = if number is 0 | 1 | 50 { start.menus[number] } else { none }
+  }
+
+  expect_mended(season, 200)
+}
+
 test "a rotation that keeps every rule is left alone" {
   expect mend(small(), [[pesto, korma], [stroganoff, beef]], 100)
     == [[pesto, korma], [stroganoff, beef]]
