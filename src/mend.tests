@@ -6,6 +6,8 @@ import ./samples {
 }
 import ./season { Diet }
 
+const half_year = Shape { weeks: 26, per_week: 8, wait: 6, recipes: 80 }
+
 fn expect_mended(season: Season, effort: Size) {
   menus = mend(season, legacy.old_rotation(season).menus, effort)
   expect rules.first_breach(season, menus) is none
@@ -41,6 +43,14 @@ test "it finds menus for a year with no recipe to spare, whose Christmas week is
   expect_mended(season, 200)
 }
 
+test "with no recipe to spare, overall or for a diet, it finds menus whatever is announced" {
+  set_time_limit(120s)
+  seed = each(0..12)
+  expect_mended(planted_with_scarce_diet(seed, half_year, minimum: 3, spare: 0), 200)
+  season = planted_with_scarce_diet(seed, Shape { ..half_year, recipes: 48 }, minimum: 3, spare: 0)
+  expect_mended(season, 200)
+}
+
 test "a rotation that keeps every rule is left alone" {
   expect mend(small(), [[pesto, korma], [stroganoff, beef]], 100)
     == [[pesto, korma], [stroganoff, beef]]
@@ -54,8 +64,6 @@ test "a recipe is replaced only if exchanges aren't enough" {
   kept = servings(mend(season, [[pesto, korma], [beef, 4]], 500))
   expect kept.has(pesto) and kept.has(stroganoff) and Set.of(kept).size == 4
 }
-
-const half_year = Shape { weeks: 26, per_week: 8, wait: 6, recipes: 80 }
 
 test "a season that's hard to mend still loses only the servings that its diet needs" {
   season = planted_with_scarce_diet(1, half_year, minimum: 3, spare: 1)
