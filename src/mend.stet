@@ -2,7 +2,7 @@
 import random
 import ./board { Board, Substitution }
 import ./cooling { Cooling }
-import ./season { Menu, Season }
+import ./season { Menu, Season, Week }
 
 // The search is tried with each of these sets of charges in turn, until one leaves nothing wrong.
 // The first stays close to the rotation and preserves its cycle, which is hard to find again when
@@ -120,10 +120,37 @@ fn search(season: Season, start: [Menu], rotation: [Menu], effort: Size) -> Atte
   settled(season, best.menus, rotation)
 }
 
-// The weeks that decide whether a season has menus. After them, each can repeat an earlier week.
-fn opening_weeks(season: Season) -> Int {
+// Short seasons that are much easier to solve than this one, and whose menus can be repeated to
+// fill it. There are none unless it's longer than the wait.
+fn openings(season: Season) -> List<List<Week>> {
+  wait = season.repeat_after_weeks
+  if wait >= season.weeks.size { return [] }
+
+  // With no recipe to spare, each returns as soon as it may. An announced week then decides every
+  // week that's a multiple of the wait from it, however far off, so it takes its place in the
+  // cycle.
+  var cycle = copy season.weeks[..wait]
+  for number, week in season.weeks {
+    if week.announced is not none { cycle[number % wait] = week }
+  }
+
+  // After the last announced week, each can always repeat an earlier one.
   last_announced = season.weeks.find_last_where(week => week.announced is not none) else 0
-  max(season.repeat_after_weeks, last_announced + 1)
+  if last_announced < wait or last_announced == season.weeks.size - 1 { return [cycle] }
+  [cycle, copy season.weeks[..last_announced + 1]]
+}
+
+// Solves the opening alone, and repeats it. Then it wins back the variety of `start`.
+fn search_from(opening: [Week], season: Season, start: [Menu], effort: Size) -> Attempt {
+  claim result.menus.size == season.weeks.size
+
+  short_season = Season { ..season, weeks: opening }
+  short_start = filled(short_season, start)
+  var menus = search(short_season, short_start, short_start, effort).menus
+  for week in opening.size..start.size { menus.push(menus[week - season.repeat_after_weeks]) }
+
+  // Clashes with announced weeks are settled first, since the search would break up the cycle.
+  search(season, settled(season, filled(season, menus), start).menus, start, effort)
 }
 
 // Returns the best menus that it finds, which may still break a rule. The season must have no
@@ -132,13 +159,12 @@ pub fn mend(season: Season, rotation: [Menu], effort: Size) -> List<Menu> {
   claim result.size == season.weeks.size
 
   start = filled(season, rotation)
-  whole = search(season, start, start, effort)
-  opening = opening_weeks(season)
-  if whole.rank.faults == 0 or opening >= start.size { return whole.menus }
+  var best = search(season, start, start, effort)
+  for opening in openings(season) {
+    if best.rank.faults == 0 { break }
+    attempt = search_from(opening, season, start, effort)
+    if attempt.rank < best.rank { best = attempt }
+  }
 
-  // Solve the opening alone, which is much easier, and repeat it. Then win back the variety.
-  short_season = Season { ..season, weeks: season.weeks[..opening] }
-  var menus = search(short_season, start[..opening], start[..opening], effort).menus
-  for week in opening..start.size { menus.push(menus[week - season.repeat_after_weeks]) }
-  search(season, menus, start, effort).menus
+  best.menus
 }
