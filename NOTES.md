@@ -9,6 +9,16 @@
   it gives way to the promises below. An old rotation that breaks only this rule is still *valid*.
 - **What if an announced week itself breaks a rule?** Two promises then conflict, so the season is
   refused, and the message names the week.
+- **Should a recipe's replacement be chosen for its waste?** The spec only speaks of exchanges, so a
+  replacement is chosen for the rules alone. A cuisine limit is sometimes given up as too wasteful
+  where another replacement would have kept it. Choosing for waste would favor dishes with few
+  perishables, whatever their popularity.
+- **If Python fails after it has priced a valid old rotation, should that rotation be printed?** It
+  isn't: the command exits with 4, so that nobody takes the old menus for improved ones. It could
+  print them with a warning.
+- **Do you plan long seasons with only a recipe or two to spare, and announced weeks scattered
+  through them?** The search can miss their menus, and then exits with 1. It did for about half of
+  the made-up years of 12 recipes a week that had one to spare. Never missing takes an exact solver.
 
 ## Rules that must always hold
 1. Every week has exactly the required number of recipes, all different.

@@ -33,9 +33,10 @@ each place on a menu, which is 20000 by default.
 | Exit code | Meaning |
 |-|-|
 | 1 | The rules can't be kept, or the search found no way to. The message says which |
-| 2 | The command line or the file is wrong |
+| 2 | The command line or the file is wrong, or main.foreign is missing |
 | 3 | The output couldn't be written |
 | 4 | The Python module failed, crashed or gave an answer that doesn't fit the season |
+| 101 | A bug stopped the command |
 
 ## The season's file
 It's JSON, like those in examples/. Fields in brackets are optional.
@@ -85,6 +86,9 @@ variety accept exactly the menus that keep them, and that no plan can skip those
 costs. Nothing is proved about how the searches work, or that they save anything.
 
 ## What's only tested
+Run the scripts with `stet test --thorough --scripts`. Without `--thorough` they get a development
+build, whose warnings about long searches fail their check that standard error is empty.
+
 - All of the Python, including its rotation and its figures. test/seasons.py works both out for
   itself, and checks the printed menus, table and notes on whole years and on 200 small, odd seasons.
   Its `old_rotation`, and the expected rotations in src/legacy.tests, describe the stand-in, so they
@@ -95,7 +99,10 @@ costs. Nothing is proved about how the searches work, or that they save anything
 - Decoding the JSON, refusing a bad file, and reading the ingredients, orders, cuisines and their
   limit.
 - Turning the plan into text, including the Saved column and the notes, and the exit codes.
-- That a rotation which crowds a cuisine is spread out where it can be.
+- That a rotation which crowds a cuisine is spread out where it can be, and that saving waste doesn't
+  add to the season's total of recipes over the limit.
+- That a rotation which is invalid, or over the cuisine limit, loses few of its servings.
 - That the search finds menus when the old rotation is invalid, and saves much. It's compared with
   trying everything on small seasons. On large ones it needn't find the least waste, and it can miss
-  menus that exist if announced weeks are scattered through a season with hardly a recipe to spare.
+  menus that exist if announced weeks are scattered through a season with only a recipe or two to
+  spare, overall or for a diet.
