@@ -1,24 +1,8 @@
 # Notes
 
 ## Open questions
-- **Where is the old Python module?** It didn't come with the spec, so legacy/kitchen.py is a
-  stand-in, written from the spec's one sentence about it. The comparison is with that stand-in until
-  the real module takes its place.
-- **Is the rule on cuisine a promise or a preference?** The spec balances it against leftovers, and
-  leaves it out of its promises. So it's a preference: it's kept wherever the search can keep it, but
-  it gives way to the promises below. An old rotation that breaks only this rule is still *valid*.
-- **What if an announced week itself breaks a rule?** Two promises then conflict, so the season is
-  refused, and the message names the week.
-- **Should a recipe's replacement be chosen for its waste?** The spec only speaks of exchanges, so a
-  replacement is chosen for the rules alone. A cuisine limit is sometimes given up as too wasteful
-  where another replacement would have kept it. Choosing for waste would favor dishes with few
-  perishables, whatever their popularity.
-- **If Python fails after it has priced a valid old rotation, should that rotation be printed?** It
-  isn't: the command exits with 4, so that nobody takes the old menus for improved ones. It could
-  print them with a warning.
-- **Do you plan long seasons with only a recipe or two to spare, and announced weeks scattered
-  through them?** The search can miss their menus, and then exits with 1. It did for about half of
-  the made-up years of 12 recipes a week that had one to spare. Never missing takes an exact solver.
+- **Will the purchase list be opened in a spreadsheet?** Names and units are written as given, so a
+  spreadsheet would run one that starts with = as a formula.
 
 ## Rules that must always hold
 1. Every week has exactly the required number of recipes, all different.
@@ -26,13 +10,22 @@
 3. No recipe returns sooner than allowed.
 4. An announced week never changes.
 5. If the old rotation keeps rules 1 to 4, we get menus, and their waste costs no more than its does.
-   Only a failure of the Python module, which has to price them, can prevent that.
+   Both are priced with shelf lives, from the same stock. Only a failure of the Python module, which
+   has to price them, can prevent that.
 6. Saving waste never costs variety. If the old rotation keeps every rule, cuisine included, each
    recipe is served exactly as often as in it, and the cuisines stay within their limit. That holds
    for the open weeks even if an announced week is over the limit. If the old rotation is valid but
    over the limit, no open week has more of one cuisine than its most crowded open week had.
+7. The purchase list balances. For every ingredient and week, what was on hand plus what's bought
+   equals what's needed, wasted and carried, and nothing is used past its last good week.
+8. With the same season and effort, the list is for the menus that the report shows, and its waste
+   adds up to the report's.
 
 ## Other rules
+- The cuisine limit is a preference. It's kept wherever the search can keep it, but gives way to
+  rules 1 to 5. An old rotation that breaks only this limit is still *valid*.
+- A season whose announced week breaks a rule is refused, and the message names the week.
+- If Python fails, nothing is printed, even if it had already priced a valid old rotation.
 - The wait before a return applies on both sides of an announced week.
 - Names, cuisines and diets are matched without regard to case or to spaces at their ends. Two
   recipes, ingredients, weeks or diet minimums can't share a name.
@@ -43,6 +36,14 @@
 - If Python gives waste for an ingredient that isn't perishable, that's a failure of the module, and
   no menus are printed. So the table's Total is always the sum of its rows.
 - Announced weeks count in both totals of waste.
+- Each week, announced or not, uses what's on hand first, and buys the fewest whole cases that cover
+  the rest. Nothing is bought ahead.
+- What's left ages whether or not it's needed, and is waste in its last good week. In the season's
+  last week, every perishable that's left is waste, even if it's still good.
+- Wasted stock is valued at the case price, like any other waste.
+- Stock is used up by moving recipes to earlier weeks. No recipe gains a serving for it (rule 6).
+- A purchase list with a figure over a million million is refused, though the report isn't.
+- A purchase list from Python that breaks rule 7 or 8 is a failure of the module.
 - An announced week is printed in its announced order, and any other in the order of the recipes.
   The old rotation may list an announced week in any order, and still be valid.
 - The search replaces few servings, and not always the fewest. It picks their replacements for the
