@@ -15,12 +15,18 @@ pub type Positive = Int where it >= 1
 // The recipes of one week.
 pub type Menu = List<Size>
 
+// What's on hand when the season starts. With 2 weeks left, it may be used in weeks 1 and 2.
+pub data Stock { amount: Portion = 0, weeks_left: Positive = 1 }
+
+// What isn't perishable keeps forever, so its `keeps_weeks` and `weeks_left` mean nothing.
 pub data Ingredient {
   name: Text,
   unit: Text,
   case_size: CaseSize,
   case_price: Price,
   is_perishable: Bool,
+  keeps_weeks: Positive = 1,  // with 3, a case bought for week 1 may be used in weeks 1 to 3
+  stock: Stock = Stock {},
 }
 
 pub data Use { ingredient: Size, per_order: Portion }

@@ -2,7 +2,8 @@
 import json { Json }
 import unicode
 import ./season {
-  CaseSize, Diet, Ingredient, Orders, Percent, Portion, Positive, Price, Recipe, Season, Use, Week,
+  CaseSize, Diet, Ingredient, Orders, Percent, Portion, Positive, Price, Recipe, Season, Stock, Use,
+  Week,
 }
 
 type Name = Text where not it.is_blank(), "can't be blank"
@@ -17,13 +18,18 @@ data SeasonFile is Json {
   weeks: List<WeekEntry>,
 }
 
+// The counts of weeks are checked after decoding, so that a refusal can name the ingredient.
 data IngredientEntry {
   name: Name,
   unit: Text,
   case_size: CaseSize,
   case_price: Price,
   perishable: Bool = true,
+  keeps_weeks: Int?,
+  stock: StockEntry?,
 }
+
+data StockEntry { amount: Portion, weeks_left: Int? }
 
 data RecipeEntry {
   name: Name,
@@ -80,13 +86,43 @@ fn add_cuisine(edit cuisines: List<Text>, name: Str) -> Size {
   cuisines.size - 1
 }
 
+fn IngredientEntry.refusal(self, problem: Str) -> InvalidSeason {
+  InvalidSeason { message: "\"{@name}\" {problem}" }
+}
+
+fn IngredientEntry.shelf_life(self) -> Positive {
+  weeks = @keeps_weeks else return 1
+  if not @perishable {
+    fail @refusal("isn't perishable, so it can't have keeps_weeks")
+  }
+
+  Positive.of(weeks) else fail @refusal("needs a keeps_weeks of at least 1")
+}
+
+fn IngredientEntry.opening_stock(self, keeps_weeks: Positive) -> Stock {
+  StockEntry { amount, weeks_left } = @stock else return Stock {}
+  if not @perishable {
+    if weeks_left is none { return Stock { amount } }
+    fail @refusal("isn't perishable, so its stock can't have weeks_left")
+  }
+
+  if weeks_left is some(weeks) and 1 <= weeks <= keeps_weeks {
+    return Stock { amount, weeks_left: weeks }
+  }
+
+  fail @refusal("has stock that needs a weeks_left from 1 to its keeps_weeks, {keeps_weeks}")
+}
+
 fn IngredientEntry.resolve(self) -> Ingredient {
+  keeps_weeks = @shelf_life()
   Ingredient {
     name: @name,
     unit: @unit,
     case_size: @case_size,
     case_price: @case_price,
     is_perishable: @perishable,
+    keeps_weeks,
+    stock: @opening_stock(keeps_weeks),
   }
 }
 

@@ -46,6 +46,46 @@ test "a number out of range or a misspelled rule is refused" {
   expect refusal("diet_minimums", "diet_minimum").contains("diet_minimum")
 }
 
+const cream = `"name": "cream"`
+const rice = `"name": "rice"`
+
+test "a shelf life and stock are read, and by default nothing keeps or is on hand" {
+  source = edited(cream, cream + `, "keeps_weeks": 3, "stock": {"amount": 4.5, "weeks_left": 3}`)
+    .replace(rice, rice + `, "stock": {"amount": 1000000}`)
+  ingredients = parse(source).ingredients
+  expect ingredients.map(each => Int(each.keeps_weeks)) == [1, 3, 1]
+  expect ingredients.map(each => each.stock)
+    == [Stock { amount: 0 }, Stock { amount: 4.5, weeks_left: 3 }, Stock { amount: 1_000_000 }]
+}
+
+test "what isn't perishable can't have a count of weeks" {
+  weeks = each(0, 1, 50)
+  expect refusal(rice, "{rice}, \"keeps_weeks\": {weeks}")
+    == `"rice" isn't perishable, so it can't have keeps_weeks`
+  expect refusal(rice, "{rice}, \"stock\": \{\"amount\": 0, \"weeks_left\": {weeks}}")
+    == `"rice" isn't perishable, so its stock can't have weeks_left`
+}
+
+test "a perishable's stock needs weeks left, within its shelf life" {
+  stock = each(
+    `{"amount": 5}`,
+    `{"amount": 0}`,
+    `{"amount": 5, "weeks_left": 0}`,
+    `{"amount": 5, "weeks_left": 3}`,
+  )
+  problem = `"cream" has stock that needs a weeks_left from 1 to its keeps_weeks`
+  expect refusal(cream, "{cream}, \"keeps_weeks\": 2, \"stock\": {stock}") == "{problem}, 2"
+  expect refusal(cream, "{cream}, \"stock\": {stock}") == "{problem}, 1"
+}
+
+test "a shelf life or an amount of stock that's out of range is refused" {
+  expect refusal(cream, cream + `, "keeps_weeks": 0`) == `"cream" needs a keeps_weeks of at least 1`
+  expect refusal(cream, cream + `, "keeps_weeks": 1.5`).contains("ingredients[1].keeps_weeks")
+  amount = each("-1", "1000000.001", "0.0005")
+  expect refusal(rice, "{rice}, \"stock\": \{\"amount\": {amount}}")
+    .contains("ingredients[2].stock.amount")
+}
+
 test "a season needs a week" {
   weeks = `{"name": "1 March"}, {"name": "8 March", "demand_percent": 105}`
   expect refusal(weeks, "") == "the season has no weeks"
