@@ -1,8 +1,16 @@
-"""Translates between legacy.stet's positions and the old module's names."""
+"""Translates between legacy.stet's positions and the old module's names.
+
+The old module buys for one week at a time, so leftovers are carried between its calls here.
+"""
+from collections import namedtuple
 from decimal import Decimal
 
 import kitchen
 from stet import Waste
+
+_Week = namedtuple("_Week", "needed cases wasted waste_cost carried")
+_ZERO = Decimal(0)
+_UNUSED = kitchen.Purchase(0, _ZERO, _ZERO)
 
 
 def _names(season, menu):
@@ -50,20 +58,50 @@ def rotate(season):
     return [[positions[name] for name in menu] for menu in menus]
 
 
-def waste(season, menus):
-    recipes, ingredients = _recipes(season), _ingredients(season)
-    bought = [
-        kitchen.purchases(_names(season, menu), week, recipes, ingredients)
+def _value(entry, amount):
+    """An amount's cost. The old module values only a leftover, which is less than a case."""
+    cases, part = divmod(amount, entry["case_size"])
+    return cases * entry["case_price"] + kitchen.purchase(entry, entry["case_size"] - part).waste_cost
+
+
+def _carry(ingredient, entry, from_scratch):
+    """Follows an ingredient through the season, given what each week would buy with none on hand.
+
+    A week buys only once it has used all that's on hand, so what's left is always of one age.
+    """
+    on_hand, weeks_left = ingredient.stock.amount, ingredient.stock.weeks_left
+    for number, bought in enumerate(from_scratch, start=1):
+        needed = bought.cases * ingredient.case_size - bought.leftover
+        if needed > on_hand:
+            if on_hand:
+                bought = kitchen.purchase(entry, needed - on_hand)
+            on_hand, weeks_left = bought.leftover, ingredient.keeps_weeks
+        else:
+            bought = _UNUSED
+            on_hand -= needed
+
+        wasted = waste_cost = _ZERO
+        if on_hand and ingredient.is_perishable and (weeks_left == 1 or number == len(from_scratch)):
+            wasted, on_hand = on_hand, _ZERO
+            waste_cost = bought.waste_cost if bought.cases else _value(entry, wasted)
+        weeks_left -= 1
+        yield _Week(needed, bought.cases, wasted, waste_cost, on_hand)
+
+
+def _ledgers(season, menus):
+    """Each ingredient's list of _Weeks."""
+    recipes, entries = _recipes(season), _ingredients(season)
+    from_scratch = [
+        kitchen.purchases(_names(season, menu), week, recipes, entries)
         for menu, week in zip(menus, _weeks(season), strict=True)
     ]
-
-    def wasted(ingredient):
-        # What isn't perishable keeps until it's used.
+    for ingredient in season.ingredients:
         name = ingredient.name
-        lost = [week[name] for week in bought if name in week and ingredient.is_perishable]
-        return Waste(
-            sum((each.leftover for each in lost), Decimal(0)),
-            sum((each.waste_cost for each in lost), Decimal(0)),
-        )
+        yield list(_carry(ingredient, entries[name], [week.get(name, _UNUSED) for week in from_scratch]))
 
-    return [wasted(ingredient) for ingredient in season.ingredients]
+
+def waste(season, menus):
+    return [
+        Waste(sum((week.wasted for week in weeks), _ZERO), sum((week.waste_cost for week in weeks), _ZERO))
+        for weeks in _ledgers(season, menus)
+    ]

@@ -1,6 +1,6 @@
 // These tests call the real Python, unless they set its answer.
 import ./samples { beef, korma, pesto, small, stroganoff }
-import ./season { Recipe }
+import ./season { Recipe, Stock }
 
 test "leftovers of whole cases are wasted each week, unless they keep" {
   priced = price(small(), [[pesto, korma], [stroganoff, beef]])
@@ -24,6 +24,41 @@ test "an exact number of cases wastes nothing, and one order more opens another"
   expect price(season, [[pesto], []]).waste[0] == Waste { amount: 0, cost: 0 }
   season.recipes[pesto].expected_orders = 201
   expect price(season, [[pesto], []]).waste[0] == Waste { amount: 990, cost: 23.76 }
+}
+
+// The waste of basil, at 24.00 for 1,000 g, if pesto takes 600 g in each week that has a P.
+fn basil_waste(weeks: Str, keeps_weeks: Int, stock: Stock = Stock {}) -> Waste {
+  var season = small()
+  season.weeks = List.filled(weeks.size, season.weeks[0])
+  season.ingredients[0].keeps_weeks = keeps_weeks
+  season.ingredients[0].stock = stock
+  price(season, weeks.bytes.map(week => if week == 'P' { [pesto] } else { Menu() })).waste[0]
+}
+
+test "a leftover is used up to its last good week, and ages while it isn't needed" {
+  expect basil_waste("P-P---", 3) == Waste { amount: 800, cost: 19.20 }
+  expect basil_waste("P--P--P--", 3) == Waste { amount: 1200, cost: 28.80 }
+
+  // The second week opens a case, whose 800 g are still good in the third.
+  expect basil_waste("PPP-", 2) == Waste { amount: 200, cost: 4.80 }
+}
+
+test "what's left at the end of the season is waste, though it's still good" {
+  expect basil_waste("PPP", Int.max_value()) == Waste { amount: 200, cost: 4.80 }
+}
+
+test "stock is used first, and is wasted at the case price after its own weeks" {
+  expect basil_waste("PP", 4, Stock { amount: 1200, weeks_left: 2 }).amount == 0
+  expect basil_waste("P-P", 4, Stock { amount: 3100, weeks_left: 2 })
+    == Waste { amount: 2900, cost: 69.60 }
+  expect basil_waste("-", 1, Stock { amount: 2000 }) == Waste { amount: 2000, cost: 48 }
+  expect basil_waste("-", 1, Stock { amount: 0.625 }) == Waste { amount: 0.625, cost: 0.02 }
+}
+
+test "stock that isn't perishable is never waste" {
+  var season = small()
+  season.ingredients[2].stock.amount = 500
+  expect old_rotation(season).waste[2] == Waste { amount: 0, cost: 0 }
 }
 
 expect forecast(small()) == [[60, 50, 40, 30], [63, 53, 42, 32]]
