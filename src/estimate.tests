@@ -1,11 +1,14 @@
 import random
 import ./board { Board }
 import ./legacy
-import ./samples { Planted, Shape, planted, small }
+import ./samples { Shape, planted, small, with_shelf_lives }
+import ./season { Recipe, Stock }
 
 // If this fails after a change to the Python, the search is aiming at the wrong figure.
 test "the estimate is Python's price to the cent, after moves and undos" (seed: Int) {
-  Planted { season, menus } = planted(seed, Shape { weeks: 5, per_week: 3, wait: 2, recipes: 10 })
+  start = planted(seed, Shape { weeks: 5, per_week: 3, wait: 2, recipes: 10 })
+  menus = start.menus
+  season = if each(false, true) { with_shelf_lives(seed, start.season) } else { start.season }
   forecast = legacy.forecast(season)
   var board = Board(season, menus), estimate = Estimate(season, forecast, menus)
   var rng = random.new(seed), move = List<Substitution>()
@@ -32,6 +35,22 @@ test "the largest numbers that a file may have don't overflow" {
   }
 
   menus: List<Menu> = [[0, 3], [1, 2]]
+  forecast = legacy.forecast(season)
+  expect Estimate(season, forecast, menus).cents == legacy.price(season, menus).cost().units
+}
+
+test "a week's needs of something that keeps may pass 64 bits" {
+  var season = small()
+  season.weeks[0].demand_percent = 1000
+  season.recipes[0].expected_orders = 100_000_000
+  season.recipes[0].uses[0].per_order = 1_000_000
+  season.recipes = List.filled_by(12, number => Recipe { ..season.recipes[0], name: "{number}" })
+  edit basil = season.ingredients[0]
+  basil.case_size = 999_999.997
+  basil.keeps_weeks = Int.max_value()
+  basil.stock = Stock { amount: 1_000_000, weeks_left: Int.max_value() }
+
+  menus: List<Menu> = [List.filled_by(12, recipe => Size(recipe)), []]
   forecast = legacy.forecast(season)
   expect Estimate(season, forecast, menus).cents == legacy.price(season, menus).cost().units
 }

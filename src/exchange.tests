@@ -1,6 +1,9 @@
 import ./legacy
 import ./rules
-import ./samples { Planted, Shape, crowding, most_alike, planted, servings, small }
+import ./samples {
+  Planted, Shape, crowding, most_alike, planted, servings, small, with_shelf_lives,
+}
+import ./season { Stock }
 
 test "exchanges keep the rules and every serving, and never add waste or crowding" (seed: Int) {
   start = planted(seed, Shape { weeks: 6, per_week: 3, wait: 2, recipes: 9 })
@@ -40,6 +43,32 @@ test "on small seasons, it finds what trying every arrangement finds" {
     planted(each(0..40), Shape { weeks: 2, per_week: 3, wait: 2, recipes: 6 })
   found = reduce_waste(season, legacy.forecast(season), menus, 500)
   expect legacy.price(season, found).cost().units == least_waste(season, menus)
+}
+
+test "with shelf lives and stock too, it finds what trying every arrangement finds" {
+  seed = each(0..40)
+  start = planted(seed, Shape { weeks: 2, per_week: 3, wait: 2, recipes: 6 })
+  season = with_shelf_lives(seed, start.season)
+  found = reduce_waste(season, legacy.forecast(season), start.menus, 500)
+  expect legacy.price(season, found).cost().units == least_waste(season, start.menus)
+}
+
+// Four weeks of one recipe each.
+fn one_a_week() -> Season {
+  Season { ..small(), recipes_per_week: 1, diets: [], weeks: List.filled(4, small().weeks[0]) }
+}
+
+test "recipes move to neighboring weeks to share a case that keeps" {
+  var season = one_a_week()
+  season.ingredients[0].keeps_weeks = 2
+  found = reduce_waste(season, legacy.forecast(season), [[0], [1], [2], [3]], 500)
+  expect legacy.price(season, found).waste[0].amount == 40
+}
+
+test "a recipe moves to the first week to use up stock" {
+  var season = one_a_week()
+  season.ingredients[0].stock = Stock { amount: 360, weeks_left: 1 }
+  expect reduce_waste(season, legacy.forecast(season), [[0], [1], [2], [3]], 500)[0] == [3]
 }
 
 test "recipes that all return as soon as they may are moved together" {

@@ -1,6 +1,8 @@
 // Seasons for tests.
 import random { Rng }
-import ./season { Diet, Ingredient, Menu, Money, Positive, Quantity, Recipe, Season, Use, Week }
+import ./season {
+  Diet, Ingredient, Menu, Money, Positive, Quantity, Recipe, Season, Stock, Use, Week,
+}
 import ./season_file
 
 pub const small_json: [u8] = embed "../examples/small.json"
@@ -60,6 +62,22 @@ pub fn random_season(edit rng: Rng, shape: Shape) -> Season {
 
   for number in 0..shape.recipes {
     season.recipes.push(random_recipe(edit rng, "recipe {number}", season))
+  }
+
+  season
+}
+
+// The same season, with shelf lives and stock for most of its ingredients.
+pub fn with_shelf_lives(seed: Int, take season: Season) -> Season {
+  var rng = random.new(seed)
+  for edit ingredient in season.ingredients {
+    ingredient.keeps_weeks = 1 + rng.below(4)
+    if rng.chance(0.5) {
+      ingredient.stock = Stock {
+        amount: Quantity.units(rng.below(3 * ingredient.case_size.units)),
+        weeks_left: 1 + rng.below(ingredient.keeps_weeks),
+      }
+    }
   }
 
   season
