@@ -12,6 +12,6 @@ pub fn Cooling.new(hot: F64, cold: F64, steps: Int) -> Cooling {
 
 pub fn Cooling.step(edit self) { @temperature *= @factor }
 
-pub fn Cooling.accepts(self, rise: Int, edit rng: Rng) -> Bool {
+pub fn Cooling.accepts(self, rise: i128, edit rng: Rng) -> Bool {
   rise <= 0 or rng.float() < (-F64(rise) / @temperature).exp()
 }

@@ -12,7 +12,7 @@ pub type Estimate {
   leftovers: List<List<Leftover>>,  // by week, then ingredient, of those that don't carry over
   carried: List<Carried>,           // by ingredient, for those that do
   stale: List<Size> = [],           // those whose needs have changed since they were priced
-  pub readonly cents: Int = 0,
+  pub readonly cents: i128 = 0,
 }
 
 data Leftover { amount: Int = 0, cents: Int = 0 }

@@ -18,7 +18,7 @@ test "the estimate is Python's price to the cent, after moves and undos" (seed: 
     if rng.chance(0.5) { board.apply(move) } else { estimate.undo(move) }
   }
 
-  expect estimate.cents == legacy.price(season, board.menus).cost().units
+  expect estimate.cents == legacy.price(season, board.menus).cents()
 }
 
 test "the largest numbers that a file may have don't overflow" {
@@ -36,7 +36,7 @@ test "the largest numbers that a file may have don't overflow" {
 
   menus: List<Menu> = [[0, 3], [1, 2]]
   forecast = legacy.forecast(season)
-  expect Estimate(season, forecast, menus).cents == legacy.price(season, menus).cost().units
+  expect Estimate(season, forecast, menus).cents == legacy.price(season, menus).cents()
 }
 
 test "a week's needs of something that keeps may pass 64 bits" {
@@ -52,5 +52,5 @@ test "a week's needs of something that keeps may pass 64 bits" {
 
   menus: List<Menu> = [List.filled_by(12, recipe => Size(recipe)), []]
   forecast = legacy.forecast(season)
-  expect Estimate(season, forecast, menus).cents == legacy.price(season, menus).cost().units
+  expect Estimate(season, forecast, menus).cents == legacy.price(season, menus).cents()
 }

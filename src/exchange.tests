@@ -14,13 +14,13 @@ test "exchanges keep the rules and every serving, and never add waste or crowdin
   expect servings(menus) == servings(start.menus)
   expect crowding(season, menus) <= crowding(season, start.menus)
   expect most_alike(season, menus) <= most_alike(season, start.menus)
-  expect legacy.price(season, menus).cost() <= legacy.price(season, start.menus).cost()
+  expect legacy.price(season, menus).cents() <= legacy.price(season, start.menus).cents()
 }
 
 // Tries every way to deal six servings into two weeks of three.
-fn least_waste(season: Season, start: [Menu]) -> Int {
+fn least_waste(season: Season, start: [Menu]) -> i128 {
   forecast = legacy.forecast(season)
-  var least = Int.max_value()
+  var least = i128.max_value()
   for deal in 0..64 {
     var menus: List<Menu> = [[], []]
     for position, recipe in servings(start) { menus[(deal >> position) & 1].push(recipe) }
@@ -42,7 +42,7 @@ test "on small seasons, it finds what trying every arrangement finds" {
   Planted { season, menus } =
     planted(each(0..40), Shape { weeks: 2, per_week: 3, wait: 2, recipes: 6 })
   found = reduce_waste(season, legacy.forecast(season), menus, 500)
-  expect legacy.price(season, found).cost().units == least_waste(season, menus)
+  expect legacy.price(season, found).cents() == least_waste(season, menus)
 }
 
 test "with shelf lives and stock too, it finds what trying every arrangement finds" {
@@ -50,7 +50,7 @@ test "with shelf lives and stock too, it finds what trying every arrangement fin
   start = planted(seed, Shape { weeks: 2, per_week: 3, wait: 2, recipes: 6 })
   season = with_shelf_lives(seed, start.season)
   found = reduce_waste(season, legacy.forecast(season), start.menus, 500)
-  expect legacy.price(season, found).cost().units == least_waste(season, start.menus)
+  expect legacy.price(season, found).cents() == least_waste(season, start.menus)
 }
 
 // Four weeks of one recipe each.

@@ -66,39 +66,37 @@ pub fn forecast(season: Season) -> Forecast {
 }
 
 // Menus with their waste, in the order of the season's ingredients. Only `price` makes one, so the
-// waste is always what Python worked out for these menus.
-pub type Priced { pub readonly menus: List<Menu>, pub readonly waste: List<Waste>, total: Money }
-  claim @total >= 0 and @total == @waste.sum(each => each.cost)
+// waste is always what Python worked out for these menus. The total is in cents, since the dearest
+// stock of a hundred ingredients is more than a Money holds.
+pub type Priced { pub readonly menus: List<Menu>, pub readonly waste: List<Waste>, total: i128 }
+  claim @total >= 0 and @total == @waste.sum(each => each.cost.units)
 
-pub fn Priced.cost(self) -> Money { @total }
+pub fn Priced.cents(self) -> i128 { @total }
 
-// There's a figure for each ingredient, only perishables are wasted, and the total fits a Money.
+// There's a figure for each ingredient, and only perishables are wasted.
 pub spec fn is_waste_of(season: Season, waste: [Waste]) -> Bool {
-  waste.size == season.ingredients.size
-    and waste.sum(each => each.cost.units) <= Int.max_value()
-    and every position, each in waste {
-      season.ingredients[position].is_perishable or (each.amount == 0 and each.cost == 0)
-    }
+  waste.size == season.ingredients.size and every position, each in waste {
+    season.ingredients[position].is_perishable or (each.amount == 0 and each.cost == 0)
+  }
 }
 
 // Adds up Python's figures, unless they can't be this season's.
-fn checked_total(season: Season, waste: [Waste]) -> Money {
+fn checked_total(season: Season, waste: [Waste]) -> i128 {
   claim succeeds == is_waste_of(season, waste)
-  claim if succeeds { result >= 0 and result == waste.sum(each => each.cost) }
+  claim if succeeds { result >= 0 and result == waste.sum(each => each.cost.units) }
 
   if waste.size != season.ingredients.size {
     fail KitchenError { message: "its waste doesn't match the ingredients" }
   }
 
-  var total: Money = 0
+  var total: i128 = 0
   for position, each in waste {
     ingredient = season.ingredients[position]
     if not ingredient.is_perishable and (each.amount != 0 or each.cost != 0) {
       fail KitchenError { message: "it wastes {ingredient.name}, which isn't perishable" }
     }
 
-    total = total.checked_add(each.cost)
-      else fail KitchenError { message: "its waste costs too much to add up" }
+    total += each.cost.units
   }
 
   total

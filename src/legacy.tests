@@ -11,7 +11,7 @@ test "leftovers of whole cases are wasted each week, unless they keep" {
     Waste { amount: 12.75, cost: 57.38 },  // 6 l and 6.75 l of cream, which costs 30.375
     Waste { amount: 0, cost: 0 },
   ]
-  expect priced.cost() == 81.76
+  expect priced.cents() == 8176
 }
 
 test "recipes in one week share a case" {
@@ -126,10 +126,10 @@ test "waste of an ingredient that keeps is refused" {
   }
 }
 
-test "costs whose total would overflow are refused" {
+test "costs whose total passes 64 bits are added up exactly" {
   huge = Waste { amount: 1, cost: Money.units(Int.max_value()) }
   Kitchen.waste.answer_next([huge, huge, Waste { amount: 0, cost: 0 }])
-  expect old_rotation(small()) fails KitchenError { message: "its waste costs too much to add up" }
+  expect old_rotation(small()).cents() == i128(Int.max_value()) * 2
 }
 
 test "an exception in Python becomes a failure" {

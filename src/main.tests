@@ -77,6 +77,16 @@ test "a week that's over a cuisine's limit has a note" with scenarios {
     .ends_with("\n\nNote: 1 March has 2 Italian recipes, over the limit of 1.\n")
 }
 
+test "the dearest stock that a file may have is added up, past 64 bits of cents" with scenarios {
+  dearest = `"unit": "g", "case_size": 0.001, "case_price": 1000000, `
+    + `"stock": {"amount": 1000000, "weeks_left": 1}`
+  saffron = List.filled_by(100, number => "\{\"name\": \"saffron {number}\", {dearest}},").join("")
+  outcome = run_on(small.replace(`"ingredients": [`, `"ingredients": [` + saffron))
+  expect outcome.stderr == ""
+  expect outcome.stdout.lines().last()?.words().list()
+    == ["Total", "100,000,000,000,000,081.76", "100,000,000,000,000,002.72", "79.04"]
+}
+
 test "a failure in Python exits with 4, and no menus are printed" with scenarios {
   Kitchen.waste.answer_next([])
   expect run_on(small) == CommandResult {

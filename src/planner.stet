@@ -59,11 +59,11 @@ fn improve_valid(season: Season, rotation: Priced, effort: Size) -> Priced {
   uncrowded = searches.uncrowded(season, rotation.menus, effort)
   if uncrowded != rotation.menus {
     varied = rearranged(season, uncrowded, effort)
-    if varied.cost() <= rotation.cost() { return varied }
+    if varied.cents() <= rotation.cents() { return varied }
   }
 
   thrifty = rearranged(season, rotation.menus, effort)
-  if thrifty.cost() < rotation.cost() { thrifty } else { rotation }
+  if thrifty.cents() < rotation.cents() { thrifty } else { rotation }
 }
 
 fn replace_invalid(season: Season, rotation: Priced, effort: Size) -> Priced {

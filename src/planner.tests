@@ -51,7 +51,7 @@ test "a cuisine's limit gives way if keeping it would waste more than a valid ro
   season.recipes[beef].cuisine = season.recipes[pesto].cuisine
   result = plan(season, 500)
   expect crowding(season, result.chosen.menus) == 1
-  expect result.chosen.cost() <= result.rotation.cost()
+  expect result.chosen.cents() <= result.rotation.cents()
 }
 
 test "where a cuisine's limit can't be kept, saving waste doesn't fill a week with that cuisine" {
@@ -65,7 +65,7 @@ test "where a cuisine's limit can't be kept, saving waste doesn't fill a week wi
   result = plan(season, 500)
   expect result.rotation.menus.map(menu => cuisine_counts(season, menu)[italian]) == [2, 2]
   expect result.chosen.menus.map(menu => cuisine_counts(season, menu)[italian]) == [2, 2]
-  expect result.chosen.cost() < result.rotation.cost()
+  expect result.chosen.cents() < result.rotation.cents()
 }
 
 test "a rotation is still valid if it lists an announced week in another order" {
@@ -79,7 +79,7 @@ test "a rotation is still valid if it lists an announced week in another order" 
   season.weeks.push(Week { name: "15 March", demand_percent: 100, announced: [4, 5] })
   Kitchen.rotate.answer_next([[pesto, beef], [korma, stroganoff], [5, 4]])
   result = plan(season, 500)
-  expect result.chosen.cost() <= result.rotation.cost()
+  expect result.chosen.cents() <= result.rotation.cents()
 }
 
 test "a diet's minimum is kept even if that wastes more than the old rotation" {
@@ -87,7 +87,7 @@ test "a diet's minimum is kept even if that wastes more than the old rotation" {
   season.diets[0].recipes = Set.of([pesto, beef])
   result = plan(season, 500)
   expect result.chosen.menus.all(menu => menu.has(pesto) != menu.has(beef))
-  expect result.chosen.cost() > result.rotation.cost()
+  expect result.chosen.cents() > result.rotation.cents()
 }
 
 test "a season that has no menus, for no plain reason, is refused" {

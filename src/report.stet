@@ -4,7 +4,7 @@ import unicode
 import ./legacy { Waste }
 import ./planner { Plan }
 import ./rules
-import ./season { Ingredient, Menu, Money, Season }
+import ./season { Ingredient, Menu, Season }
 import ./variety { servings }
 
 pub fn render(plan: Plan) -> Text {
@@ -50,14 +50,17 @@ fn menus(plan: Plan) -> Text {
   blocks.join("\n")
 }
 
-fn money(amount: Money) -> Text { amount.text().with_commas() }
+fn money(cents: i128) -> Text {
+  sign = if cents < 0 { "-" } else { "" }
+  "{sign}{cents.abs() / 100}.{Int(cents.abs() % 100).zero_pad(2)}".with_commas()
+}
 
 fn amount(waste: Waste, unit: Str) -> Text {
   "{waste.amount.text().without_trailing_zeros().with_commas()} {unit}"
 }
 
 data WasteRow { ingredient: Ingredient, before: Waste, after: Waste }
-data WasteTable { rows: List<WasteRow>, old_cost: Money, new_cost: Money }
+data WasteTable { rows: List<WasteRow>, old_cents: i128, new_cents: i128 }
 
 fn waste_table(plan: Plan) -> WasteTable {
   claim result.rows.map(row => row.ingredient)
@@ -71,10 +74,10 @@ fn waste_table(plan: Plan) -> WasteTable {
   }
 
   // The totals leave out nothing of Python's, and add nothing to the rows.
-  claim result.old_cost == plan.rotation.waste.sum(each => each.cost)
-  claim result.new_cost == plan.chosen.waste.sum(each => each.cost)
-  claim result.old_cost == result.rows.sum(row => row.before.cost)
-  claim result.new_cost == result.rows.sum(row => row.after.cost)
+  claim result.old_cents == plan.rotation.waste.sum(each => each.cost.units)
+  claim result.new_cents == plan.chosen.waste.sum(each => each.cost.units)
+  claim result.old_cents == result.rows.sum(row => row.before.cost.units)
+  claim result.new_cents == result.rows.sum(row => row.after.cost.units)
 
   var rows = List<WasteRow>()
   for position, ingredient in plan.season.ingredients {
@@ -84,24 +87,24 @@ fn waste_table(plan: Plan) -> WasteTable {
     rows.push(WasteRow { ingredient, before, after })
   }
 
-  WasteTable { rows, old_cost: plan.rotation.cost(), new_cost: plan.chosen.cost() }
+  WasteTable { rows, old_cents: plan.rotation.cents(), new_cents: plan.chosen.cents() }
 }
 
 fn comparison(plan: Plan) -> Text {
-  WasteTable { rows, old_cost, new_cost } = waste_table(plan)
+  WasteTable { rows, old_cents, new_cents } = waste_table(plan)
   var cells: List<List<Text>> = [["Waste", "Old rotation", "Cost", "These menus", "Cost", "Saved"]]
   for row in rows {
     cells.push([
       row.ingredient.name,
       amount(row.before, row.ingredient.unit),
-      money(row.before.cost),
+      money(row.before.cost.units),
       amount(row.after, row.ingredient.unit),
-      money(row.after.cost),
-      money(row.before.cost - row.after.cost),
+      money(row.after.cost.units),
+      money(row.before.cost.units - row.after.cost.units),
     ])
   }
 
-  cells.push(["Total", "", money(old_cost), "", money(new_cost), money(old_cost - new_cost)])
+  cells.push(["Total", "", money(old_cents), "", money(new_cents), money(old_cents - new_cents)])
   unicode.format_table(cells, [:left, :right, :right, :right, :right, :right])
 }
 
