@@ -6,9 +6,9 @@ from collections import namedtuple
 from decimal import Decimal
 
 import kitchen
-from stet import Waste
+from stet import Entry, Listing, Waste
 
-_Week = namedtuple("_Week", "needed cases wasted waste_cost carried")
+_Week = namedtuple("_Week", "needed cases cost wasted waste_cost carried")
 _ZERO = Decimal(0)
 _UNUSED = kitchen.Purchase(0, _ZERO, _ZERO)
 
@@ -58,13 +58,13 @@ def rotate(season):
     return [[positions[name] for name in menu] for menu in menus]
 
 
-def _value(entry, amount):
+def _value(terms, amount):
     """An amount's cost. The old module values only a leftover, which is less than a case."""
-    cases, part = divmod(amount, entry["case_size"])
-    return cases * entry["case_price"] + kitchen.purchase(entry, entry["case_size"] - part).waste_cost
+    cases, part = divmod(amount, terms["case_size"])
+    return cases * terms["case_price"] + kitchen.purchase(terms, terms["case_size"] - part).waste_cost
 
 
-def _carry(ingredient, entry, from_scratch):
+def _carry(ingredient, terms, from_scratch):
     """Follows an ingredient through the season, given what each week would buy with none on hand.
 
     A week buys only once it has used all that's on hand, so what's left is always of one age.
@@ -74,7 +74,7 @@ def _carry(ingredient, entry, from_scratch):
         needed = bought.cases * ingredient.case_size - bought.leftover
         if needed > on_hand:
             if on_hand:
-                bought = kitchen.purchase(entry, needed - on_hand)
+                bought = kitchen.purchase(terms, needed - on_hand)
             on_hand, weeks_left = bought.leftover, ingredient.keeps_weeks
         else:
             bought = _UNUSED
@@ -83,21 +83,21 @@ def _carry(ingredient, entry, from_scratch):
         wasted = waste_cost = _ZERO
         if on_hand and ingredient.is_perishable and (weeks_left == 1 or number == len(from_scratch)):
             wasted, on_hand = on_hand, _ZERO
-            waste_cost = bought.waste_cost if bought.cases else _value(entry, wasted)
+            waste_cost = bought.waste_cost if bought.cases else _value(terms, wasted)
         weeks_left -= 1
-        yield _Week(needed, bought.cases, wasted, waste_cost, on_hand)
+        yield _Week(needed, bought.cases, bought.cases * ingredient.case_price, wasted, waste_cost, on_hand)
 
 
 def _ledgers(season, menus):
     """Each ingredient's list of _Weeks."""
-    recipes, entries = _recipes(season), _ingredients(season)
+    recipes, all_terms = _recipes(season), _ingredients(season)
     from_scratch = [
-        kitchen.purchases(_names(season, menu), week, recipes, entries)
+        kitchen.purchases(_names(season, menu), week, recipes, all_terms)
         for menu, week in zip(menus, _weeks(season), strict=True)
     ]
     for ingredient in season.ingredients:
         name = ingredient.name
-        yield list(_carry(ingredient, entries[name], [week.get(name, _UNUSED) for week in from_scratch]))
+        yield list(_carry(ingredient, all_terms[name], [week.get(name, _UNUSED) for week in from_scratch]))
 
 
 def waste(season, menus):
@@ -105,3 +105,13 @@ def waste(season, menus):
         Waste(sum((week.wasted for week in weeks), _ZERO), sum((week.waste_cost for week in weeks), _ZERO))
         for weeks in _ledgers(season, menus)
     ]
+
+
+def purchases(season, menus, limit):
+    ledgers = []
+    for ingredient, ledger in zip(season.ingredients, _ledgers(season, menus)):
+        for week, figures in zip(season.weeks, ledger):
+            if max(figures) > limit:
+                return Listing.too_large(ingredient.name, week.name)
+        ledgers.append([Entry(**figures._asdict()) for figures in ledger])
+    return Listing.ledgers(ledgers)

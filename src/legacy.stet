@@ -11,10 +11,34 @@ pub data Waste { amount: Quantity, cost: Money } where amount >= 0 and cost >= 0
 pub type Forecast = List<List<WeekOrders>>
 pub type WeekOrders = Int where 0 <= it <= 1_000_000_000
 
+// No figure in a purchase list may be larger.
+pub const largest_figure = 1_000_000_000_000
+
+pub type Amount = Quantity where 0 <= it <= largest_figure
+pub type Cases = Int where 0 <= it <= largest_figure
+pub type Cost = Money where 0 <= it <= largest_figure
+
+// What becomes of one ingredient in one week.
+pub data Entry {
+  needed: Amount,
+  cases: Cases,
+  cost: Cost,
+  wasted: Amount,
+  waste_cost: Cost,
+  carried: Amount,
+}
+
+// An ingredient's entries, by week.
+pub type Ledger = List<Entry>
+
+// A ledger for each ingredient, or else where a figure is too large.
+pub type Listing = ledgers(List<Ledger>) | too_large(ingredient: Text, week: Text)
+
 pub port Kitchen {
   forecast(season: Season) readonly -> Forecast fails glue.LibraryError
   rotate(season: Season) readonly -> List<Menu> fails glue.LibraryError
   waste(season: Season, menus: [Menu]) readonly -> List<Waste> fails glue.LibraryError
+  purchases(season: Season, menus: [Menu], limit: Int) readonly -> Listing fails glue.LibraryError
 }
 
 pub data KitchenError { message: Text }
@@ -135,4 +159,20 @@ pub fn old_rotation(season: Season) -> Priced {
   }
 
   price(season, menus)
+}
+
+pub spec fn python_listed(season: Season, menus: [Menu], listing: Listing) -> Bool {
+  any Kitchen.purchases(asked, asked_menus, limit) returned answer {
+    identical(asked, season)
+      and asked_menus == menus
+      and limit == largest_figure
+      and answer == listing
+  }
+}
+
+// Nothing has checked this answer against the season. purchases.stet does that.
+pub fn listing(season: Season, menus: List<Menu>) -> Listing {
+  claim if succeeds { python_listed(season, menus, result) } else { python_failed(season) }
+
+  ask(() => Kitchen.purchases(season, menus, largest_figure))
 }

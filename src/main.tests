@@ -98,7 +98,7 @@ test "a failure in Python exits with 4, and no menus are printed" with scenarios
 type CrashingKitchen {}
 
 CrashingKitchen is Kitchen {
-  forward forecast, waste
+  forward forecast, waste, purchases
 
   fn rotate(self, _season: Season) -> List<Menu> { panic("the process died") }
 }
