@@ -145,3 +145,86 @@ test "a mistake in the file exits with 2, and is named" with scenarios {
     stderr: "menus: season.json: two weeks are named \"1 March\"\n",
   }
 }
+
+// The purchase list.
+
+const listing = "--purchases season.json"
+const header = "week,ingredient,unit,needed,cases,cost,wasted,waste_cost,carried\n"
+
+test "the list is for the report's menus, and has what isn't perishable too" with scenarios {
+  rows = """
+    1 March,basil,g,960,1,24.00,40,0.96,0
+    1 March,rice,kg,4.5,1,40.00,0,0.00,20.5
+    8 March,cream,l,11.61,1,54.00,0.39,1.76,0
+    8 March,rice,kg,14.25,0,0.00,0,0.00,6.25
+
+    """
+  expect run_on(small, listing) == CommandResult { stdout: header + rows }
+}
+
+// A season with one week, in which one recipe is served.
+fn single(ingredient: Str, orders: Int, per_order: Str, week: Str = `"w"`) -> List<u8> {
+  concat([
+    `{"recipes_per_week": 1, "repeat_after_weeks": 1, "weeks": [{"name": `,
+    week,
+    `}], "ingredients": [{"name": "salt", `,
+    ingredient,
+    `}], "recipes": [{"name": "Soup", "cuisine": "French", "expected_orders": `,
+    "{orders}, \"uses\": \{\"salt\": {per_order}}}]}",
+  ])
+}
+
+test "a name is as given, and quoted only for a comma, a quote or a line break" with scenarios {
+  (name, cell) = each(
+    (`" =1+1; 'x'\t "`, " =1+1; 'x'\t "),
+    (`"#é"`, "#é"),
+    (`"a,b"`, `"a,b"`),
+    (`"8\""`, `"8"""`),
+    (`"a\nb"`, "\"a\nb\""),
+    (`"a\rb"`, "\"a\rb\""),
+  )
+  season = single(`"unit": "", "case_size": 10, "case_price": 1`, 10, "1", week: name)
+  expect run_on(season, listing).stdout == "{header}{cell},salt,,10,1,1.00,0,0.00,0\n"
+}
+
+test "a season that needs nothing has only the header" with scenarios {
+  season = single(`"unit": "g", "case_size": 1, "case_price": 1`, 0, "1")
+  expect run_on(season, listing) == CommandResult { stdout: header }
+}
+
+test "a figure may be exactly a million million" with scenarios {
+  season = single(`"unit": "g", "case_size": 1, "case_price": 1`, 1_000_000, "1000000")
+  expect run_on(season, listing).stdout
+    == header + "w,salt,g,1000000000000,1000000000000,1000000000000.00,0,0.00,0\n"
+}
+
+test "any larger figure refuses the list with 2, and not the report" with scenarios {
+  stock = `, "stock": {"amount": 1000000, "weeks_left": 1}`
+  season = each(
+    single(`"unit": "g", "case_size": 10, "case_price": 1`, 1_000_001, "1000000"),     // needed
+    single(`"unit": "g", "case_size": 0.999, "case_price": 0`, 1_000_000, "1000000"),  // cases
+    single(`"unit": "g", "case_size": 1, "case_price": 1.01`, 1_000_000, "1000000"),   // cost
+    single(`"unit": "g", "case_size": 0.999, "case_price": 1000000` + stock, 0, "0"),  // waste_cost
+    single(`"unit": "g", "case_size": 0.001, "case_price": 1000000`, 100_000_000, "1000000"),
+  )
+  problem = "a figure for salt in w is too large for the purchase list"
+  expect run_on(season, listing) == CommandResult {
+    exit_code: 2,
+    stderr: "menus: {problem}, which goes up to 1,000,000,000,000\n",
+  }
+
+  expect run_on(season).exit_code == 0
+}
+
+test "a season that has no report has no list, for the same reason" with scenarios {
+  season = small.replace(`"vegetarian": 1`, each(`"vegetarian": 2`, `"vegetarian": -1`))
+  expect run_on(season).exit_code != 0
+  expect run_on(season, listing) == run_on(season)
+}
+
+test "a wrong list from Python exits with 4, and none of it is printed" with scenarios {
+  Kitchen.purchases.answer_next(:ledgers([]))
+  problem = "its purchases don't match the season's ingredients and weeks"
+  expect run_on(small, listing)
+    == CommandResult { exit_code: 4, stderr: "menus: the Python module failed: {problem}\n" }
+}
