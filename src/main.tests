@@ -228,3 +228,137 @@ test "a wrong list from Python exits with 4, and none of it is printed" with sce
   expect run_on(small, listing)
     == CommandResult { exit_code: 4, stderr: "menus: the Python module failed: {problem}\n" }
 }
+
+// Whole seasons with shelf lives and stock.
+
+const shelf_lives: [u8] = embed "../test/cases/shelf_lives.json"
+const old_feta: [u8] = embed "../test/cases/old_feta.json"
+const stocked: [u8] = embed "../test/cases/stocked.json"
+const announced: [u8] = embed "../test/cases/announced.json"
+const tortillas: [u8] = embed "../test/cases/tortillas.json"
+
+test "recipes that share a case are served within its shelf life" with scenarios {
+  expected = """
+    1 March
+      Pesto pasta          Italian
+
+    8 March
+      Greek salad          Greek
+
+    15 March
+      Mushroom stroganoff  Russian
+
+    22 March
+      Chicken korma        Indian
+
+    Waste  Old rotation    Cost  These menus   Cost  Saved
+    basil         920 g   22.08         10 g   0.24  21.84
+    cream       13.56 l   61.02       2.76 l  12.42  48.60
+    feta         3.7 kg   33.30       1.6 kg  14.40  18.90
+    Total                116.40               27.06  89.34
+
+    """
+  expect run_on(shelf_lives) == CommandResult { stdout: expected }
+}
+
+test "the list shows that case being carried" with scenarios {
+  rows = """
+    1 March,basil,g,990,1,24.00,10,0.24,0
+    8 March,feta,kg,8.4,1,90.00,0,0.00,1.6
+    15 March,cream,l,3.84,1,54.00,0,0.00,8.16
+    15 March,feta,kg,0,0,0.00,0,0.00,1.6
+    15 March,rice,kg,9.6,1,40.00,0,0.00,15.4
+    22 March,cream,l,5.4,0,0.00,2.76,12.42,0
+    22 March,feta,kg,0,0,0.00,1.6,14.40,0
+    22 March,rice,kg,13.5,0,0.00,0,0.00,1.9
+
+    """
+  expect run_on(shelf_lives, listing) == CommandResult { stdout: header + rows }
+}
+
+test "stock is used before it spoils" with scenarios {
+  expected = """
+    1 March
+      Greek salad    Greek
+
+    8 March
+      Pesto pasta    Italian
+
+    15 March
+      Chicken korma  Indian
+
+    Waste  Old rotation   Cost  These menus  Cost  Saved
+    basil         100 g   2.40        100 g  2.40   0.00
+    cream           2 l   9.00        0.5 l  2.25   6.75
+    feta         9.4 kg  84.60       0.5 kg  4.50  80.10
+    Total                96.00               9.15  86.85
+
+    """
+  expect run_on(old_feta) == CommandResult { stdout: expected }
+}
+
+test "a rotation that already uses up the stock stays" with scenarios {
+  expected = """
+    1 March
+      Pesto pasta          Italian  vegetarian
+      Chicken korma        Indian
+
+    8 March
+      Mushroom stroganoff  Russian  vegetarian
+      Basil beef           Thai
+
+    Waste  Old rotation   Cost  These menus   Cost  Saved
+    basil         280 g   6.72        280 g   6.72   0.00
+    cream           2 l   9.00          2 l   9.00   0.00
+    Total                15.72               15.72   0.00
+
+    """
+  expect run_on(stocked) == CommandResult { stdout: expected }
+}
+
+test "stock and leftovers age through announced weeks" with scenarios {
+  rows = """
+    1 March,feta,kg,3,0,0.00,0,0.00,1
+    1 March,cream,l,0,0,0.00,0,0.00,30
+    1 March,rice,kg,0,0,0.00,0,0.00,15
+    8 March,feta,kg,3,1,90.05,0,0.00,8
+    8 March,cream,l,0,0,0.00,30,135.00,0
+    8 March,rice,kg,0,0,0.00,0,0.00,15
+    15 March,feta,kg,0,0,0.00,0,0.00,8
+    15 March,cream,l,6,1,54.00,0,0.00,6
+    15 March,rice,kg,7.5,0,0.00,0,0.00,7.5
+    22 March,feta,kg,3,0,0.00,5,45.03,0
+    22 March,cream,l,0,0,0.00,6,27.00,0
+    22 March,rice,kg,0,0,0.00,0,0.00,7.5
+    29 March,cream,l,12,1,54.00,0,0.00,0
+    29 March,rice,kg,15,1,40.00,0,0.00,17.5
+    5 April,feta,kg,3,1,90.05,7,63.04,0
+    5 April,rice,kg,0,0,0.00,0,0.00,17.5
+
+    """
+  expect run_on(announced, listing) == CommandResult { stdout: header + rows }
+}
+
+test "names are quoted, and a closed week has no rows" with scenarios {
+  rows = `"March 1, 2027","tortillas, 8""",each,6000,5,1552.50,0,0.00,0`
+    + "\n"
+    + `"March 1, 2027",basil,g,1250,2,48.00,750,18.00,0`
+    + "\n"
+  expect run_on(tortillas, listing) == CommandResult { stdout: header + rows }
+}
+
+test "a shelf life on what isn't perishable exits with 2" with scenarios {
+  season = shelf_lives.replace(`"rice"`, `"basmati"`).replace("false", `false, "keeps_weeks": 50`)
+  expect run_on(season) == CommandResult {
+    exit_code: 2,
+    stderr: "menus: season.json: \"basmati\" isn't perishable, so it can't have keeps_weeks\n",
+  }
+}
+
+test "stock that would outlast its shelf life exits with 2" with scenarios {
+  keeps = `"keeps_weeks": 2`
+  season = shelf_lives.replace(keeps, keeps + `, "stock": {"amount": 5, "weeks_left": 3}`)
+  problem = `"cream" has stock that needs a weeks_left from 1 to its keeps_weeks, 2`
+  expect run_on(season, listing)
+    == CommandResult { exit_code: 2, stderr: "menus: season.json: {problem}\n" }
+}
