@@ -1,5 +1,5 @@
 // The promises that a purchase list keeps, and the check that decides whether Python's does.
-import ./legacy { KitchenError, Ledger, Waste, python_failed, python_listed }
+import ./legacy { Kitchen, KitchenError, Ledger, Waste, python_failed, python_listed }
 import ./planner { Plan }
 import ./season { Ingredient }
 
@@ -115,6 +115,15 @@ pub fn list_for(plan: Plan) -> PurchaseList fails TooLarge | KitchenError {
       and python_listed(plan.season, plan.chosen.menus, :ledgers(result.ledgers))
   }
 
+  // There's a list unless Python fails, says that a figure is too large or gives a wrong one.
+  claim if fails TooLarge(_) { Kitchen.purchases returned :too_large(_, _) }
+  claim if fails KitchenError(_) {
+    python_failed(plan.season)
+      or any Kitchen.purchases(_, _, _) returned listing {
+        listing is :ledgers(ledgers) and not is_list_for(plan, ledgers)
+      }
+  }
+
   match legacy.listing(plan.season, plan.chosen.menus) {
     :too_large(ingredient, week) => fail TooLarge { ingredient, week }
     :ledgers(ledgers) => {
@@ -122,4 +131,47 @@ pub fn list_for(plan: Plan) -> PurchaseList fails TooLarge | KitchenError {
       PurchaseList { plan, ledgers }
     }
   }
+}
+
+// What it means for the kitchen.
+
+// Every week can cook its menu from what it buys and what's still good.
+pub proof fn no_week_runs_short(list: PurchaseList, position: Size, week: Size) {
+  require position < list.ledgers.size, week < list.plan.season.weeks.size
+
+  spec ingredient = list.plan.season.ingredients[position]
+  spec ledger = list.ledgers[position]
+
+  require ingredient.is_perishable
+
+  claim ledger[week].needed.units
+    <= ledger[week].cases * ingredient.case_size.units + still_good(ingredient, ledger, week)
+}
+
+// All of a perishable that's in stock or bought is either cooked or in the report's waste.
+pub proof fn no_waste_is_hidden(list: PurchaseList, position: Size) {
+  require position < list.ledgers.size, not list.plan.season.weeks.is_empty()
+
+  spec ingredient = list.plan.season.ingredients[position]
+  spec ledger = list.ledgers[position]
+
+  require ingredient.is_perishable
+
+  claim ingredient.stock.amount.units
+      + ledger.sum(entry => entry.cases) * ingredient.case_size.units
+    == ledger.sum(entry => entry.needed.units) + list.plan.chosen.waste[position].amount.units
+
+  first_weeks_balance(ingredient, ledger, ledger.size)
+}
+
+proof fn first_weeks_balance(ingredient: Ingredient, ledger: Ledger, weeks: Size) {
+  require weeks <= ledger.size, every week, _ in ledger { balances(ingredient, ledger, week) }
+
+  spec first = ledger[..weeks]
+  claim ingredient.stock.amount.units + first.sum(entry => entry.cases) * ingredient.case_size.units
+    == first.sum(entry => entry.needed.units)
+      + first.sum(entry => entry.wasted.units)
+      + on_hand(ingredient, ledger, weeks)
+
+  if weeks > 0 { first_weeks_balance(ingredient, ledger, weeks - 1) }
 }

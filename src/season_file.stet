@@ -113,7 +113,26 @@ fn IngredientEntry.opening_stock(self, keeps_weeks: Positive) -> Stock {
   fail @refusal("has stock that needs a weeks_left from 1 to its keeps_weeks, {keeps_weeks}")
 }
 
+spec fn has_proper_weeks(entry: IngredientEntry) -> Bool {
+  if not entry.perishable {
+    return entry.keeps_weeks is none and entry.stock?.weeks_left is none
+  }
+
+  keeps_weeks = entry.keeps_weeks else 1
+  keeps_weeks >= 1
+    and if entry.stock is some(stock) {
+      stock.weeks_left is some(weeks) and 1 <= weeks <= keeps_weeks
+    }
+}
+
 fn IngredientEntry.resolve(self) -> Ingredient {
+  claim succeeds == has_proper_weeks(self)
+  claim if succeeds {
+    result.keeps_weeks == (@keeps_weeks else 1)
+      and result.stock.amount == (@stock?.amount else 0)
+      and result.stock.weeks_left == (@stock?.weeks_left else 1)
+  }
+
   keeps_weeks = @shelf_life()
   Ingredient {
     name: @name,
