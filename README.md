@@ -2,8 +2,8 @@
 
 Arranges a meal kit company's recipes into weekly menus that use up perishable cases. It starts from
 the old Python module's popularity rotation, and exchanges recipes among the weeks so that those
-which share herbs and cream are served together. It replaces a recipe only to keep a rule. The old
-module still does the purchasing arithmetic, for both sets of menus.
+which share herbs and cream are served together, or while the leftovers keep. It replaces a recipe
+only to keep a rule. The old module still does the purchasing arithmetic, for both sets of menus.
 
 ## Running it
 Build it with `stet build`, which needs Python 3.11 or later and a C compiler. Keep the folder
@@ -26,14 +26,29 @@ main.foreign beside the program.
 Notes below the table say if the old rotation breaks a rule (in which case the new menus may waste
 more), which recipes are served more or less often, and which weeks are over a cuisine's limit.
 
+`--purchases` prints what to buy for those menus, as CSV, in place of the report. Give it the same
+file and effort as the report.
+
+    $ tmp/main --purchases examples/small.json
+    week,ingredient,unit,needed,cases,cost,wasted,waste_cost,carried
+    1 March,basil,g,960,1,24.00,40,0.96,0
+    1 March,rice,kg,4.5,1,40.00,0,0.00,20.5
+    8 March,cream,l,11.61,1,54.00,0.39,1.76,0
+    8 March,rice,kg,14.25,0,0.00,0,0.00,6.25
+
+Rows go by week, then by the file's order of ingredients, and one whose figures are all zero is left
+out. `cost` is the price of the cases bought, and `carried` is what's on hand after the week. Names
+and units are as given, and are quoted if they have a comma, a quotation mark or a line break.
+
 examples/spring.json is a 13-week season, which takes under a second. A year of 12 recipes a week
-takes about 7 seconds, and of 40 about 35. The time grows with `--effort N`, the moves to try for
-each place on a menu, which is 20000 by default.
+takes about 7 seconds, and of 40 about 35. If every ingredient keeps, 13 weeks of 12 recipes take
+about 2 seconds, 13 weeks of 40 about 6, and a year of 12 about 15. The time grows with
+`--effort N`, the moves to try for each place on a menu, which is 20000 by default.
 
 | Exit code | Meaning |
 |-|-|
 | 1 | The rules can't be kept, or the search found no way to. The message says which |
-| 2 | The command line or the file is wrong, or main.foreign is missing |
+| 2 | The command line or the file is wrong, main.foreign is missing, or a figure in the purchase list would be over a million million |
 | 3 | The output couldn't be written |
 | 4 | The Python module failed, crashed or gave an answer that doesn't fit the season |
 | 101 | A bug stopped the command |
@@ -47,18 +62,25 @@ It's JSON, like those in examples/. Fields in brackets are optional.
 | `repeat_after_weeks` | With 4, a recipe of week 1 may return in week 5 |
 | [`diet_minimums`] | The fewest recipes a week for each diet |
 | [`max_per_cuisine`] | The most recipes a week of one cuisine. It gives way to the other rules, and to wasting no more than a valid old rotation |
-| `ingredients` | Each has a `name`, `unit`, `case_size`, `case_price` and [`perishable`], which is true by default. A perishable's leftovers are thrown away each week, and any other's are never waste |
+| `ingredients` | Each has a `name`, `unit`, `case_size`, `case_price`, [`perishable`], which is true by default, [`keeps_weeks`] and [`stock`] |
 | `recipes` | Each has a `name`, `cuisine`, [`diets`], `expected_orders` for a week, which is also its popularity, and `uses`, the amount of each ingredient in one order. [`weeks_since_served`] carries the wait over from last season, and is 1 for a recipe of its last week |
 | `weeks` | One for each week in a row, with a `name`, [`demand_percent`], which scales the orders, and [`announced`], its fixed list of recipes |
+
+With a `keeps_weeks` of 3, a case bought for week 1 may be used in weeks 1 to 3. It's 1 by default.
+`stock` is what's on hand at the start. `{"amount": 4.5, "weeks_left": 2}` may be used in weeks 1
+and 2, and `weeks_left` is from 1 to `keeps_weeks`. A perishable is waste if it's left after its last
+good week, or after the season. Anything else keeps forever and is never waste, so it has no
+`keeps_weeks`, and its stock has only an `amount`.
 
 Amounts have up to three decimal places and prices two, and both go up to a million. Orders go up to
 100 million, and demand to 1000%.
 
 ## The old module
 legacy/kitchen.py is a **stand-in**, since the real module didn't come with the spec. To use the real
-one, list it in requirements.txt and call it from the three functions in src/legacy.py. It runs in a
-sandbox, with no access to your files or the network. The search steers by its own estimate of waste
-(src/estimate.stet), and a test fails if that ever differs from Python's figure.
+one, list it in requirements.txt and call it from src/legacy.py. The old module buys for one week at
+a time, and that file carries the leftovers between weeks. Both run in a sandbox, with no access to
+your files or the network. The search steers by its own estimate of waste (src/estimate.stet), and a
+test fails if that ever differs from Python's figure.
 
 ## What's proved
 These hold whatever Python and the searches return. An old rotation is *valid* if it keeps the rules
@@ -69,36 +91,47 @@ in the first point.
 - If the old rotation is valid and its open weeks are within the cuisine limit, the plan's are too,
   and each recipe is served in exactly as many weeks as before. If it's valid and over the limit, no
   open week of the plan has more of one cuisine than its most crowded open week has.
+- The purchase list balances: for every ingredient and week, what was on hand plus what's bought
+  equals what's needed, wasted and carried. No week starts with more of a perishable than the stock
+  and earlier cases that are still good, and none is carried out of the season. Each ingredient's
+  waste adds up to the plan's, in amount and in cost.
 - The old rotation is the one that Python gave for this season, and both sets of figures are the ones
-  that Python gave for those menus.
+  that Python gave for those menus. The purchase list is the one that it gave for the plan's menus.
 - If the old rotation is valid, the season is never refused, unless a call to Python fails or its
   answer doesn't fit the season. A search's result that breaks a rule gives way to the valid menus
   that it started from, and that check can't panic.
+- A plan's purchase list is refused only if Python fails, says that a figure is too large, or gives
+  a list that doesn't fit the season or breaks the fourth point.
 - A season that's refused for too few recipes, too high a minimum or an announced week has no menus
   that keep the rules.
 - The waste table has a row for each perishable, with Python's figures for it, and each total cost
   is the sum of its rows.
 - The week size, the wait, the diets, the announced weeks and `weeks_since_served` reach the planner
-  as they were decoded from the file. Apart from the help, only that plan's report is printed.
+  as they were decoded from the file. Apart from the help, only that plan's report is printed, or
+  with `--purchases` its list.
+- An ingredient's `keeps_weeks` and `weeks_left` are accepted exactly when they keep the rules above.
 
-The first three are **checked on every run**. What's proved is that the checks of the rules and of
-variety accept exactly the menus that keep them, and that no plan can skip those or the comparison of
-costs. Nothing is proved about how the searches work, or that they save anything.
+The first four are **checked on every run**. What's proved is that the checks of the rules, of
+variety and of the list accept exactly what keeps them, and that nothing can skip those or the
+comparison of costs. Nothing is proved about how the searches work, or that they save anything.
 
 ## What's only tested
 Run the scripts with `stet test --thorough --scripts`. Without `--thorough` they get a development
 build, whose warnings about long searches fail their check that standard error is empty.
 
-- All of the Python, including its rotation and its figures. test/seasons.py works both out for
-  itself, and checks the printed menus, table and notes on whole years and on 200 small, odd seasons.
-  Its `old_rotation`, and the expected rotations in src/legacy.tests, describe the stand-in, so they
-  have to change with it.
+- All of the Python, including its rotation and its figures: what a menu needs, that the fewest cases
+  are bought, what they cost, that nothing is thrown away early, and the report's count of shelf
+  lives and stock. test/model.py works all that out for itself. The scripts use it to check the
+  printed menus, table, notes and lists on whole years and on 400 small, odd seasons. Its
+  `old_rotation`, and the expected rotations in src/legacy.tests, describe the stand-in, so they have
+  to change with it.
+- That two runs with the same file and effort make the same plan, so that a list matches a report.
 - That a panic in a search leaves the valid menus in hand, and that a call to Python counts as failed
   only if it raises an exception, crashes or answers out of range. If the search that mends an
   *invalid* rotation panicked, the command would stop, since it has no menus to fall back on.
 - Decoding the JSON, refusing a bad file, and reading the ingredients, orders, cuisines and their
   limit.
-- Turning the plan into text, including the Saved column and the notes, and the exit codes.
+- Turning the plan into text or CSV, including the Saved column and the notes, and the exit codes.
 - That a rotation which crowds a cuisine is spread out where it can be, and that saving waste doesn't
   add to the season's total of recipes over the limit.
 - That a rotation which is invalid, or over the cuisine limit, loses few of its servings.
