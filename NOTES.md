@@ -1,8 +1,10 @@
 # Notes
 
 ## Open questions
-- **Will the purchase list be opened in a spreadsheet?** Names and units are written as given, so a
-  spreadsheet would run one that starts with = as a formula.
+- **What should happen when an announced week has a recipe that's off the menus?** The week can't
+  change (rule 4) and the recipe can't be served (rule 9), so the season is refused with exit code 1,
+  even if there's stock enough for that week. The message names the week, the recipe and the
+  ingredient, and someone has to change the announcement in the file.
 
 ## Rules that must always hold
 1. Every week has exactly the required number of recipes, all different.
@@ -20,10 +22,12 @@
    equals what's needed, wasted and carried, and nothing is used past its last good week.
 8. With the same season and effort, the list is for the menus that the report shows, and its waste
    adds up to the report's.
+9. No recipe is served if it uses an ingredient that isn't available, and no case of that ingredient
+   is bought. The old rotation is drawn from the remaining recipes too.
 
 ## Other rules
 - The cuisine limit is a preference. It's kept wherever the search can keep it, but gives way to
-  rules 1 to 5. An old rotation that breaks only this limit is still *valid*.
+  rules 1 to 5 and 9. An old rotation that breaks only this limit is still *valid*.
 - A season whose announced week breaks a rule is refused, and the message names the week.
 - If Python fails, nothing is printed, even if it had already priced a valid old rotation.
 - The wait before a return applies on both sides of an announced week.
@@ -43,7 +47,12 @@
 - Wasted stock is valued at the case price, like any other waste.
 - Stock is used up by moving recipes to earlier weeks. No recipe gains a serving for it (rule 6).
 - A purchase list with a figure over a million million is refused, though the report isn't.
-- A purchase list from Python that breaks rule 7 or 8 is a failure of the module.
+- A purchase list from Python that breaks rule 7, 8 or 9 is a failure of the module, and so is an
+  old rotation with a recipe that's off the menus.
+- A recipe that's off the menus is still checked for mistakes, and keeps its name. It has its note
+  even if nobody is expected to order it, or it wouldn't have been served.
+- If a diet has too few recipes, and none of those that are off the menus would suit it, the message
+  says so.
 - An announced week is printed in its announced order, and any other in the order of the recipes.
   The old rotation may list an announced week in any order, and still be valid.
 - The search replaces few servings, and not always the fewest. It picks their replacements for the
