@@ -40,6 +40,9 @@ Rows go by week, then by the file's order of ingredients, and one whose figures 
 out. `cost` is the price of the cases bought, and `carried` is what's on hand after the week. Names
 and units are as given, and are quoted if they have a comma, a quotation mark or a line break.
 
+**A spreadsheet may read a name or a unit as a formula,** if it starts with `=`, `+`, `-` or `@`.
+They're left as given because the buyer matches orders by them, so import those columns as text.
+
 examples/spring.json is a 13-week season, which takes under a second. A year of 12 recipes a week
 takes about 7 seconds, and of 40 about 35. If every ingredient keeps, 13 weeks of 12 recipes take
 about 2 seconds, 13 weeks of 40 about 6, and a year of 12 about 15. The time grows with
