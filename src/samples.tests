@@ -17,6 +17,16 @@ pub const korma: Size = 1       // with cream
 pub const stroganoff: Size = 2  // vegetarian, with cream
 pub const beef: Size = 3        // with basil
 
+pub const basil: Size = 0
+pub const cream: Size = 1
+pub const rice: Size = 2  // in all but the pesto, and not perishable
+
+// The same season, in which these ingredients aren't available.
+pub fn without(ingredients: [Size], take season: Season) -> Season {
+  for ingredient in ingredients { season.ingredients[ingredient].is_available = false }
+  season
+}
+
 // How large a made-up season is.
 pub data Shape { weeks: Size, per_week: Positive, wait: Positive, recipes: Size }
 

@@ -27,6 +27,7 @@ pub data Ingredient {
   is_perishable: Bool,
   keeps_weeks: Positive = 1,  // with 3, a case bought for week 1 may be used in weeks 1 to 3
   stock: Stock = Stock {},
+  is_available: Bool = true,
 }
 
 pub data Use { ingredient: Size, per_order: Portion }

@@ -25,6 +25,7 @@ data IngredientEntry {
   case_size: CaseSize,
   case_price: Price,
   perishable: Bool = true,
+  available: Bool = true,
   keeps_weeks: Int?,
   stock: StockEntry?,
 }
@@ -142,6 +143,7 @@ fn IngredientEntry.resolve(self) -> Ingredient {
     is_perishable: @perishable,
     keeps_weeks,
     stock: @opening_stock(keeps_weeks),
+    is_available: @available,
   }
 }
 

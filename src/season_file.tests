@@ -86,6 +86,19 @@ test "a shelf life or an amount of stock that's out of range is refused" {
     .contains("ingredients[2].stock.amount")
 }
 
+test "an ingredient is available unless the file says that it isn't" {
+  source = edited(cream, cream + `, "available": true`).replace(rice, rice + `, "available": false`)
+  expect parse(source).ingredients.map(each => each.is_available) == [true, true, false]
+}
+
+test "`available` is refused for the same values as `perishable`, in the same words" {
+  value = each(`"no"`, `"false"`, "0", "1", "null", "[]")
+  message = refusal(cream, "{cream}, \"available\": {value}")
+  expect message.contains("ingredients[1].available")
+  expect message.replace("available", "perishable")
+    == refusal(cream, "{cream}, \"perishable\": {value}")
+}
+
 test "a season needs a week" {
   weeks = `{"name": "1 March"}, {"name": "8 March", "demand_percent": 105}`
   expect refusal(weeks, "") == "the season has no weeks"
