@@ -1,4 +1,5 @@
 // Reasons why no menus could keep a season's rules, which can be seen without a search.
+import ./availability { remaining, remains }
 import ./rules { Breach, keeps_rules }
 import ./season { Diet, Menu, Season }
 
@@ -8,17 +9,21 @@ pub type Obstacle =
   | too_few_for_diet(diet: Size, needed: i128)
   | announced(Breach)
 
+fn remaining_for(season: Season, diet: Diet) -> List<Size> {
+  remaining(season).filter(recipe => diet.recipes.has(recipe))
+}
+
 // None doesn't mean that the season has menus.
 pub fn find(season: Season) -> Obstacle? {
   // This many weeks in a row can't share a recipe.
   run = i128(min(season.repeat_after_weeks, season.weeks.size))
-  if season.recipes.size < run * season.recipes_per_week {
+  if remaining(season).size < run * season.recipes_per_week {
     return :too_few_recipes(run * season.recipes_per_week)
   }
 
   for position, diet in season.diets {
     if diet.minimum > season.recipes_per_week { return :minimum_too_high(position) }
-    if diet.recipes.size < run * diet.minimum {
+    if remaining_for(season, diet).size < run * diet.minimum {
       return :too_few_for_diet(position, run * diet.minimum)
     }
   }
@@ -34,13 +39,22 @@ pub fn find(season: Season) -> Obstacle? {
 }
 
 pub fn Obstacle.describe(self, season: Season) -> Text {
+  left = remaining(season).size
+  others = if left < season.recipes.size { "; others are off the menus" } else { "" }
   match self {
     :too_few_recipes(needed) =>
-      "the rules need at least {needed} recipes, and the season has {season.recipes.size}"
+      "the rules need at least {needed} recipes, and the season has {left}{others}"
     :minimum_too_high(diet) => "the {season.diets[diet].name} minimum is more than a week's {season.recipes_per_week} recipes"
     :too_few_for_diet(position, needed) => {
       diet = season.diets[position]
-      "the {diet.name} minimum needs at least {needed} recipes, and the season has {diet.recipes.size}"
+      suitable = remaining_for(season, diet).size
+      var message = "the {diet.name} minimum needs at least {needed} recipes, "
+        + "and the season has {suitable}{others}"
+      if others != "" and suitable == diet.recipes.size {
+        message.add(", but none of them is {diet.name}")
+      }
+
+      message
     }
     :announced(breach) => "an announced week breaks a rule: {breach.describe(season)}"
   }
@@ -53,18 +67,18 @@ pub proof fn is_never_mistaken(season: Season, menus: [Menu]) {
   claim find(season) is none
 
   run = min(season.repeat_after_weeks, season.weeks.size)
-  prove run * season.recipes_per_week <= season.recipes.size by {
+  prove run * season.recipes_per_week <= remaining(season).size by {
     opening_has_no_repeat(season, menus, run)
-    pigeonhole_in_range(served(menus, run), recipe => recipe, 0, season.recipes.size)
+    pigeonhole(served(menus, run), recipe => recipe, remaining(season))
   }
 
-  prove every diet in season.diets { run * diet.minimum <= diet.recipes.size } by {
+  prove every diet in season.diets { run * diet.minimum <= remaining_for(season, diet).size } by {
     opening_has_no_repeat(season, menus, run)
     opening_meets_diet(season, menus, run, diet)
     pigeonhole(
       served(menus, run).filter(recipe => diet.recipes.has(recipe)),
       recipe => recipe,
-      diet.recipes.keys(),
+      remaining_for(season, diet),
     )
   }
 
@@ -85,7 +99,7 @@ proof fn opening_has_no_repeat(season: Season, menus: [Menu], weeks: Int) {
   require keeps_rules(season, menus), 0 <= weeks <= min(season.repeat_after_weeks, menus.size)
   claim served(menus, weeks).size == weeks * season.recipes_per_week
   claim every recipe in served(menus, weeks) {
-    recipe < season.recipes.size and any week in 0..weeks { menus[week].has(recipe) }
+    remains(season, recipe) and any week in 0..weeks { menus[week].has(recipe) }
   }
 
   claim served(menus, weeks).all_distinct(recipe => recipe)

@@ -1,4 +1,4 @@
-import ./samples { Shape, beef, korma, pesto, planted, small }
+import ./samples { Shape, basil, beef, cream, korma, pesto, planted, rice, small, without }
 
 fn verdict(season: Season) -> Text {
   obstacle = find(season) else return "none"
@@ -34,4 +34,35 @@ test "announced weeks have to keep the rules, alone and together" {
   season.weeks[1].announced = [pesto, beef]
   expect verdict(season)
     == "an announced week breaks a rule: 8 March brings back Pesto pasta too soon"
+}
+
+test "only the remaining recipes are counted" {
+  expect verdict(without([rice], small()))
+    == "the rules need at least 4 recipes, and the season has 1; others are off the menus"
+  expect verdict(without([basil, cream], small()))
+    == "the rules need at least 4 recipes, and the season has 0; others are off the menus"
+  expect verdict(without([basil], Season { ..small(), repeat_after_weeks: 1 })) == "none"
+}
+
+test "a diet's message says if the recipes that are off wouldn't help it" {
+  var season = without([basil], Season { ..small(), recipes_per_week: 1 })
+  message = "the vegetarian minimum needs at least 2 recipes, and the season has 1; "
+    + "others are off the menus"
+  expect verdict(season) == message
+  season.diets[0].recipes = Set.of([korma])
+  expect verdict(season) == "{message}, but none of them is vegetarian"
+}
+
+test "an ingredient that no recipe uses takes none off" {
+  var season = without([rice], Season { ..small(), recipes_per_week: 3 })
+  for edit recipe in season.recipes { recipe.uses = [] }
+  expect verdict(season) == "the rules need at least 6 recipes, and the season has 4"
+}
+
+test "an announced week can't have a recipe that's off the menus" {
+  var season = without([cream], Season { ..small(), repeat_after_weeks: 1 })
+  season.weeks[1].announced = [pesto, korma]
+  expect verdict(season)
+    == "an announced week breaks a rule: 8 March has Chicken korma, "
+      + "which is off the menus, as cream isn't available"
 }

@@ -1,4 +1,5 @@
 // The promises that every season's menus keep, and the check that decides whether they do.
+import ./availability { first_lacking, remains }
 import ./season { Diet, Menu, Season }
 
 // The promises, in the words of the spec.
@@ -33,7 +34,9 @@ spec fn week_keeps_rules(season: Season, menus: [Menu], week: Int, menu: Menu) -
   is_full(season, menu)
     and meets_diets(season, menu)
     and is_as_announced(season, week, menu)
-    and every recipe in menu { is_rested(season, menus, week, recipe) }
+    and every recipe in menu {
+      remains(season, recipe) and is_rested(season, menus, week, recipe)
+    }
 }
 
 pub spec fn keeps_rules(season: Season, menus: [Menu]) -> Bool {
@@ -47,6 +50,7 @@ pub type Fault =
   | wrong_size(recipes: Size)
   | unknown_recipe
   | listed_twice(recipe: Size)
+  | off_the_menus(recipe: Size, lacking: Size)
   | short_of(diet: Text, recipes: Size, minimum: Size)
   | too_soon(recipe: Size)
   | not_as_announced
@@ -62,6 +66,17 @@ fn size_fault(season: Season, menu: [Size]) -> Fault? {
   }
 
   if menu.size != season.recipes_per_week { :wrong_size(menu.size) } else { none }
+}
+
+fn supply_fault(season: Season, menu: [Size]) -> Fault? {
+  require every recipe in menu { recipe < season.recipes.size }
+  claim (result is none) == every recipe in menu { remains(season, recipe) }
+
+  for recipe in menu {
+    if first_lacking(season, recipe) is some(lacking) { return :off_the_menus(recipe, lacking) }
+  }
+
+  none
 }
 
 fn diet_fault(season: Season, menu: [Size]) -> Fault? {
@@ -98,6 +113,7 @@ pub fn week_fault(season: Season, menus: [Menu], week: Size) -> Fault? {
   }
 
   if size_fault(season, menu) is some(fault) { return fault }
+  if supply_fault(season, menu) is some(fault) { return fault }
   if diet_fault(season, menu) is some(fault) { return fault }
   for recipe in menu {
     if returns_too_soon(season, menus, week, recipe) { return :too_soon(recipe) }
@@ -130,6 +146,9 @@ pub fn Breach.describe(self, season: Season) -> Text {
       "has {recipes.with_noun("recipe", "recipes")} instead of {season.recipes_per_week}"
     :unknown_recipe => "has a recipe that doesn't exist"
     :listed_twice(recipe) => "has {season.recipes[recipe].name} twice"
+    :off_the_menus(recipe, lacking) =>
+      "has {season.recipes[recipe].name}, which is off the menus, as "
+        + "{season.ingredients[lacking].name} isn't available"
     :short_of(diet, recipes, minimum) => "has {recipes} {diet} of the {minimum} required"
     :too_soon(recipe) => "brings back {season.recipes[recipe].name} too soon"
     :not_as_announced => "isn't as it was announced"

@@ -1,4 +1,4 @@
-import ./samples { beef, korma, pesto, small, stroganoff }
+import ./samples { beef, cream, korma, pesto, small, stroganoff, without }
 
 fn verdict(season: Season, menus: List<Menu>) -> Text {
   breach = first_breach(season, menus) else return "valid"
@@ -40,4 +40,11 @@ test "an announced week keeps its recipes, in any order" {
   expect verdict(season, [[korma, pesto], [stroganoff, beef]]) == "valid"
   expect verdict(season, [[pesto, beef], [stroganoff, korma]])
     == "1 March isn't as it was announced"
+}
+
+test "no week has a recipe that's off the menus, even if it was announced" {
+  var season = without([cream], small())
+  if each(false, true) { season.weeks[0].announced = [pesto, korma] }
+  expect verdict(season, [[pesto, korma], [stroganoff, beef]])
+    == "1 March has Chicken korma, which is off the menus, as cream isn't available"
 }
