@@ -50,11 +50,15 @@ def forecast(season):
     return [[kitchen.expected_orders(recipe, week) for recipe in recipes] for week in _weeks(season)]
 
 
-def rotate(season):
-    menus = kitchen.rotate(
-        _recipes(season), _weeks(season), season.recipes_per_week, season.repeat_after_weeks
-    )
-    positions = {recipe.name: position for position, recipe in enumerate(season.recipes)}
+def rotate(season, recipes):
+    """The rotation of these recipes. The old module isn't told of any other, even if it's announced."""
+    positions = dict(zip(_names(season, recipes), recipes))
+    offered = {name: recipe for name, recipe in _recipes(season).items() if name in positions}
+    weeks = _weeks(season)
+    for week in weeks:
+        if week["announced"] is not None:
+            week["announced"] = [name for name in week["announced"] if name in positions]
+    menus = kitchen.rotate(offered, weeks, season.recipes_per_week, season.repeat_after_weeks)
     return [[positions[name] for name in menu] for menu in menus]
 
 

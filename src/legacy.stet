@@ -2,6 +2,7 @@
 // legacy.py answers the port by calling legacy/kitchen.py.
 import glue
 import tasks
+import ./availability { remaining, remains }
 import ./season { Menu, Money, Quantity, Season }
 
 // What's thrown away of one ingredient, over the whole season.
@@ -36,7 +37,7 @@ pub type Listing = ledgers(List<Ledger>) | too_large(ingredient: Text, week: Tex
 
 pub port Kitchen {
   forecast(season: Season) readonly -> Forecast fails glue.LibraryError
-  rotate(season: Season) readonly -> List<Menu> fails glue.LibraryError
+  rotate(season: Season, recipes: [Size]) readonly -> List<Menu> fails glue.LibraryError
   waste(season: Season, menus: [Menu]) readonly -> List<Waste> fails glue.LibraryError
   purchases(season: Season, menus: [Menu], limit: Int) readonly -> Listing fails glue.LibraryError
 }
@@ -57,7 +58,11 @@ fn ask<R: Copy + Owned>(call: concurrent fn() -> R fails glue.LibraryError) -> R
 // What Python has answered so far, for claims.
 
 pub spec fn python_rotated(season: Season, menus: [Menu]) -> Bool {
-  any Kitchen.rotate(asked) returned answer { identical(asked, season) and answer == menus }
+  any Kitchen.rotate(asked, recipes) returned answer {
+    identical(asked, season)
+      and (every recipe: Size { recipes.has(recipe) == remains(season, recipe) })
+      and answer == menus
+  }
 }
 
 pub spec fn python_priced(season: Season, priced: Priced) -> Bool {
@@ -70,7 +75,7 @@ pub spec fn python_priced(season: Season, priced: Priced) -> Bool {
 pub spec fn python_failed(season: Season) -> Bool {
   ask failed _
     or (any Kitchen.forecast(_) returned orders { not is_forecast_of(season, orders) })
-    or (any Kitchen.rotate(_) returned menus { not is_rotation_of(season, menus) })
+    or (any Kitchen.rotate(_, _) returned menus { not is_rotation_of(season, menus) })
     or (any Kitchen.waste(_, _) returned waste { not is_waste_of(season, waste) })
 }
 
@@ -134,10 +139,10 @@ pub fn price(season: Season, menus: List<Menu>) -> Priced {
   Priced { menus, waste, total: checked_total(season, waste) }
 }
 
-// The old rotation may break any rule, but it has a menu of known recipes for each week.
+// The old rotation has a menu of remaining recipes for each week. It may break any other rule.
 spec fn is_rotation_of(season: Season, menus: [Menu]) -> Bool {
   menus.size == season.weeks.size and every menu in menus {
-    every recipe in menu { recipe < season.recipes.size }
+    every recipe in menu { remains(season, recipe) }
   }
 }
 
@@ -152,9 +157,10 @@ pub fn old_rotation(season: Season) -> Priced {
 
   claim if fails { python_failed(season) }
 
-  menus = ask(() => Kitchen.rotate(season))
+  recipes = remaining(season)
+  menus = ask(() => Kitchen.rotate(season, recipes))
   if menus.size != season.weeks.size
-      or menus.any(menu => menu.any(recipe => recipe >= season.recipes.size)) {
+      or menus.any(menu => menu.any(recipe => not recipes.has(recipe))) {
     fail KitchenError { message: "its rotation doesn't match the season's weeks and recipes" }
   }
 

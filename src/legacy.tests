@@ -1,5 +1,5 @@
 // These tests call the real Python, unless they set its answer.
-import ./samples { beef, korma, pesto, small, stroganoff }
+import ./samples { basil, beef, cream, korma, pesto, small, stroganoff, without }
 import ./season { Recipe, Stock }
 
 test "leftovers of whole cases are wasted each week, unless they keep" {
@@ -103,6 +103,24 @@ test "the rotation gives a tie to the earlier recipe, and repeats one early only
   var season = Season { ..small(), recipes_per_week: 3 }
   for edit recipe in season.recipes { recipe.expected_orders = 10 }
   expect old_rotation(season).menus == [[pesto, korma, stroganoff], [beef, pesto, korma]]
+}
+
+test "the rotation is drawn from the remaining recipes, even if it runs out of them" {
+  season = without([basil], small())
+  expect old_rotation(Season { ..season, recipes_per_week: 1 }).menus == [[korma], [stroganoff]]
+  expect old_rotation(season).menus == [[korma, stroganoff], [korma, stroganoff]]
+  expect old_rotation(without([cream], season)).menus == [[], []]
+}
+
+test "the rotation leaves a recipe that's off the menus out of an announced week" {
+  var season = without([basil], small())
+  season.weeks[0].announced = [pesto, korma]
+  expect old_rotation(season).menus == [[korma], [stroganoff, korma]]
+}
+
+test "a rotation with a recipe that's off the menus is refused" {
+  Kitchen.rotate.answer_next([[korma], [pesto]])
+  expect old_rotation(without([basil], small())) fails KitchenError { .. }
 }
 
 test "a rotation that doesn't fit the season is refused" {

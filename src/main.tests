@@ -100,7 +100,7 @@ type CrashingKitchen {}
 CrashingKitchen is Kitchen {
   forward forecast, waste, purchases
 
-  fn rotate(self, _season: Season) -> List<Menu> { panic("the process died") }
+  fn rotate(self, _season: Season, _recipes: [Size]) -> List<Menu> { panic("the process died") }
 }
 
 test "a crash in Python exits with 4 too" with scenarios, Kitchen = CrashingKitchen {} {

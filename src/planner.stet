@@ -102,7 +102,7 @@ pub fn plan(season: Season, effort: Size) -> Plan fails NoPlan | KitchenError {
 
   // There's a plan unless that rotation breaks a rule, or Python fails.
   claim if fails NoPlan(_) {
-    any Kitchen.rotate(asked) returned menus {
+    any Kitchen.rotate(asked, _) returned menus {
       identical(asked, season) and not keeps_rules(season, menus)
     }
   }
