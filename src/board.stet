@@ -1,6 +1,7 @@
 // Menus that are being rearranged, with running counts of what's wrong with them, so that a search
 // can judge a move without looking at the whole season. rules.stet has the last word.
 import random { Rng }
+import ./availability
 import ./season { Menu, Season }
 import ./variety { cuisine_ceiling }
 
@@ -11,6 +12,8 @@ pub type Board {
   season: read Season,
   pub readonly menus: List<Menu>,
   pub readonly open_weeks: List<Size>,
+  // The recipes that aren't off the menus.
+  pub readonly remaining: List<Size>,
   // The suitable recipes that weeks lack for their diets' minimums.
   pub readonly shortfall: Int,
   // The pairs of servings of one recipe that are too close together.
@@ -29,8 +32,8 @@ pub type Board {
   extra_servings: List<Int>,        // by recipe, compared with the start
 }
 
-// Each menu has to be full, with no recipe twice. Moves keep it so, and leave announced weeks
-// alone.
+// Each menu has to be full of remaining recipes, with none twice. Moves keep it so, and leave
+// announced weeks alone.
 pub fn Board.new(season: read Season, menus: [Menu]) -> Board {
   weeks = season.weeks.size
   recipes = season.recipes.size
@@ -40,6 +43,7 @@ pub fn Board.new(season: read Season, menus: [Menu]) -> Board {
     open_weeks: List
       .filled_by(weeks, week => Size(week))
       .filter(week => season.weeks[week].announced is none),
+    remaining: availability.remaining(season),
     shortfall: weeks * season.diets.sum(diet => diet.minimum),
     cuisine_ceiling: cuisine_ceiling(season, menus),
     diets_by_recipe: List.filled_by(recipes, recipe => diets_of(season, Size(recipe))),
@@ -194,14 +198,14 @@ pub fn Board.draw_exchange(self, edit rng: Rng, edit move: List<Substitution>) {
   }
 }
 
-// Sets `move` to a random one in which a recipe gives way to any other. It may be empty.
+// Sets `move` to a random one in which a recipe gives way to any that remains. It may be empty.
 pub fn Board.draw_replacement(self, edit rng: Rng, edit move: List<Substitution>) {
   require not @open_weeks.is_empty()
 
   move.clear()
   week = @random_week(edit rng)
   a = @random_recipe(week, edit rng)
-  b = Size(rng.below(@season.recipes.size))
+  b = @remaining[rng.below(@remaining.size)]
   if rng.chance(0.5) {
     @trade(week, a, b, edit move)
   } else {

@@ -1,5 +1,6 @@
 // Changes a rotation that breaks a rule, or crowds a cuisine, while replacing few of its servings.
 import random
+import ./availability
 import ./board { Board, Substitution }
 import ./cooling { Cooling }
 import ./season { Menu, Season, Week }
@@ -38,10 +39,11 @@ data Attempt { menus: List<Menu>, rank: Rank }
 
 // Puts the announced weeks back, and makes each other menu full, with no recipe twice.
 fn filled(season: Season, rotation: [Menu]) -> List<Menu> {
+  remaining = availability.remaining(season)
   var menus = List<Menu>()
   for number, week in season.weeks {
     var menu = Set.of(rotation[number]).keys()
-    for recipe in 0..season.recipes.size {
+    for recipe in remaining {
       if menu.size < season.recipes_per_week { menu.push_unique(recipe) }
     }
 
@@ -84,15 +86,15 @@ fn settled(season: Season, menus: [Menu], rotation: [Menu]) -> Attempt {
   loop {
     before = rank(board)
     for week in copy board.open_weeks {
-      for slot in 0..season.recipes_per_week { improve_slot(season, edit board, week, slot) }
+      for slot in 0..season.recipes_per_week { improve_slot(edit board, week, slot) }
     }
 
     if rank(board) == before { return Attempt { menus: board.menus, rank: before } }
   }
 }
 
-fn improve_slot(season: Season, edit board: Board, week: Size, slot: Int) {
-  for added in 0..season.recipes.size {
+fn improve_slot(edit board: Board, week: Size, slot: Int) {
+  for added in copy board.remaining {
     if board.menus[week].has(added) { continue }
     move = [Substitution { week, removed: board.menus[week][slot], added }]
     before = rank(board)
@@ -154,7 +156,8 @@ fn search_from(opening: [Week], season: Season, start: [Menu], effort: Size) -> 
 }
 
 // Returns the best menus that it finds, which may still break a rule. The season must have no
-// obstacle. Each round tries `effort` moves for each place on an open menu.
+// obstacle, and the rotation only remaining recipes. Each round tries `effort` moves for each place
+// on an open menu.
 pub fn mend(season: Season, rotation: [Menu], effort: Size) -> List<Menu> {
   claim result.size == season.weeks.size
 

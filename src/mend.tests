@@ -1,10 +1,10 @@
 import ./legacy
 import ./rules
 import ./samples {
-  Shape, beef, crowding, korma, most_alike, pesto, planted, planted_with_scarce_diet, random_season,
-  servings, small, stroganoff,
+  Shape, basil, beef, crowding, korma, most_alike, pesto, planted, planted_with_scarce_diet,
+  random_season, servings, small, stroganoff, without,
 }
-import ./season { Diet }
+import ./season { Diet, Recipe }
 
 const half_year = Shape { weeks: 26, per_week: 8, wait: 6, recipes: 80 }
 
@@ -126,4 +126,13 @@ test "spreading out the cuisines makes no week more crowded than the worst one w
   season = Season { ..start.season, max_per_cuisine: 1 }
   menus = mend(season, start.menus, 200)
   expect most_alike(season, menus) <= most_alike(season, start.menus)
+}
+
+test "neither a short menu nor a diet is made up with a recipe that's off the menus" {
+  var season = without([basil], Season { ..small(), repeat_after_weeks: 1 })
+  salad: Size = 4
+  season.recipes.push(Recipe { ..season.recipes[korma], name: "Salad" })
+  rotations: List<List<Menu>> = [[[], []], [[korma, salad], [korma, salad]]]
+  menus = mend(season, rotations[each(0..2)], each(0, 500))
+  expect rules.first_breach(season, menus) is none
 }

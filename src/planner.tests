@@ -4,7 +4,7 @@ import system { FakeLog }
 import ./legacy { Kitchen, Waste }
 import ./samples {
   Shape, beef, crowding, cuisine_counts, korma, pesto, random_diet, random_season, servings, small,
-  stroganoff,
+  stroganoff, without,
 }
 import ./season { Diet, Money, Recipe, Week }
 
@@ -132,8 +132,7 @@ fn careless_season(seed: Int) -> Season {
   season
 }
 
-test "a small season is refused only if trying every set of menus finds none" {
-  season = careless_season(each(0..600))
+fn expect_refused_only_if_impossible(season: Season) {
   var blank = List.filled(season.weeks.size, Menu())
   is_possible = can_be_completed(season, edit blank, 0)
   result = plan(season, 300) catch NoPlan(_) {
@@ -149,4 +148,13 @@ test "a small season is refused only if trying every set of menus finds none" {
       expect servings(result.chosen.menus) == servings(rotation)
     }
   }
+}
+
+test "a small season is refused only if trying every set of menus finds none" {
+  expect_refused_only_if_impossible(careless_season(each(0..600)))
+}
+
+test "that holds when an ingredient isn't available too" {
+  seed = each(0..300)
+  expect_refused_only_if_impossible(without([Size(seed % 5)], careless_season(seed)))
 }
