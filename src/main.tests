@@ -362,3 +362,128 @@ test "stock that would outlast its shelf life exits with 2" with scenarios {
   expect run_on(season, listing)
     == CommandResult { exit_code: 2, stderr: "menus: season.json: {problem}\n" }
 }
+
+// Whole seasons with an ingredient that isn't available.
+
+const no_feta: [u8] = embed "../test/cases/no_feta.json"
+
+const report_without_feta = """
+  1 March
+    Pesto pasta          Italian  vegetarian
+    Basil beef           Thai
+
+  8 March
+    Chicken korma        Indian
+    Mushroom stroganoff  Russian  vegetarian
+
+  Waste  Old rotation   Cost  These menus  Cost  Saved
+  basil       1,016 g  24.38         40 g  0.96  23.42
+  cream       12.75 l  57.38       0.39 l  1.76  55.62
+  feta           0 kg   0.00         0 kg  0.00   0.00
+  Total                81.76               2.72  79.04
+
+  Note: Spanakopita is off the menus, as feta isn't available.
+  Note: Prawn saganaki is off the menus, as feta isn't available.
+
+  """
+
+fn with_feta_in_stock() -> List<u8> {
+  switch = `"available": false`
+  no_feta.replace(switch, switch + `, "keeps_weeks": 3, "stock": {"amount": 9, "weeks_left": 2}`)
+}
+
+test "recipes that use it are off the menus and the old rotation, with a note each" with scenarios {
+  expect run_on(no_feta) == CommandResult { stdout: report_without_feta }
+}
+
+test "the list buys none of it, and has no notes" with scenarios {
+  rows = """
+    1 March,basil,g,960,1,24.00,40,0.96,0
+    1 March,rice,kg,4.5,1,40.00,0,0.00,20.5
+    8 March,cream,l,11.61,1,54.00,0.39,1.76,0
+    8 March,rice,kg,14.25,0,0.00,0,0.00,6.25
+
+    """
+  expect run_on(no_feta, listing) == CommandResult { stdout: header + rows }
+}
+
+test "its stock is carried and wasted" with scenarios {
+  rows = """
+    1 March,basil,g,960,1,24.00,40,0.96,0
+    1 March,feta,kg,0,0,0.00,0,0.00,9
+    1 March,rice,kg,4.5,1,40.00,0,0.00,20.5
+    8 March,cream,l,11.61,1,54.00,0.39,1.76,0
+    8 March,feta,kg,0,0,0.00,9,81.00,0
+    8 March,rice,kg,14.25,0,0.00,0,0.00,6.25
+
+    """
+  expect run_on(with_feta_in_stock(), listing) == CommandResult { stdout: header + rows }
+}
+
+test "a note names the season's first that's lacking, and 0 isn't a use" with scenarios {
+  filo = `{"name": "filo", "unit": "sheets", "case_size": 200, "case_price": 18, `
+    + `"perishable": false, "available": false}`
+  pie = `{"name": "Chicken pie", "cuisine": "Greek", "expected_orders": 90, `
+    + `"uses": {"cream": 0.05, "filo": 3}}`
+  season = no_feta
+    .replace(`"perishable": false}`, `"perishable": false}, ` + filo)
+    .replace(`{"feta": 0.1}`, `{"filo": 4, "feta": 0.1}`)
+    .replace(`{"basil": 10}`, `{"basil": 10, "feta": 0}`)
+    .replace(`"feta": 0.05}}`, `"feta": 0.05}}, ` + pie)
+  note = "Note: Chicken pie is off the menus, as filo isn't available.\n"
+  expect run_on(season) == CommandResult { stdout: report_without_feta + note }
+}
+
+test "those notes come before any other, and the stock is in the table" with scenarios {
+  season = with_feta_in_stock()
+    .replace(`"expected_orders": 50`, `"expected_orders": 38`)
+    .replace(`"expected_orders": 40`, `"expected_orders": 55`)
+  expected = """
+    1 March
+      Chicken korma        Indian
+      Mushroom stroganoff  Russian  vegetarian
+
+    8 March
+      Pesto pasta          Italian  vegetarian
+      Basil beef           Thai
+
+    Waste  Old rotation    Cost  These menus    Cost  Saved
+    basil       1,016 g   24.38        986 g   23.66   0.72
+    cream      12.325 l   55.46      0.565 l    2.54  52.92
+    feta           9 kg   81.00         9 kg   81.00   0.00
+    Total                160.84               107.20  53.64
+
+    Note: Spanakopita is off the menus, as feta isn't available.
+    Note: Prawn saganaki is off the menus, as feta isn't available.
+    Note: The old rotation breaks a rule: 8 March has 0 vegetarian of the 1 required.
+
+    """
+  expect run_on(season) == CommandResult { stdout: expected }
+}
+
+test "too few remaining recipes exit with 1" with scenarios {
+  season = no_feta.replace(`"perishable": false`, `"perishable": false, "available": false`)
+  problem = "the rules need at least 4 recipes, and the season has 1; others are off the menus"
+  expect run_on(season) == CommandResult { exit_code: 1, stderr: "menus: {problem}\n" }
+}
+
+test "too few remaining for a diet exit with 1" with scenarios {
+  season = no_feta.replace(`"Russian", "diets": ["vegetarian"]`, `"Russian"`)
+  problem = "the vegetarian minimum needs at least 2 recipes, and the season has 1; "
+    + "others are off the menus"
+  expect run_on(season) == CommandResult { exit_code: 1, stderr: "menus: {problem}\n" }
+}
+
+test "an announced recipe that's off the menus exits with 1, whatever the stock" with scenarios {
+  season = with_feta_in_stock()
+    .replace(`"8 March"`, `"8 March", "announced": ["Basil beef", "Spanakopita"]`)
+  problem = "8 March has Spanakopita, which is off the menus, as feta isn't available"
+  expect run_on(season, each("season.json", listing))
+    == CommandResult { exit_code: 1, stderr: "menus: an announced week breaks a rule: {problem}\n" }
+}
+
+test "an `available` that isn't true or false exits with 2" with scenarios {
+  outcome = run_on(no_feta.replace(`"available": false`, `"available": "no"`))
+  expect outcome.exit_code == 2 and outcome.stdout == ""
+  expect outcome.stderr.contains("ingredients[2].available")
+}

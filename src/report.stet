@@ -1,6 +1,7 @@
 // Lays out a plan for people to read.
 import printf
 import unicode
+import ./availability
 import ./legacy { Waste }
 import ./planner { Plan }
 import ./rules
@@ -9,7 +10,10 @@ import ./variety { servings }
 
 pub fn render(plan: Plan) -> Text {
   var text = "{menus(plan)}\n{comparison(plan)}"
-  notes = rotation_notes(plan) + serving_notes(plan) + cuisine_notes(plan)
+  notes = availability_notes(plan.season)
+    + rotation_notes(plan)
+    + serving_notes(plan)
+    + cuisine_notes(plan)
   if not notes.is_empty() { text.add("\n") }
   for note in notes { text.add("Note: {printf.replace_control_chars(note)}\n") }
   text
@@ -106,6 +110,18 @@ fn comparison(plan: Plan) -> Text {
 
   cells.push(["Total", "", money(old_cents), "", money(new_cents), money(old_cents - new_cents)])
   unicode.format_table(cells, [:left, :right, :right, :right, :right, :right])
+}
+
+fn availability_notes(season: Season) -> List<Text> {
+  var notes = List<Text>()
+  for position, recipe in season.recipes {
+    if availability.first_lacking(season, position) is some(lacking) {
+      ingredient = season.ingredients[lacking]
+      notes.push("{recipe.name} is off the menus, as {ingredient.name} isn't available.")
+    }
+  }
+
+  notes
 }
 
 fn rotation_notes(plan: Plan) -> List<Text> {
