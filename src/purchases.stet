@@ -34,6 +34,7 @@ spec fn is_sound(ingredient: Ingredient, ledger: Ledger, waste: Waste) -> Bool {
   (every week, _ in ledger {
     balances(ingredient, ledger, week) and is_fresh(ingredient, ledger, week)
   })
+    and (ingredient.is_available or every entry in ledger { entry.cases == 0 })
     and ledger.sum(entry => entry.wasted.units) == waste.amount.units
     and ledger.sum(entry => entry.waste_cost.units) == waste.cost.units
 }
@@ -50,6 +51,7 @@ pub spec fn is_list_for(plan: Plan, ledgers: [Ledger]) -> Bool {
 table Flaw      | message: Str {
   unbalanced    | "doesn't balance"
   kept_too_long | "keeps it too long"
+  unavailable   | "buys it, though it isn't available"
   other_waste   | "doesn't add up to its waste"
 }
 
@@ -80,6 +82,8 @@ fn first_flaw(ingredient: Ingredient, ledger: Ledger, waste: Waste) -> Flaw? {
   for week in 0..ledger.size {
     if week_flaw(ingredient, ledger, week) is some(flaw) { return flaw }
   }
+
+  if not ingredient.is_available and ledger.any(entry => entry.cases > 0) { return :unavailable }
 
   adds_up = ledger.sum(entry => i128(entry.wasted.units)) == waste.amount.units
     and ledger.sum(entry => i128(entry.waste_cost.units)) == waste.cost.units

@@ -1,5 +1,7 @@
 import ./legacy { Entry, Kitchen }
-import ./samples { Shape, beef, korma, pesto, planted, small, stroganoff, with_shelf_lives }
+import ./samples {
+  Shape, beef, korma, pesto, planted, rice, small, stroganoff, with_shelf_lives, without,
+}
 import ./season { Season, Stock }
 
 // Basil keeps for two weeks, and is needed in the first and the last of three.
@@ -77,4 +79,15 @@ test "a list that leaves a full fridge is refused" {
 test "a list whose waste isn't the report's is refused" {
   expect refusal((edit ledgers) => { ledgers[0][1].waste_cost += 0.01 })
     == "its list of basil doesn't add up to its waste"
+}
+
+test "a list that buys what isn't available is refused, though it balances" {
+  season = without([rice], Season { ..small(), recipes_per_week: 1, repeat_after_weeks: 1 })
+  plan = planner.plan(season, 1)
+  var ledgers = list_for(plan).ledgers
+  ledgers[rice][1] = Entry { needed: 0, cases: 1, cost: 40, wasted: 0, waste_cost: 0, carried: 25 }
+  Kitchen.purchases.answer_next(:ledgers(ledgers))
+  expect list_for(plan) fails KitchenError {
+    message: "its list of rice buys it, though it isn't available",
+  }
 }
