@@ -54,6 +54,16 @@ def recipes_by_name(season):
     return {recipe["name"]: recipe for recipe in season["recipes"]}
 
 
+def off_the_menus(season):
+    """The first ingredient that each recipe lacks, by the names of those that lack any."""
+    lacking = {}
+    for recipe in season["recipes"]:
+        for each in season["ingredients"]:
+            if not each.get("available", True) and recipe["uses"].get(each["name"], 0) != 0:
+                lacking.setdefault(recipe["name"], each["name"])
+    return lacking
+
+
 def weeks_served(season, menus, recipe):
     """The weeks in which a recipe is served. Last season's are negative."""
     earlier = [-recipe["weeks_since_served"]] if "weeks_since_served" in recipe else []
@@ -64,10 +74,13 @@ def old_rotation(season):
     """The stand-in's rotation. This has to change when the real module takes its place."""
     wait = season["repeat_after_weeks"]
     announced = [week.get("announced", []) for week in season["weeks"]]
+    off = off_the_menus(season)
     menus = []
     for position, week in enumerate(season["weeks"]):
         ready, unready = [], []
         for order, recipe in enumerate(season["recipes"]):
+            if recipe["name"] in off:
+                continue
             rest = position - max(weeks_served(season, menus, recipe), default=-wait)
             is_promised = any(recipe["name"] in menu for menu in announced[position + 1:position + wait])
             queue = ready if rest >= wait and not is_promised else unready
@@ -79,12 +92,15 @@ def old_rotation(season):
 
 def breaches(season, menus):
     recipes = recipes_by_name(season)
+    off = off_the_menus(season)
     found = []
     for week, menu in zip(season["weeks"], menus, strict=True):
         if not len(menu) == len(set(menu)) == season["recipes_per_week"]:
             found.append((week["name"], "size"))
         if menu != week.get("announced", menu):
             found.append((week["name"], "announced"))
+        if any(name in off for name in menu):
+            found.append((week["name"], "off the menus"))
         for diet, minimum in season["diet_minimums"].items():
             if sum(diet in recipes[name].get("diets", []) for name in menu) < minimum:
                 found.append((week["name"], diet))
@@ -187,6 +203,8 @@ def check_output(season, output):
     rotation = old_rotation(season)
     old_total, saved = check_table(season, rotation, menus, blocks[weeks])
     notes = [line for block in blocks[weeks + 1:] for line in block]
+    for name, ingredient in off_the_menus(season).items():
+        assert notes.pop(0) == f"Note: {name} is off the menus, as {ingredient} isn't available."
     if breaches(season, rotation):
         assert notes.pop(0).startswith("Note: The old rotation breaks a rule: ")
     else:
@@ -223,6 +241,8 @@ def check_purchases(text, menus, *options):
         for ingredient, entries in zip(season["ingredients"], ledgers)
         if any(entries[position])
     ]
+    unavailable = [each["name"] for each in season["ingredients"] if not each.get("available", True)]
+    assert all(row[4] == "0" for row in rows if row[1] in unavailable)
     amount, money = r"\d+(\.\d*[1-9])?", r"\d+\.\d\d"
     for row in rows:
         assert re.fullmatch(rf"{amount},\d+,{money},{amount},{money},{amount}", ",".join(row[3:])), row
