@@ -41,3 +41,13 @@ pub fn remaining(season: Season) -> List<Size> {
     .filled_by(season.recipes.size, recipe => Size(recipe))
     .filter(recipe => first_lacking(season, recipe) is none)
 }
+
+// What it means for the kitchen.
+
+// A season in which everything is available loses no recipe.
+pub proof fn nothing_is_off_without_cause(season: Season, recipe: Size) {
+  require recipe < season.recipes.size
+  require every ingredient in season.ingredients { ingredient.is_available }
+
+  claim remaining(season).has(recipe)
+}

@@ -180,6 +180,19 @@ pub proof fn nobody_goes_hungry(season: Season, menus: [Menu], diet: Diet, week:
   claim any recipe in menus[week] { diet.recipes.has(recipe) }
 }
 
+// Whatever someone orders, the kitchen can get all that goes into it.
+pub proof fn every_order_can_be_cooked(season: Season, menus: [Menu], week: Size) {
+  require keeps_rules(season, menus), week < season.weeks.size
+
+  claim every recipe in menus[week] {
+    every use in season.recipes[recipe].uses {
+      if season.ingredients.get(use.ingredient) is some(ingredient) {
+        ingredient.is_available or use.per_order == 0
+      }
+    }
+  }
+}
+
 // If any menus keep the rules, so does each announced week, with the open weeks left empty.
 pub proof fn announced_week_has_no_fault(
   season: Season,

@@ -1,6 +1,7 @@
 // Reads a season from JSON, and turns the names in it into positions.
 import json { Json }
 import unicode
+import ./availability { remains }
 import ./season {
   CaseSize, Diet, Ingredient, Orders, Percent, Portion, Positive, Price, Recipe, Season, Stock, Use,
   Week,
@@ -52,6 +53,7 @@ type Directory { kind: Text, names: List<Text>, positions: Map<Text, Size> }
   claim every key, position in @positions {
     position < @names.size and unicode.name_key(@names[position]) == key
   }
+  claim every position, name in @names { @positions.get(unicode.name_key(name)) == position }
 
 fn Directory.new(kind: Str, names: [Text]) -> Directory {
   claim if succeeds { result.names == names }
@@ -71,7 +73,8 @@ fn Directory.new(kind: Str, names: [Text]) -> Directory {
 
 fn Directory.find(self, name: Str, named_by: Str) -> Size {
   claim if succeeds {
-    result < @names.size and match_as_names(@names[result], name)
+    result < @names.size
+      and every position, known in @names { match_as_names(known, name) == (position == result) }
   }
 
   @positions.get(unicode.name_key(name))
@@ -128,6 +131,7 @@ spec fn has_proper_weeks(entry: IngredientEntry) -> Bool {
 
 fn IngredientEntry.resolve(self) -> Ingredient {
   claim succeeds == has_proper_weeks(self)
+  claim if succeeds { result.name == @name and result.is_available == @available }
   claim if succeeds {
     result.keeps_weeks == (@keeps_weeks else 1)
       and result.stock.amount == (@stock?.amount else 0)
@@ -147,7 +151,21 @@ fn IngredientEntry.resolve(self) -> Ingredient {
   }
 }
 
+// The entry has an amount above 0 of this ingredient.
+spec fn calls_for(entry: RecipeEntry, ingredient: Str) -> Bool {
+  any name, amount in entry.uses { amount > 0 and match_as_names(ingredient, name) }
+}
+
+spec fn has_same_uses(entry: RecipeEntry, recipe: Recipe, ingredient_names: [Text]) -> Bool {
+  every position, name in ingredient_names {
+    calls_for(entry, name)
+      == any use in recipe.uses { use.ingredient == position and use.per_order > 0 }
+  }
+}
+
 fn RecipeEntry.resolve(self, ingredients: Directory, edit cuisines: List<Text>) -> Recipe {
+  claim if succeeds { has_same_uses(self, result, ingredients.names) }
+
   var uses = List<Use>()
   for name, per_order in @uses {
     ingredient = ingredients.find(name, @name)
@@ -227,7 +245,7 @@ fn SeasonFile.diets(self) -> List<Diet> {
   diets
 }
 
-// The season has all that the file says about the four rules of rules.stet, and nothing more.
+// The season has all that the file says about sizes, diets, waits and announcements, and no more.
 spec fn has_same_rules(file: SeasonFile, season: Season) -> Bool {
   season.recipes_per_week == file.recipes_per_week
     and season.repeat_after_weeks == file.repeat_after_weeks
@@ -244,8 +262,23 @@ spec fn has_same_rules(file: SeasonFile, season: Season) -> Bool {
     }
 }
 
+// The season lacks the ingredients that the file does, and just the recipes that call for them.
+spec fn has_same_supplies(file: SeasonFile, season: Season) -> Bool {
+  season.ingredients.size == file.ingredients.size
+    and (every position, entry in file.ingredients {
+      season.ingredients[position].name == entry.name
+        and season.ingredients[position].is_available == entry.available
+    })
+    and every position, entry in file.recipes {
+      remains(season, position) == every ingredient in file.ingredients {
+        ingredient.available or not calls_for(entry, ingredient.name)
+      }
+    }
+}
+
 fn resolve(file: SeasonFile) -> Season {
   claim if succeeds { has_same_rules(file, result) }
+  claim if succeeds { has_same_supplies(file, result) }
 
   if file.weeks.is_empty() { fail InvalidSeason { message: "the season has no weeks" } }
 
@@ -254,7 +287,14 @@ fn resolve(file: SeasonFile) -> Season {
   _ = Directory("week", file.weeks.map(entry => entry.name))
 
   var cuisines = List<Text>(), recipes = List<Recipe>()
-  for entry in file.recipes { recipes.push(entry.resolve(ingredient_names, edit cuisines)) }
+  for entry in file.recipes {
+    invariant every position, recipe in recipes {
+      position < file.recipes.size
+        and has_same_uses(file.recipes[position], recipe, ingredient_names.names)
+    }
+
+    recipes.push(entry.resolve(ingredient_names, edit cuisines))
+  }
 
   Season {
     recipes_per_week: file.recipes_per_week,
@@ -271,7 +311,7 @@ fn resolve(file: SeasonFile) -> Season {
 pub fn parse(source: [u8]) -> Season {
   claim if succeeds {
     any json.decode_strict<SeasonFile>(text) returned file {
-      text == source and has_same_rules(file, result)
+      text == source and has_same_rules(file, result) and has_same_supplies(file, result)
     }
   }
 
