@@ -23,8 +23,9 @@ main.foreign beside the program.
     cream       12.75 l  57.38       0.39 l  1.76  55.62
     Total                81.76               2.72  79.04
 
-Notes below the table say if the old rotation breaks a rule (in which case the new menus may waste
-more), which recipes are served more or less often, and which weeks are over a cuisine's limit.
+Notes below the table say which recipes are off the menus, if the old rotation breaks a rule (in
+which case the new menus may waste more), which recipes are served more or less often, and which
+weeks are over a cuisine's limit.
 
 `--purchases` prints what to buy for those menus, as CSV, in place of the report. Give it the same
 file and effort as the report.
@@ -65,7 +66,7 @@ It's JSON, like those in examples/. Fields in brackets are optional.
 | `repeat_after_weeks` | With 4, a recipe of week 1 may return in week 5 |
 | [`diet_minimums`] | The fewest recipes a week for each diet |
 | [`max_per_cuisine`] | The most recipes a week of one cuisine. It gives way to the other rules, and to wasting no more than a valid old rotation |
-| `ingredients` | Each has a `name`, `unit`, `case_size`, `case_price`, [`perishable`], which is true by default, [`keeps_weeks`] and [`stock`] |
+| `ingredients` | Each has a `name`, `unit`, `case_size`, `case_price`, [`perishable`] and [`available`], which are both true by default, [`keeps_weeks`] and [`stock`] |
 | `recipes` | Each has a `name`, `cuisine`, [`diets`], `expected_orders` for a week, which is also its popularity, and `uses`, the amount of each ingredient in one order. [`weeks_since_served`] carries the wait over from last season, and is 1 for a recipe of its last week |
 | `weeks` | One for each week in a row, with a `name`, [`demand_percent`], which scales the orders, and [`announced`], its fixed list of recipes |
 
@@ -74,6 +75,16 @@ With a `keeps_weeks` of 3, a case bought for week 1 may be used in weeks 1 to 3.
 and 2, and `weeks_left` is from 1 to `keeps_weeks`. A perishable is waste if it's left after its last
 good week, or after the season. Anything else keeps forever and is never waste, so it has no
 `keeps_weeks`, and its stock has only an `amount`.
+
+When you can't get an ingredient, give it `"available": false`. Every recipe with an amount of it
+above 0 is then off the menus, and out of the old rotation too. Stock of it doesn't keep a recipe on,
+and is carried and wasted like any other. The report has a note for each such recipe, which names the
+first ingredient that it lacks, in the order of `ingredients`:
+
+    Note: Spanakopita is off the menus, as feta isn't available.
+
+The season is refused with exit code 1 if too few recipes remain, overall or for a diet, or if an
+announced week has one that's off the menus.
 
 Amounts have up to three decimal places and prices two, and both go up to a million. Orders go up to
 100 million, and demand to 1000%.
@@ -89,7 +100,8 @@ test fails if that ever differs from Python's figure.
 These hold whatever Python and the searches return. An old rotation is *valid* if it keeps the rules
 in the first point.
 - Every week has exactly the required number of recipes, all different, and meets each dietary
-  minimum. No recipe returns sooner than allowed, and announced weeks are unchanged.
+  minimum. No recipe returns sooner than allowed, and announced weeks are unchanged. No recipe is
+  served that uses an ingredient which isn't available.
 - If the old rotation is valid, the plan's total cost of waste is no higher.
 - If the old rotation is valid and its open weeks are within the cuisine limit, the plan's are too,
   and each recipe is served in exactly as many weeks as before. If it's valid and over the limit, no
@@ -97,9 +109,10 @@ in the first point.
 - The purchase list balances: for every ingredient and week, what was on hand plus what's bought
   equals what's needed, wasted and carried. No week starts with more of a perishable than the stock
   and earlier cases that are still good, and none is carried out of the season. Each ingredient's
-  waste adds up to the plan's, in amount and in cost.
-- The old rotation is the one that Python gave for this season, and both sets of figures are the ones
-  that Python gave for those menus. The purchase list is the one that it gave for the plan's menus.
+  waste adds up to the plan's, in amount and in cost. No case is bought of one that isn't available.
+- The old rotation is the one that Python gave for this season, when it was offered just the
+  remaining recipes, and it has no others. Both sets of figures are the ones that Python gave for
+  those menus. The purchase list is the one that it gave for the plan's menus.
 - If the old rotation is valid, the season is never refused, unless a call to Python fails or its
   answer doesn't fit the season. A search's result that breaks a rule gives way to the valid menus
   that it started from, and that check can't panic.
@@ -112,6 +125,8 @@ in the first point.
 - The week size, the wait, the diets, the announced weeks and `weeks_since_served` reach the planner
   as they were decoded from the file. Apart from the help, only that plan's report is printed, or
   with `--purchases` its list.
+- A recipe is off the menus exactly when the decoded file gives it an amount above 0 of an ingredient
+  that isn't available.
 - An ingredient's `keeps_weeks` and `weeks_left` are accepted exactly when they keep the rules above.
 
 The first four are **checked on every run**. What's proved is that the checks of the rules, of
@@ -125,16 +140,19 @@ build, whose warnings about long searches fail their check that standard error i
 - All of the Python, including its rotation and its figures: what a menu needs, that the fewest cases
   are bought, what they cost, that nothing is thrown away early, and the report's count of shelf
   lives and stock. test/model.py works all that out for itself. The scripts use it to check the
-  printed menus, table, notes and lists on whole years and on 400 small, odd seasons. Its
+  printed menus, table, notes and lists on whole years and on 600 small, odd seasons. Its
   `old_rotation`, and the expected rotations in src/legacy.tests, describe the stand-in, so they have
   to change with it.
 - That two runs with the same file and effort make the same plan, so that a list matches a report.
+- That switching an ingredient off gives the same list as deleting its recipes from the file, and
+  that `"available": true` changes nothing. Both are tried on one season.
 - That a panic in a search leaves the valid menus in hand, and that a call to Python counts as failed
   only if it raises an exception, crashes or answers out of range. If the search that mends an
   *invalid* rotation panicked, the command would stop, since it has no menus to fall back on.
-- Decoding the JSON, refusing a bad file, and reading the ingredients, orders, cuisines and their
-  limit.
-- Turning the plan into text or CSV, including the Saved column and the notes, and the exit codes.
+- Decoding the JSON, refusing a bad file, and reading the orders, the amounts, the cuisines and their
+  limit, and the ingredients, apart from whether they're available.
+- Turning the plan into text or CSV, including the Saved column and the notes, and the messages and
+  exit codes.
 - That a rotation which crowds a cuisine is spread out where it can be, and that saving waste doesn't
   add to the season's total of recipes over the limit.
 - That a rotation which is invalid, or over the cuisine limit, loses few of its servings.
