@@ -97,41 +97,53 @@ your files or the network. The search steers by its own estimate of waste (src/e
 test fails if that ever differs from Python's figure.
 
 ## What's proved
-These hold whatever Python and the searches return. An old rotation is *valid* if it keeps the rules
-in the first point.
-- Every week has exactly the required number of recipes, all different, and meets each dietary
-  minimum. No recipe returns sooner than allowed, and announced weeks are unchanged. No recipe is
-  served that uses an ingredient which isn't available.
-- If the old rotation is valid, the plan's total cost of waste is no higher.
-- If the old rotation is valid and its open weeks are within the cuisine limit, the plan's are too,
-  and each recipe is served in exactly as many weeks as before. If it's valid and over the limit, no
-  open week of the plan has more of one cuisine than its most crowded open week has.
-- The purchase list balances: for every ingredient and week, what was on hand plus what's bought
-  equals what's needed, wasted and carried. No week starts with more of a perishable than the stock
-  and earlier cases that are still good, and none is carried out of the season. Each ingredient's
-  waste adds up to the plan's, in amount and in cost. No case is bought of one that isn't available.
-- The old rotation is the one that Python gave for this season, when it was offered just the
-  remaining recipes, and it has no others. Both sets of figures are the ones that Python gave for
-  those menus. The purchase list is the one that it gave for the plan's menus.
-- If the old rotation is valid, the season is never refused, unless a call to Python fails or its
-  answer doesn't fit the season. A search's result that breaks a rule gives way to the valid menus
-  that it started from, and that check can't panic.
-- A plan's purchase list is refused only if Python fails, says that a figure is too large, or gives
-  a list that doesn't fit the season or breaks the fourth point.
-- A season that's refused for too few recipes, too high a minimum or an announced week has no menus
-  that keep the rules.
-- The waste table has a row for each perishable, with Python's figures for it, and each total cost
-  is the sum of its rows.
-- The week size, the wait, the diets, the announced weeks and `weeks_since_served` reach the planner
-  as they were decoded from the file. Apart from the help, only that plan's report is printed, or
-  with `--purchases` its list.
-- A recipe is off the menus exactly when the decoded file gives it an amount above 0 of an ingredient
-  that isn't available.
-- An ingredient's `keeps_weeks` and `weeks_left` are accepted exactly when they keep the rules above.
+The proofs hold whatever Python and the searches return, but they all stop at the same places:
+- Every amount and cost is Python's, and its arithmetic is only tested. So it isn't proved that the
+  waste is the true waste, or that the purchase list buys what the menus need.
+- They start from the decoded file, and end before the plan is turned into text or CSV.
+- Nothing is proved about how the searches work, or that they save anything.
 
-The first four are **checked on every run**. What's proved is that the checks of the rules, of
-variety and of the list accept exactly what keeps them, and that nothing can skip those or the
-comparison of costs. Nothing is proved about how the searches work, or that they save anything.
+**The menus** always keep these rules:
+- Every week has exactly the required number of recipes, all different, and meets each dietary
+  minimum.
+- No recipe returns sooner than allowed, and announced weeks are unchanged.
+- No recipe is served that uses an ingredient which isn't available.
+
+**If the old rotation keeps those rules too,** it's *valid*, and the following hold. If it doesn't, as
+in examples/spring.json, none of them is promised, and the report has a note that it breaks a rule.
+- The season gets menus, unless Python fails or gives an answer that doesn't fit the season. If a
+  search returns menus that break a rule, the ones that it started from are kept.
+- The new menus' total cost of waste is no higher.
+- If the rotation's open (unannounced) weeks are within the cuisine limit, the new ones are too, and
+  each recipe is served in exactly as many weeks as before.
+- If they're over the limit, no open week has more of one cuisine than the most crowded of them had.
+
+**The purchase list** is the one that Python gave for the new menus. It's refused only if Python
+fails or says that a figure is too large, or if the list doesn't fit the season or breaks one of these:
+- For every ingredient and week, what was on hand plus what's bought equals what's needed, wasted and
+  carried.
+- No week starts with more of a perishable than the stock and earlier cases that are still good, and
+  none is carried out of the season.
+- Each ingredient's waste adds up to Python's figure for those menus, in amount and in cost.
+- No case is bought of an ingredient that isn't available.
+
+The rules on menus, cost, variety and the list are **checked each time** that menus or a list are made.
+What's proved is that the checks are right, and that nothing can skip them.
+
+**Also proved:**
+- A season that's refused for too few recipes, too high a minimum or an announced week has no menus
+  that keep the rules. One that's refused with "found no menus" may have some.
+- A recipe is off the menus exactly when the file gives it an amount above 0 of an ingredient that
+  isn't available.
+- The old rotation is the one that Python gave when asked for a rotation of the remaining recipes, and
+  none of its recipes is off the menus.
+- The waste table has a row for each perishable, with Python's figures for the old rotation and for
+  the new menus. Each total cost is the sum of its rows.
+- The week size, the wait, the diets, the announced weeks and `weeks_since_served` reach the planner
+  as the file gives them. Apart from the help, only that plan's report or list is printed.
+- The check of an ingredient's `keeps_weeks` and `weeks_left` accepts exactly what "The season's file"
+  allows. That a failed check refuses the file, and that shelf lives and stock reach the planner, is
+  only tested.
 
 ## What's only tested
 Run the scripts with `stet test --thorough --scripts`. Without `--thorough` they get a development
