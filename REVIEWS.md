@@ -56,3 +56,61 @@ broken, and the figures are right for the menus that it prints.
 4. **Should minimums that can't be met together be refused at once?** With 40 a week, of which 20
    must be vegetarian and 21 meat, and no recipe that's both, a year took 85 seconds to be refused,
    with the same advice to try more effort. A year of 12 took 20 seconds.
+
+## 2027-01-09, a second review, of 3be5b4a
+The code is the same as in the review above, so its bug and questions stand. Tried on the built
+program:
+- The cuisine limit, on 900 small seasons against every possible set of menus. Of the 373 whose old
+  rotation was valid but over the limit, 64 stayed over it without need, which is the bug below.
+  About 3,200 more such seasons were checked against every order of the same servings. One stayed over
+  the limit, and two had a serving replaced, where exchanges would do. NOTES.md allows the latter.
+- Planning again after announcing the program's own menus: a week at a time, on about 400 seasons,
+  and in scattered weeks, on 240 seasons of up to a year with few recipes to spare. None was refused.
+- Years of 12 and 40 recipes a week, with shelf lives and cuisine limits that can't be kept. The
+  slowest took 66 seconds.
+- A closed week, and an unused ingredient that's far dearer than the rest. In examples/spring.json,
+  that makes no clear difference up to 10,000 a case, and at 50,000 the waste is a quarter higher.
+- Starting it by a link, from PATH, with an empty environment, with Python's variables and stray
+  modules, and with closed streams. Files with a byte-order mark, CRLF, UTF-16 or Latin-1, and other
+  ways of writing numbers. Each was handled, or refused with a clear message.
+
+### Bug: the cuisine limit is given up where keeping it would waste less
+
+    {"recipes_per_week": 2, "repeat_after_weeks": 2, "max_per_cuisine": 1,
+     "ingredients": [{"name": "basil", "unit": "g", "case_size": 1000, "case_price": 24},
+                     {"name": "cream", "unit": "l", "case_size": 12, "case_price": 54}],
+     "recipes": [
+      {"name": "Pesto pasta", "cuisine": "Italian", "expected_orders": 60, "uses": {"basil": 10}},
+      {"name": "Carbonara", "cuisine": "Italian", "expected_orders": 50, "uses": {}},
+      {"name": "Chicken korma", "cuisine": "Indian", "expected_orders": 30, "uses": {"cream": 0.12}},
+      {"name": "Basil beef", "cuisine": "Thai", "expected_orders": 40, "uses": {"basil": 10}}],
+     "weeks": [{"name": "w1"}]}
+
+**The right answer** is Pesto pasta and Basil beef, which keeps the limit and wastes nothing. README.md
+says that the limit gives way to the other rules, and to wasting no more than a valid old rotation,
+and neither is in its way here. NOTES.md lets the search pick a replacement without regard to waste,
+but says that the limit is kept wherever the search can keep it. It can: the program gives the right
+answer if the last two recipes change places in the file, or if Chicken korma is deleted.
+
+**The program** prints Pesto pasta and Carbonara, with waste of 9.60, 0.00 saved, and "w1 has 2 Italian
+recipes, over the limit of 1". It's the same with `--effort 10000000`. The figures are right, and no
+rule that must always hold is broken.
+
+**It happens in ordinary use,** mostly when one week is left open. Plan examples/spring.json, announce
+its first 12 weeks as they were printed, and plan it again. The last week now has 3 Greek recipes
+against a limit of 2, and the waste is 2,781.12, at each effort tried up to 10000000. The first run's
+last week keeps the limit and wastes 2,613.86. Nine single replacements keep it and waste less too,
+such as Tarragon chicken for Spanakopita, at 2,653.10. In 400 variations of that season with one to
+three open weeks, 190 had a valid rotation over the limit, and at least 29 stayed over it without need.
+
+### For the owner to decide
+1. **Should a week with no demand count as serving a dish?** In examples/small.json, give 8 March a
+   `demand_percent` of 0, as for a holiday. Chicken korma, which the old rotation sells in 1 March, is
+   moved to the closed week, so nobody can order it all season. The table counts 27.00 of cream as
+   saved, and there's no note. With the first four weeks of examples/spring.json and the second one
+   closed, five dishes that the old rotation sells are on offer only in the closed week.
+2. **Should planning again be able to give more waste than the plan in hand?** Announce the first 11
+   weeks of examples/spring.json as they were printed. The last two change, and the waste rises from
+   2,613.86 to 2,686.12, though the earlier menus still keep every rule. NOTES.md says that any edit
+   may change the open weeks. The report shows 416.01 saved, so only someone who kept the earlier
+   report would see the loss.
