@@ -474,16 +474,63 @@ test "too few remaining for a diet exit with 1" with scenarios {
   expect run_on(season) == CommandResult { exit_code: 1, stderr: "menus: {problem}\n" }
 }
 
-test "an announced recipe that's off the menus exits with 1, whatever the stock" with scenarios {
-  season = with_feta_in_stock()
-    .replace(`"8 March"`, `"8 March", "announced": ["Basil beef", "Spanakopita"]`)
-  problem = "8 March has Spanakopita, which is off the menus, as feta isn't available"
-  expect run_on(season, each("season.json", listing))
-    == CommandResult { exit_code: 1, stderr: "menus: an announced week breaks a rule: {problem}\n" }
-}
-
 test "an `available` that isn't true or false exits with 2" with scenarios {
   outcome = run_on(no_feta.replace(`"available": false`, `"available": "no"`))
   expect outcome.exit_code == 2 and outcome.stdout == ""
   expect outcome.stderr.contains("ingredients[2].available")
+}
+
+const announced_feta: [u8] = embed "../test/cases/announced_feta.json"
+
+test "an announced week keeps a recipe that's off the menus, with a note" with scenarios {
+  expected = """
+    1 March (announced)
+      Basil beef           Thai
+      Spanakopita          Greek    vegetarian
+
+    8 March
+      Chicken korma        Indian
+      Mushroom stroganoff  Russian  vegetarian
+
+    Waste  Old rotation   Cost  These menus   Cost  Saved
+    basil         640 g  15.36        640 g  15.36   0.00
+    cream        0.39 l   1.76       0.39 l   1.76   0.00
+    feta           5 kg  45.00         5 kg  45.00   0.00
+    Total                62.12               62.12   0.00
+
+    Note: Spanakopita is off the menus, as feta isn't available.
+    Note: Prawn saganaki is off the menus, as feta isn't available.
+    Note: 1 March is announced, so it keeps Spanakopita and still needs feta.
+
+    """
+  expect run_on(announced_feta) == CommandResult { stdout: expected }
+}
+
+test "that week is bought for as usual, stock first" with scenarios {
+  rows = """
+    1 March,basil,g,360,1,24.00,640,15.36,0
+    1 March,rice,kg,4.5,1,40.00,0,0.00,20.5
+    1 March,feta,kg,8,1,90.00,5,45.00,0
+    8 March,cream,l,11.61,1,54.00,0.39,1.76,0
+    8 March,rice,kg,14.25,0,0.00,0,0.00,6.25
+
+    """
+  expect run_on(announced_feta, listing) == CommandResult { stdout: header + rows }
+}
+
+test "those notes go by week, then in announced order, and before any other" with scenarios {
+  season = announced_feta
+    .replace(`"repeat_after_weeks": 2`, `"repeat_after_weeks": 1, "max_per_cuisine": 1`)
+    .replace(`"case_price": 24`, `"case_price": 24, "available": false`)
+    .replace(`105`, `105, "announced": ["Prawn saganaki", "Spanakopita"]`)
+  expect run_on(season).stdout.lines().filter(line => line.starts_with("Note: ")) == [
+    "Note: Spanakopita is off the menus, as feta isn't available.",
+    "Note: Prawn saganaki is off the menus, as basil isn't available.",
+    "Note: Basil beef is off the menus, as basil isn't available.",
+    "Note: 1 March is announced, so it keeps Basil beef and still needs basil.",
+    "Note: 1 March is announced, so it keeps Spanakopita and still needs feta.",
+    "Note: 8 March is announced, so it keeps Prawn saganaki and still needs basil.",
+    "Note: 8 March is announced, so it keeps Spanakopita and still needs feta.",
+    "Note: 8 March has 2 Greek recipes, over the limit of 1.",
+  ]
 }
