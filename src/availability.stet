@@ -14,6 +14,12 @@ pub spec fn remains(season: Season, recipe: Size) -> Bool {
     and every ingredient, _ in season.ingredients { not lacks(season, recipe, ingredient) }
 }
 
+// A week keeps what it has announced, even if that's off the menus.
+pub spec fn may_serve(season: Season, week: Int, recipe: Size) -> Bool {
+  remains(season, recipe)
+    or (season.weeks.get(week)?.announced is some(announced) and announced.has(recipe))
+}
+
 // The check.
 
 // Of the ingredients that the recipe lacks, returns the first in the season's order.

@@ -1,10 +1,11 @@
 import random
 import sim
 import system { FakeLog }
+import ./availability
 import ./legacy { Kitchen, Waste }
 import ./samples {
-  Shape, beef, crowding, cuisine_counts, korma, pesto, random_diet, random_season, servings, small,
-  stroganoff, without,
+  Shape, beef, crowding, cuisine_counts, korma, pesto, planted, random_diet, random_season,
+  servings, small, stroganoff, with_announced_off, without,
 }
 import ./season { Diet, Money, Recipe, Week }
 
@@ -157,4 +158,20 @@ test "a small season is refused only if trying every set of menus finds none" {
 test "that holds when an ingredient isn't available too" {
   seed = each(0..300)
   expect_refused_only_if_impossible(without([Size(seed % 5)], careless_season(seed)))
+}
+
+test "a season that has menus gets them, whatever it announces that's off the menus" {
+  seed = each(0..40)
+  shape = Shape { weeks: each(2, 3, 8), per_week: 3, wait: 3, recipes: 9 }
+  season = with_announced_off(seed, planted(seed, shape))
+  result = plan(season, 300)
+  for number, week in season.weeks {
+    for menus in [result.chosen.menus, result.rotation.menus] {
+      if week.announced is some(announced) {
+        expect menus[number].sorted() == announced.sorted()
+      } else {
+        expect menus[number].all(recipe => availability.remaining(season).has(recipe))
+      }
+    }
+  }
 }

@@ -1,5 +1,5 @@
 // The promises that every season's menus keep, and the check that decides whether they do.
-import ./availability { first_lacking, remains }
+import ./availability { first_lacking, may_serve, remains }
 import ./season { Diet, Menu, Season }
 
 // The promises, in the words of the spec.
@@ -35,7 +35,7 @@ spec fn week_keeps_rules(season: Season, menus: [Menu], week: Int, menu: Menu) -
     and meets_diets(season, menu)
     and is_as_announced(season, week, menu)
     and every recipe in menu {
-      remains(season, recipe) and is_rested(season, menus, week, recipe)
+      may_serve(season, week, recipe) and is_rested(season, menus, week, recipe)
     }
 }
 
@@ -180,9 +180,10 @@ pub proof fn nobody_goes_hungry(season: Season, menus: [Menu], diet: Diet, week:
   claim any recipe in menus[week] { diet.recipes.has(recipe) }
 }
 
-// Whatever someone orders, the kitchen can get all that goes into it.
+// Whatever someone orders in an open week, the kitchen can get all that goes into it.
 pub proof fn every_order_can_be_cooked(season: Season, menus: [Menu], week: Size) {
   require keeps_rules(season, menus), week < season.weeks.size
+  require season.weeks[week].announced is none
 
   claim every recipe in menus[week] {
     every use in season.recipes[recipe].uses {

@@ -153,6 +153,35 @@ pub fn planted_with_scarce_diet(seed: Int, shape: Shape, minimum: Size, spare: S
   season
 }
 
+// The same season, in which only the recipes that its open weeks serve remain. Half of what it
+// announces is changed to twins that are off the menus, so it still has menus.
+pub fn with_announced_off(seed: Int, take start: Planted) -> Season {
+  var rng = random.new(seed), season = take start.season
+  season.ingredients.push(Ingredient { ..season.ingredients[1], name: "feta", is_available: false })
+  feta = Use { ingredient: season.ingredients.size - 1, per_order: 1 }
+  for edit week in season.weeks {
+    edit menu = week.announced else continue
+    for edit recipe in menu {
+      if rng.chance(0.5) { continue }
+      twin = season.recipes.size
+      season.recipes.push(Recipe { ..season.recipes[recipe], name: "twin {twin}", uses: [feta] })
+      for edit diet in season.diets {
+        if diet.recipes.has(recipe) { diet.recipes.add(twin) }
+      }
+
+      recipe = twin
+    }
+  }
+
+  for position, edit recipe in season.recipes {
+    is_needed = positions(season.weeks.size)
+      .any(week => season.weeks[week].announced is none and start.menus[week].has(position))
+    if not is_needed { recipe.uses = [feta] }
+  }
+
+  season
+}
+
 pub fn cuisine_counts(season: Season, menu: Menu) -> List<Size> {
   positions(season.cuisines.size).map(cuisine => {
     menu.count(recipe => season.recipes[recipe].cuisine == cuisine)

@@ -99,7 +99,7 @@ def breaches(season, menus):
             found.append((week["name"], "size"))
         if menu != week.get("announced", menu):
             found.append((week["name"], "announced"))
-        if any(name in off for name in menu):
+        if "announced" not in week and any(name in off for name in menu):
             found.append((week["name"], "off the menus"))
         for diet, minimum in season["diet_minimums"].items():
             if sum(diet in recipes[name].get("diets", []) for name in menu) < minimum:
@@ -203,8 +203,14 @@ def check_output(season, output):
     rotation = old_rotation(season)
     old_total, saved = check_table(season, rotation, menus, blocks[weeks])
     notes = [line for block in blocks[weeks + 1:] for line in block]
-    for name, ingredient in off_the_menus(season).items():
+    off = off_the_menus(season)
+    for name, ingredient in off.items():
         assert notes.pop(0) == f"Note: {name} is off the menus, as {ingredient} isn't available."
+    for week in season["weeks"]:
+        for name in week.get("announced", []):
+            if name in off:
+                kept = f"keeps {name} and still needs {off[name]}"
+                assert notes.pop(0) == f"Note: {week['name']} is announced, so it {kept}."
     if breaches(season, rotation):
         assert notes.pop(0).startswith("Note: The old rotation breaks a rule: ")
     else:
@@ -242,7 +248,8 @@ def check_purchases(text, menus, *options):
         if any(entries[position])
     ]
     unavailable = [each["name"] for each in season["ingredients"] if not each.get("available", True)]
-    assert all(row[4] == "0" for row in rows if row[1] in unavailable)
+    announced = [week["name"] for week in season["weeks"] if "announced" in week]
+    assert all(row[4] == "0" for row in rows if row[1] in unavailable and row[0] not in announced)
     amount, money = r"\d+(\.\d*[1-9])?", r"\d+\.\d\d"
     for row in rows:
         assert re.fullmatch(rf"{amount},\d+,{money},{amount},{money},{amount}", ",".join(row[3:])), row

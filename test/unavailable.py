@@ -1,6 +1,7 @@
 #!/usr/bin/env python3
 """Runs the built program on seasons that lack ingredients, and checks its report and its list."""
 import json
+from fractions import Fraction
 
 from model import (
     SPRING, check, check_odd_seasons, check_output, check_purchases, made_up, odd_season, off_the_menus, run,
@@ -30,6 +31,12 @@ assert off
 deleted = spring | {"recipes": [recipe for recipe in spring["recipes"] if recipe["name"] not in off]}
 check(json.dumps(no_tarragon), False, 0.3)
 assert printed(no_tarragon, "--purchases") == printed(deleted, "--purchases")
+
+# Feta can be switched off though the first week, which is announced, needs it.
+no_feta = json.dumps(without(["feta"], spring))
+menus = check_output(json.loads(no_feta, parse_float=Fraction), check(no_feta, False, 0.3))[0]
+assert "Spanakopita" in menus[0]
+assert check_purchases(no_feta, menus) == 0
 
 # A year that loses a quarter of its recipes.
 year = without([f"herb {n}" for n in range(6)], made_up(52, 12, 6, 200, {}))
