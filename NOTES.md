@@ -1,10 +1,9 @@
 # Notes
 
 ## Open questions
-- **What should happen when an announced week has a recipe that's off the menus?** The week can't
-  change (rule 4) and the recipe can't be served (rule 9), so the season is refused with exit code 1,
-  even if there's stock enough for that week. The message names the week, the recipe and the
-  ingredient, and someone has to change the announcement in the file.
+- **Should a closed week that's announced get the note that it "still needs" an ingredient?** It does
+  today, since the note says why a recipe that's off the menus is still printed. Nothing is bought
+  for that week.
 
 ## Rules that must always hold
 1. Every week has exactly the required number of recipes, all different.
@@ -22,8 +21,8 @@
    equals what's needed, wasted and carried, and nothing is used past its last good week.
 8. With the same season and effort, the list is for the menus that the report shows, and its waste
    adds up to the report's.
-9. No recipe is served if it uses an ingredient that isn't available, and no case of that ingredient
-   is bought. The old rotation is drawn from the remaining recipes too.
+9. No unannounced week serves a recipe that uses an ingredient which isn't available, or buys a case
+   of it. The old rotation's unannounced weeks are drawn from the remaining recipes too.
 
 ## Other rules
 - The cuisine limit is a preference. It's kept wherever the search can keep it, but gives way to
@@ -48,9 +47,10 @@
 - Stock is used up by moving recipes to earlier weeks. No recipe gains a serving for it (rule 6).
 - A purchase list with a figure over a million million is refused, though the report isn't.
 - A purchase list from Python that breaks rule 7, 8 or 9 is a failure of the module, and so is an
-  old rotation with a recipe that's off the menus.
+  old rotation with a recipe that's off the menus, in a week that didn't announce it.
 - A recipe that's off the menus is still checked for mistakes, and keeps its name. It has its note
   even if nobody is expected to order it, or it wouldn't have been served.
+- A refusal for too few recipes counts only those that remain, in what's needed and in what there is.
 - If a diet has too few recipes, and none of those that are off the menus would suit it, the message
   says so.
 - An announced week is printed in its announced order, and any other in the order of the recipes.

@@ -77,14 +77,18 @@ good week, or after the season. Anything else keeps forever and is never waste, 
 `keeps_weeks`, and its stock has only an `amount`.
 
 When you can't get an ingredient, give it `"available": false`. Every recipe with an amount of it
-above 0 is then off the menus, and out of the old rotation too. Stock of it doesn't keep a recipe on,
+above 0 is then off the unannounced menus, in the old rotation too. Stock of it doesn't keep a recipe on,
 and is carried and wasted like any other. The report has a note for each such recipe, which names the
 first ingredient that it lacks, in the order of `ingredients`:
 
     Note: Spanakopita is off the menus, as feta isn't available.
 
-The season is refused with exit code 1 if too few recipes remain, overall or for a diet, or if an
-announced week has one that's off the menus.
+An announced week keeps such a recipe. It counts toward that week's size, diets and cuisines, and is
+priced and bought for as usual, stock first. Each has a note, after those above:
+
+    Note: 1 March is announced, so it keeps Spanakopita and still needs feta.
+
+The season is refused with exit code 1 if too few recipes remain, overall or for a diet.
 
 Amounts have up to three decimal places and prices two, and both go up to a million. Orders go up to
 100 million, and demand to 1000%.
@@ -107,7 +111,7 @@ The proofs hold whatever Python and the searches return, but they all stop at th
 - Every week has exactly the required number of recipes, all different, and meets each dietary
   minimum.
 - No recipe returns sooner than allowed, and announced weeks are unchanged.
-- No recipe is served that uses an ingredient which isn't available.
+- No unannounced week has a recipe that uses an ingredient which isn't available.
 
 **If the old rotation keeps those rules too,** it's *valid*, and the following hold. If it doesn't, as
 in examples/spring.json, none of them is promised, and the report has a note that it breaks a rule.
@@ -125,7 +129,7 @@ fails or says that a figure is too large, or if the list doesn't fit the season 
 - No week starts with more of a perishable than the stock and earlier cases that are still good, and
   none is carried out of the season.
 - Each ingredient's waste adds up to Python's figure for those menus, in amount and in cost.
-- No case is bought of an ingredient that isn't available.
+- An ingredient that isn't available is bought only for an announced week that needs it.
 
 The rules on menus, cost, variety and the list are **checked each time** that menus or a list are made.
 What's proved is that the checks are right, and that nothing can skip them.
@@ -136,7 +140,7 @@ What's proved is that the checks are right, and that nothing can skip them.
 - A recipe is off the menus exactly when the file gives it an amount above 0 of an ingredient that
   isn't available.
 - The old rotation is the one that Python gave when asked for a rotation of the remaining recipes, and
-  none of its recipes is off the menus.
+  it has one that's off the menus only in a week that announced it.
 - The waste table has a row for each perishable, with Python's figures for the old rotation and for
   the new menus. Each total cost is the sum of its rows.
 - The week size, the wait, the diets, the announced weeks and `weeks_since_served` reach the planner

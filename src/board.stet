@@ -32,7 +32,7 @@ pub type Board {
   extra_servings: List<Int>,        // by recipe, compared with the start
 }
 
-// Each menu has to be full of remaining recipes, with none twice. Moves keep it so, and leave
+// Each open menu has to be full of remaining recipes, with none twice. Moves keep it so, and leave
 // announced weeks alone.
 pub fn Board.new(season: read Season, menus: [Menu]) -> Board {
   weeks = season.weeks.size

@@ -51,7 +51,7 @@ def forecast(season):
 
 
 def rotate(season, recipes):
-    """The rotation of these recipes. The old module isn't told of any other, even if it's announced."""
+    """The rotation of these recipes. The old module isn't told of any other, so one that's announced is put back."""
     positions = dict(zip(_names(season, recipes), recipes))
     offered = {name: recipe for name, recipe in _recipes(season).items() if name in positions}
     weeks = _weeks(season)
@@ -59,7 +59,10 @@ def rotate(season, recipes):
         if week["announced"] is not None:
             week["announced"] = [name for name in week["announced"] if name in positions]
     menus = kitchen.rotate(offered, weeks, season.recipes_per_week, season.repeat_after_weeks)
-    return [[positions[name] for name in menu] for menu in menus]
+    rotation = [[positions[name] for name in menu] for menu in menus]
+    for menu, week in zip(rotation, season.weeks):
+        menu += [recipe for recipe in week.announced or [] if recipe not in recipes]
+    return rotation
 
 
 def _value(terms, amount):

@@ -2,7 +2,7 @@
 // legacy.py answers the port by calling legacy/kitchen.py.
 import glue
 import tasks
-import ./availability { remaining, remains }
+import ./availability { may_serve, remaining, remains }
 import ./season { Menu, Money, Quantity, Season }
 
 // What's thrown away of one ingredient, over the whole season.
@@ -139,11 +139,22 @@ pub fn price(season: Season, menus: List<Menu>) -> Priced {
   Priced { menus, waste, total: checked_total(season, waste) }
 }
 
-// The old rotation has a menu of remaining recipes for each week. It may break any other rule.
+// The old rotation has a menu for each week, of recipes that remain or that the week has announced.
+// It may break any other rule.
 spec fn is_rotation_of(season: Season, menus: [Menu]) -> Bool {
-  menus.size == season.weeks.size and every menu in menus {
-    every recipe in menu { remains(season, recipe) }
+  menus.size == season.weeks.size and every week, menu in menus {
+    every recipe in menu { may_serve(season, week, recipe) }
   }
+}
+
+fn fits(season: Season, recipes: [Size], menus: [Menu]) -> Bool {
+  if menus.size != season.weeks.size { return false }
+  for week, menu in menus {
+    announced = season.weeks[week].announced else []
+    if menu.any(recipe => not recipes.has(recipe) and not announced.has(recipe)) { return false }
+  }
+
+  true
 }
 
 pub fn old_rotation(season: Season) -> Priced {
@@ -159,8 +170,7 @@ pub fn old_rotation(season: Season) -> Priced {
 
   recipes = remaining(season)
   menus = ask(() => Kitchen.rotate(season, recipes))
-  if menus.size != season.weeks.size
-      or menus.any(menu => menu.any(recipe => not recipes.has(recipe))) {
+  if not fits(season, recipes, menus) {
     fail KitchenError { message: "its rotation doesn't match the season's weeks and recipes" }
   }
 

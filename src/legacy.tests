@@ -112,15 +112,17 @@ test "the rotation is drawn from the remaining recipes, even if it runs out of t
   expect old_rotation(without([cream], season)).menus == [[], []]
 }
 
-test "the rotation leaves a recipe that's off the menus out of an announced week" {
+test "the rotation keeps a recipe that's off the menus in the week that announced it" {
   var season = without([basil], small())
   season.weeks[0].announced = [pesto, korma]
-  expect old_rotation(season).menus == [[korma], [stroganoff, korma]]
+  expect old_rotation(season).menus == [[korma, pesto], [stroganoff, korma]]
 }
 
-test "a rotation with a recipe that's off the menus is refused" {
+test "a rotation with a recipe that's off the menus in any other week is refused" {
+  var season = without([basil], small())
+  if each(false, true) { season.weeks[0].announced = [pesto] }
   Kitchen.rotate.answer_next([[korma], [pesto]])
-  expect old_rotation(without([basil], small())) fails KitchenError { .. }
+  expect old_rotation(season) fails KitchenError { .. }
 }
 
 test "a rotation that doesn't fit the season is refused" {

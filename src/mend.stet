@@ -37,12 +37,13 @@ fn rank(board: Board) -> Rank {
 
 data Attempt { menus: List<Menu>, rank: Rank }
 
-// Puts the announced weeks back, and makes each other menu full, with no recipe twice.
+// Puts the announced weeks back, and makes each other menu full of remaining recipes, with none
+// twice.
 fn filled(season: Season, rotation: [Menu]) -> List<Menu> {
   remaining = availability.remaining(season)
   var menus = List<Menu>()
   for number, week in season.weeks {
-    var menu = Set.of(rotation[number]).keys()
+    var menu = Set.of(rotation[number]).keys().filter(recipe => remaining.has(recipe))
     for recipe in remaining {
       if menu.size < season.recipes_per_week { menu.push_unique(recipe) }
     }
@@ -133,13 +134,26 @@ fn openings(season: Season) -> List<List<Week>> {
   // cycle.
   var cycle = copy season.weeks[..wait]
   for number, week in season.weeks {
-    if week.announced is not none { cycle[number % wait] = week }
+    announced = week.announced else continue
+    var menu = copy announced
+    make_repeatable(season, edit menu, cycle[number % wait].announced else [], announced)
+    cycle[number % wait] = Week { ..week, announced: menu }
   }
 
   // After the last announced week, each can always repeat an earlier one.
   last_announced = season.weeks.find_last_where(week => week.announced is not none) else 0
   if last_announced < wait or last_announced == season.weeks.size - 1 { return [cycle] }
   [cycle, copy season.weeks[..last_announced + 1]]
+}
+
+// An announced recipe that's off the menus can't be repeated, so it gives way to one of these, if
+// any remains and isn't `taken`.
+fn make_repeatable(season: Season, edit menu: Menu, stand_ins: [Size], taken: [Size]) {
+  remaining = availability.remaining(season)
+  var spare = stand_ins.filter(recipe => remaining.has(recipe) and not taken.has(recipe))
+  for edit recipe in menu {
+    if not remaining.has(recipe) and spare.pop() is some(stand_in) { recipe = stand_in }
+  }
 }
 
 // Solves the opening alone, and repeats it. Then it wins back the variety of `start`.
@@ -149,6 +163,12 @@ fn search_from(opening: [Week], season: Season, start: [Menu], effort: Size) -> 
   short_season = Season { ..season, weeks: opening }
   short_start = filled(short_season, start)
   var menus = search(short_season, short_start, short_start, effort).menus
+  last_cycle = opening.size - season.repeat_after_weeks
+  for week in last_cycle..opening.size {
+    served = menus[last_cycle..].flat_map(menu => menu)
+    make_repeatable(season, edit menus[week], availability.remaining(season), served)
+  }
+
   for week in opening.size..start.size { menus.push(menus[week - season.repeat_after_weeks]) }
 
   // Clashes with announced weeks are settled first, since the search would break up the cycle.
@@ -156,8 +176,7 @@ fn search_from(opening: [Week], season: Season, start: [Menu], effort: Size) -> 
 }
 
 // Returns the best menus that it finds, which may still break a rule. The season must have no
-// obstacle, and the rotation only remaining recipes. Each round tries `effort` moves for each place
-// on an open menu.
+// obstacle. Each round tries `effort` moves for each place on an open menu.
 pub fn mend(season: Season, rotation: [Menu], effort: Size) -> List<Menu> {
   claim result.size == season.weeks.size
 

@@ -2,7 +2,7 @@ import ./legacy
 import ./rules
 import ./samples {
   Shape, basil, beef, crowding, korma, most_alike, pesto, planted, planted_with_scarce_diet,
-  random_season, servings, small, stroganoff, without,
+  random_season, servings, small, stroganoff, with_announced_off, without,
 }
 import ./season { Diet, Recipe }
 
@@ -135,4 +135,11 @@ test "neither a short menu nor a diet is made up with a recipe that's off the me
   rotations: List<List<Menu>> = [[[], []], [[korma, salad], [korma, salad]]]
   menus = mend(season, rotations[each(0..2)], each(0, 500))
   expect rules.first_breach(season, menus) is none
+}
+
+test "a long, tight season is mended without repeating what's announced and off the menus" {
+  seed = each(0..6)
+  start = planted(seed, Shape { weeks: 26, per_week: 5, wait: 4, recipes: each(20, 22) })
+  season = with_announced_off(seed, start)
+  expect rules.are_valid(season, mend(season, legacy.old_rotation(season).menus, 500))
 }

@@ -9,23 +9,51 @@ pub type Obstacle =
   | too_few_for_diet(diet: Size, needed: i128)
   | announced(Breach)
 
-fn remaining_for(season: Season, diet: Diet) -> List<Size> {
-  remaining(season).filter(recipe => diet.recipes.has(recipe))
+// Recipes are counted for one diet, or with none, for the whole menu.
+fn suits(diet: Diet?, recipe: Size) -> Bool { diet is none or diet?.recipes.has(recipe) == true }
+
+fn remaining_for(season: Season, diet: Diet?) -> List<Size> {
+  remaining(season).filter(recipe => suits(diet, recipe))
+}
+
+// How many remaining recipes each week needs. Any other that it has announced takes the place of
+// one.
+fn weekly_needs(season: Season, diet: Diet?) -> List<Int> {
+  left = remaining(season)
+  wanted: Int = diet?.minimum else season.recipes_per_week
+  season.weeks.map(week => {
+    kept = (week.announced else []).count(recipe => suits(diet, recipe) and not left.has(recipe))
+    max(wanted - kept, 0)
+  })
+}
+
+// The most remaining recipes that are needed by a run of weeks which can't share any.
+fn most_needed(season: Season, diet: Diet?) -> i128 {
+  largest_sum(weekly_needs(season, diet), min(season.repeat_after_weeks, season.weeks.size))
+}
+
+fn largest_sum(needs: [Int], run: Int) -> i128 {
+  require 0 <= run <= needs.size
+  claim result == 0
+    or any first in 0..needs.size - run + 1 { result == needs[first..first + run].sum() }
+
+  var most: i128 = 0
+  for first in 0..needs.size - run + 1 {
+    most = max(most, needs[first..first + run].sum(need => i128(need)))
+  }
+
+  most
 }
 
 // None doesn't mean that the season has menus.
 pub fn find(season: Season) -> Obstacle? {
-  // This many weeks in a row can't share a recipe.
-  run = i128(min(season.repeat_after_weeks, season.weeks.size))
-  if remaining(season).size < run * season.recipes_per_week {
-    return :too_few_recipes(run * season.recipes_per_week)
-  }
+  needed = most_needed(season, none)
+  if remaining(season).size < needed { return :too_few_recipes(needed) }
 
   for position, diet in season.diets {
     if diet.minimum > season.recipes_per_week { return :minimum_too_high(position) }
-    if remaining_for(season, diet).size < run * diet.minimum {
-      return :too_few_for_diet(position, run * diet.minimum)
-    }
+    suitable = most_needed(season, diet)
+    if remaining_for(season, diet).size < suitable { return :too_few_for_diet(position, suitable) }
   }
 
   menus: List<Menu> = season.weeks.map(week => week.announced else [])
@@ -66,20 +94,11 @@ pub proof fn is_never_mistaken(season: Season, menus: [Menu]) {
   require not season.weeks.is_empty()  // A file with no weeks is refused as it's read.
   claim find(season) is none
 
-  run = min(season.repeat_after_weeks, season.weeks.size)
-  prove run * season.recipes_per_week <= remaining(season).size by {
-    opening_has_no_repeat(season, menus, run)
-    pigeonhole(served(menus, run), recipe => recipe, remaining(season))
-  }
-
-  prove every diet in season.diets { run * diet.minimum <= remaining_for(season, diet).size } by {
-    opening_has_no_repeat(season, menus, run)
-    opening_meets_diet(season, menus, run, diet)
-    pigeonhole(
-      served(menus, run).filter(recipe => diet.recipes.has(recipe)),
-      recipe => recipe,
-      remaining_for(season, diet),
-    )
+  has_enough(season, menus, none)
+  prove every diet in season.diets {
+    most_needed(season, diet) <= remaining_for(season, diet).size
+  } by {
+    has_enough(season, menus, diet)
   }
 
   announced: List<Menu> = season.weeks.map(week => week.announced else [])
@@ -90,26 +109,76 @@ pub proof fn is_never_mistaken(season: Season, menus: [Menu]) {
   }
 }
 
-// The servings of the first weeks.
-spec fn served(menus: [Menu], weeks: Int) -> [Size] {
-  if weeks <= 0 or weeks > menus.size { [] } else { served(menus, weeks - 1) + menus[weeks - 1] }
+proof fn has_enough(season: Season, menus: [Menu], diet: Diet?) {
+  require keeps_rules(season, menus), if diet is some(one) { season.diets.has(one) }
+  claim most_needed(season, diet) <= remaining_for(season, diet).size
+
+  pool = remaining_for(season, diet)
+  needs = weekly_needs(season, diet)
+  run = min(season.repeat_after_weeks, menus.size)
+  prove every first in 0..menus.size - run + 1 { needs[first..first + run].sum() <= pool.size } by {
+    run_has_no_repeat(season, menus, pool, first, first + run)
+    run_meets_needs(season, menus, diet, first, first + run)
+    pigeonhole(served(menus, pool, first, first + run), recipe => recipe, pool)
+  }
 }
 
-proof fn opening_has_no_repeat(season: Season, menus: [Menu], weeks: Int) {
-  require keeps_rules(season, menus), 0 <= weeks <= min(season.repeat_after_weeks, menus.size)
-  claim served(menus, weeks).size == weeks * season.recipes_per_week
-  claim every recipe in served(menus, weeks) {
-    remains(season, recipe) and any week in 0..weeks { menus[week].has(recipe) }
+// The servings from the pool in the weeks `first..end`.
+spec fn served(menus: [Menu], pool: [Size], first: Int, end: Int) -> [Size] {
+  if end <= first or end <= 0 or end > menus.size { return [] }
+  served(menus, pool, first, end - 1) + menus[end - 1].filter(recipe => pool.has(recipe))
+}
+
+proof fn run_has_no_repeat(season: Season, menus: [Menu], pool: [Size], first: Int, end: Int) {
+  require keeps_rules(season, menus)
+  require 0 <= first <= end <= min(first + season.repeat_after_weeks, menus.size)
+  claim every recipe in served(menus, pool, first, end) {
+    pool.has(recipe) and any week in first..end { menus[week].has(recipe) }
   }
 
-  claim served(menus, weeks).all_distinct(recipe => recipe)
+  claim served(menus, pool, first, end).all_distinct(recipe => recipe)
 
-  if weeks > 0 { opening_has_no_repeat(season, menus, weeks - 1) }
+  if end > first { run_has_no_repeat(season, menus, pool, first, end - 1) }
 }
 
-proof fn opening_meets_diet(season: Season, menus: [Menu], weeks: Int, diet: Diet) {
-  require keeps_rules(season, menus), 0 <= weeks <= menus.size, season.diets.has(diet)
-  claim served(menus, weeks).count(recipe => diet.recipes.has(recipe)) >= weeks * diet.minimum
+proof fn run_meets_needs(season: Season, menus: [Menu], diet: Diet?, first: Int, end: Int) {
+  require keeps_rules(season, menus), if diet is some(one) { season.diets.has(one) }
+  require 0 <= first <= end <= menus.size
+  claim weekly_needs(season, diet)[first..end].sum()
+    <= served(menus, remaining_for(season, diet), first, end).size
 
-  if weeks > 0 { opening_meets_diet(season, menus, weeks - 1, diet) }
+  if end > first {
+    run_meets_needs(season, menus, diet, first, end - 1)
+    week_meets_need(season, menus, diet, end - 1)
+    needs = weekly_needs(season, diet)
+    prove needs[first..end] == needs[first..end - 1] + [needs[end - 1]]
+  }
+}
+
+proof fn week_meets_need(season: Season, menus: [Menu], diet: Diet?, week: Int) {
+  require keeps_rules(season, menus), if diet is some(one) { season.diets.has(one) }
+  require 0 <= week < menus.size
+  claim weekly_needs(season, diet)[week]
+    <= menus[week].count(recipe => remaining_for(season, diet).has(recipe))
+
+  left = remaining(season)
+  menu = menus[week]
+  off = menu.count(recipe => suits(diet, recipe) and not left.has(recipe))
+  suitable = menu.count(recipe => suits(diet, recipe))
+  if season.weeks[week].announced is some(announced) {
+    prove is_permutation(menu, announced)
+    prove off == announced.count(recipe => suits(diet, recipe) and not left.has(recipe))
+  } else {
+    prove every recipe in menu { left.has(recipe) }
+    prove off == 0
+  }
+
+  if diet is some(one) {
+    prove suitable == menu.count(recipe => one.recipes.has(recipe))
+    prove suitable >= one.minimum
+  } else {
+    prove suitable == season.recipes_per_week
+  }
+
+  prove suitable == off + menu.count(recipe => remaining_for(season, diet).has(recipe))
 }

@@ -1,4 +1,6 @@
-import ./samples { Shape, basil, beef, cream, korma, pesto, planted, rice, small, without }
+import ./samples {
+  Shape, basil, beef, cream, korma, pesto, planted, rice, small, stroganoff, without,
+}
 
 fn verdict(season: Season) -> Text {
   obstacle = find(season) else return "none"
@@ -59,10 +61,32 @@ test "an ingredient that no recipe uses takes none off" {
   expect verdict(season) == "the rules need at least 6 recipes, and the season has 4"
 }
 
-test "an announced week can't have a recipe that's off the menus" {
-  var season = without([cream], Season { ..small(), repeat_after_weeks: 1 })
+test "an announced recipe that's off the menus counts, in the runs of weeks that have it" {
+  var season = without([cream], small())
+  season.weeks[1].announced = [stroganoff, korma]
+  expect verdict(season) == "none"
   season.weeks[1].announced = [pesto, korma]
   expect verdict(season)
-    == "an announced week breaks a rule: 8 March has Chicken korma, "
-      + "which is off the menus, as cream isn't available"
+    == "the rules need at least 3 recipes, and the season has 2; others are off the menus"
+  season.weeks[1].announced = [stroganoff, korma]
+  season.weeks += [season.weeks[0], season.weeks[0]]
+  expect verdict(season)
+    == "the rules need at least 4 recipes, and the season has 2; others are off the menus"
+}
+
+test "it counts for a diet only if it suits it" {
+  var season = without([cream], Season { ..small(), recipes_per_week: 1 })
+  season.weeks[1].announced = [stroganoff]
+  expect verdict(season) == "none"
+  season.weeks[1].announced = [korma]
+  expect verdict(season)
+    == "the vegetarian minimum needs at least 2 recipes, and the season has 1; "
+      + "others are off the menus"
+}
+
+test "it still has to wait before it returns" {
+  var season = without([cream], small())
+  for edit week in season.weeks { week.announced = [stroganoff, korma] }
+  expect verdict(season)
+    == "an announced week breaks a rule: 8 March brings back Mushroom stroganoff too soon"
 }

@@ -1,7 +1,7 @@
 // The promises that a purchase list keeps, and the check that decides whether Python's does.
-import ./legacy { Kitchen, KitchenError, Ledger, Waste, python_failed, python_listed }
+import ./legacy { Entry, Kitchen, KitchenError, Ledger, Waste, python_failed, python_listed }
 import ./planner { Plan }
-import ./season { Ingredient }
+import ./season { Ingredient, Week }
 
 // The promises, in the words of the ticket. Amounts are in thousandths of the ingredient's unit.
 
@@ -30,11 +30,18 @@ spec fn is_fresh(ingredient: Ingredient, ledger: Ledger, week: Size) -> Bool {
   }
 }
 
-spec fn is_sound(ingredient: Ingredient, ledger: Ledger, waste: Waste) -> Bool {
+// What isn't available is bought only for an announced week that needs it.
+spec fn may_be_bought(ingredient: Ingredient, week: Week, entry: Entry) -> Bool {
+  ingredient.is_available or (week.announced is not none and entry.needed > 0)
+}
+
+spec fn is_sound(weeks: [Week], ingredient: Ingredient, ledger: Ledger, waste: Waste) -> Bool {
   (every week, _ in ledger {
     balances(ingredient, ledger, week) and is_fresh(ingredient, ledger, week)
   })
-    and (ingredient.is_available or every entry in ledger { entry.cases == 0 })
+    and (every week, entry in ledger {
+      entry.cases == 0 or may_be_bought(ingredient, weeks[week], entry)
+    })
     and ledger.sum(entry => entry.wasted.units) == waste.amount.units
     and ledger.sum(entry => entry.waste_cost.units) == waste.cost.units
 }
@@ -42,7 +49,12 @@ spec fn is_sound(ingredient: Ingredient, ledger: Ledger, waste: Waste) -> Bool {
 pub spec fn is_list_for(plan: Plan, ledgers: [Ledger]) -> Bool {
   ledgers.size == plan.season.ingredients.size and every position, ledger in ledgers {
     ledger.size == plan.season.weeks.size
-      and is_sound(plan.season.ingredients[position], ledger, plan.chosen.waste[position])
+      and is_sound(
+        plan.season.weeks,
+        plan.season.ingredients[position],
+        ledger,
+        plan.chosen.waste[position],
+      )
   }
 }
 
@@ -76,14 +88,18 @@ fn week_flaw(ingredient: Ingredient, ledger: Ledger, week: Size) -> Flaw? {
   if opening > good { :kept_too_long } else { none }
 }
 
-fn first_flaw(ingredient: Ingredient, ledger: Ledger, waste: Waste) -> Flaw? {
-  claim (result is none) == is_sound(ingredient, ledger, waste)
+fn first_flaw(weeks: [Week], ingredient: Ingredient, ledger: Ledger, waste: Waste) -> Flaw? {
+  require ledger.size == weeks.size
+  claim (result is none) == is_sound(weeks, ingredient, ledger, waste)
 
   for week in 0..ledger.size {
     if week_flaw(ingredient, ledger, week) is some(flaw) { return flaw }
   }
 
-  if not ingredient.is_available and ledger.any(entry => entry.cases > 0) { return :unavailable }
+  for week, entry in ledger {
+    is_promised = weeks[week].announced is not none and entry.needed > 0
+    if entry.cases > 0 and not ingredient.is_available and not is_promised { return :unavailable }
+  }
 
   adds_up = ledger.sum(entry => i128(entry.wasted.units)) == waste.amount.units
     and ledger.sum(entry => i128(entry.waste_cost.units)) == waste.cost.units
@@ -100,7 +116,8 @@ fn check(plan: Plan, ledgers: [Ledger]) {
   }
 
   for position, ingredient in season.ingredients {
-    if first_flaw(ingredient, ledgers[position], plan.chosen.waste[position]) is some(flaw) {
+    waste = plan.chosen.waste[position]
+    if first_flaw(season.weeks, ingredient, ledgers[position], waste) is some(flaw) {
       fail KitchenError { message: "its list of {ingredient.name} {flaw.message}" }
     }
   }

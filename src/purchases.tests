@@ -82,7 +82,8 @@ test "a list whose waste isn't the report's is refused" {
 }
 
 test "a list that buys what isn't available is refused, though it balances" {
-  season = without([rice], Season { ..small(), recipes_per_week: 1, repeat_after_weeks: 1 })
+  var season = without([rice], Season { ..small(), recipes_per_week: 1, repeat_after_weeks: 1 })
+  if each(false, true) { season.weeks[1].announced = [pesto] }  // It has no rice.
   plan = planner.plan(season, 1)
   var ledgers = list_for(plan).ledgers
   ledgers[rice][1] = Entry { needed: 0, cases: 1, cost: 40, wasted: 0, waste_cost: 0, carried: 25 }

@@ -11,6 +11,7 @@ import ./variety { servings }
 pub fn render(plan: Plan) -> Text {
   var text = "{menus(plan)}\n{comparison(plan)}"
   notes = availability_notes(plan.season)
+    + announcement_notes(plan.season)
     + rotation_notes(plan)
     + serving_notes(plan)
     + cuisine_notes(plan)
@@ -118,6 +119,21 @@ fn availability_notes(season: Season) -> List<Text> {
     if availability.first_lacking(season, position) is some(lacking) {
       ingredient = season.ingredients[lacking]
       notes.push("{recipe.name} is off the menus, as {ingredient.name} isn't available.")
+    }
+  }
+
+  notes
+}
+
+fn announcement_notes(season: Season) -> List<Text> {
+  var notes = List<Text>()
+  for week in season.weeks {
+    for recipe in week.announced else [] {
+      lacking = availability.first_lacking(season, recipe) else continue
+      notes.push(
+        "{week.name} is announced, so it keeps {season.recipes[recipe].name} and still needs "
+          + "{season.ingredients[lacking].name}."
+      )
     }
   }
 

@@ -113,7 +113,10 @@ pub fn week_fault(season: Season, menus: [Menu], week: Size) -> Fault? {
   }
 
   if size_fault(season, menu) is some(fault) { return fault }
-  if supply_fault(season, menu) is some(fault) { return fault }
+  if season.weeks[week].announced is none and supply_fault(season, menu) is some(fault) {
+    return fault
+  }
+
   if diet_fault(season, menu) is some(fault) { return fault }
   for recipe in menu {
     if returns_too_soon(season, menus, week, recipe) { return :too_soon(recipe) }

@@ -42,9 +42,14 @@ test "an announced week keeps its recipes, in any order" {
     == "1 March isn't as it was announced"
 }
 
-test "no week has a recipe that's off the menus, even if it was announced" {
+test "only a week that announced it has a recipe that's off the menus" {
   var season = without([cream], small())
-  if each(false, true) { season.weeks[0].announced = [pesto, korma] }
-  expect verdict(season, [[pesto, korma], [stroganoff, beef]])
+  menus: List<Menu> = [[pesto, korma], [stroganoff, beef]]
+  expect verdict(season, menus)
     == "1 March has Chicken korma, which is off the menus, as cream isn't available"
+  season.weeks[0].announced = menus[0]
+  expect verdict(season, menus)
+    == "8 March has Mushroom stroganoff, which is off the menus, as cream isn't available"
+  season.weeks[1].announced = menus[1]
+  expect verdict(season, menus) == "valid"
 }
