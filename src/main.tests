@@ -534,3 +534,96 @@ test "those notes go by week, then in announced order, and before any other" wit
     "Note: 8 March has 2 Greek recipes, over the limit of 1.",
   ]
 }
+
+// Whole seasons with a closed week.
+
+fn small_with_weeks(later: Str) -> List<u8> {
+  small.replace(`"demand_percent": 105}`, `"demand_percent": 0}` + later)
+}
+
+test "no dish is moved into a closed week to save waste" with scenarios {
+  expected = """
+    1 March
+      Pesto pasta          Italian  vegetarian
+      Chicken korma        Indian
+
+    8 March
+      Mushroom stroganoff  Russian  vegetarian
+      Basil beef           Thai
+
+    Waste  Old rotation   Cost  These menus   Cost  Saved
+    basil         400 g   9.60        400 g   9.60   0.00
+    cream           6 l  27.00          6 l  27.00   0.00
+    Total                36.60               36.60   0.00
+
+    """
+  expect run_on(small_with_weeks("")) == CommandResult { stdout: expected }
+}
+
+test "dishes still move among the weeks around it" with scenarios {
+  feta = `{"name": "feta", "unit": "kg", "case_size": 10, "case_price": 90}`
+  greek = `{"name": "Spanakopita", "cuisine": "Greek", "diets": ["vegetarian"], `
+    + `"expected_orders": 46, "uses": {"feta": 0.05}}, `
+    + `{"name": "Prawn saganaki", "cuisine": "Greek", "expected_orders": 44, "uses": {"feta": 0.1}}`
+  season = small_with_weeks(`, {"name": "15 March", "demand_percent": 105}`)
+    .replace(`"repeat_after_weeks": 2`, `"repeat_after_weeks": 3`)
+    .replace(`"perishable": false}`, `"perishable": false}, ` + feta)
+    .replace(`"cream": 0.12,`, `"cream": 0.11,`)
+    .replace(`"basil": 12, "rice": 0.15}}`, `"basil": 12, "rice": 0.15}}, ` + greek)
+  expected = """
+    1 March
+      Pesto pasta          Italian  vegetarian
+      Basil beef           Thai
+
+    8 March
+      Spanakopita          Greek    vegetarian
+      Prawn saganaki       Greek
+
+    15 March
+      Chicken korma        Indian
+      Mushroom stroganoff  Russian  vegetarian
+
+    Waste  Old rotation   Cost  These menus  Cost  Saved
+    basil       1,016 g  24.38         40 g  0.96  23.42
+    cream       13.25 l  59.63       0.92 l  4.14  55.49
+    feta           0 kg   0.00         0 kg  0.00   0.00
+    Total                84.01               5.10  78.91
+
+    """
+  expect run_on(season) == CommandResult { stdout: expected }
+}
+
+test "a dish may lose its serving to a closed week to keep a rule, with a note" with scenarios {
+  season = small_with_weeks(`, {"name": "15 March", "announced": ["Pesto pasta", "Basil beef"]}`)
+    .replace(`"expected_orders": 40`, `"expected_orders": 55`)
+  expected = """
+    1 March
+      Pesto pasta          Italian  vegetarian
+      Basil beef           Thai
+
+    8 March
+      Chicken korma        Indian
+      Mushroom stroganoff  Russian  vegetarian
+
+    15 March (announced)
+      Pesto pasta          Italian  vegetarian
+      Basil beef           Thai
+
+    Waste  Old rotation   Cost  These menus  Cost  Saved
+    basil         440 g  10.56         80 g  1.92   8.64
+    cream       5.125 l  23.06          0 l  0.00  23.06
+    Total                33.62               1.92  31.70
+
+    Note: The old rotation breaks a rule: 8 March has 0 vegetarian of the 1 required.
+    Note: Mushroom stroganoff is served in 0 weeks, against 1 in the old rotation.
+    Note: Basil beef is served in 2 weeks, against 1 in the old rotation.
+
+    """
+  expect run_on(season) == CommandResult { stdout: expected }
+}
+
+test "any demand above 0 is a serving" with scenarios {
+  output = run_on(small.replace(`"demand_percent": 105`, `"demand_percent": 1`)).stdout
+  expect output.contains("8 March\n  Pesto pasta          Italian  vegetarian\n  Basil beef ")
+  expect not output.contains("Note: ")
+}
