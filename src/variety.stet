@@ -5,8 +5,19 @@ import ./season { Menu, Season }
 
 spec fn weeks_with(menus: [Menu], recipe: Size) -> Int { menus.count(menu => menu.has(recipe)) }
 
+// A closed week has a menu, but nobody can order from it.
+spec fn is_on_sale(season: Season, menus: [Menu], week: Int, recipe: Size) -> Bool {
+  season.weeks.get(week)?.demand_percent != 0 and menus.get(week)?.has(recipe) == true
+}
+
+spec fn weeks_on_sale(season: Season, menus: [Menu], recipe: Size) -> Int {
+  range_list(0, menus.size).count(week => is_on_sale(season, menus, week, recipe))
+}
+
 pub spec fn serves_as_often(season: Season, a: [Menu], b: [Menu]) -> Bool {
-  every recipe, _ in season.recipes { weeks_with(a, recipe) == weeks_with(b, recipe) }
+  every recipe, _ in season.recipes {
+    weeks_on_sale(season, a, recipe) == weeks_on_sale(season, b, recipe)
+  }
 }
 
 spec fn is_crowded(season: Season, menu: [Size], limit: Int) -> Bool {
@@ -105,7 +116,8 @@ pub fn is_kept(season: Season, before: [Menu], after: [Menu]) -> Bool {
 // No dish that someone could have ordered drops out of the season.
 pub proof fn no_dish_is_dropped(season: Season, before: [Menu], after: [Menu], recipe: Size) {
   require keeps_variety(season, before, after), recipe < season.recipes.size
-  require any menu in before { menu.has(recipe) }
+  require before.size == season.weeks.size, after.size == season.weeks.size
+  require any week, menu in before { menu.has(recipe) and season.weeks[week].demand_percent > 0 }
 
-  claim any menu in after { menu.has(recipe) }
+  claim any week, menu in after { menu.has(recipe) and season.weeks[week].demand_percent > 0 }
 }

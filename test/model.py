@@ -132,8 +132,14 @@ def most_alike(season, menus):
     )
 
 
-def serving_notes(rotation, menus):
-    before, after = (Counter(name for menu in each for name in menu) for each in (rotation, menus))
+def weeks_on_sale(season, menus):
+    return Counter(
+        name for week, menu in zip(season["weeks"], menus) if week.get("demand_percent", 100) > 0 for name in menu
+    )
+
+
+def serving_notes(season, rotation, menus):
+    before, after = weeks_on_sale(season, rotation), weeks_on_sale(season, menus)
     return [
         f"Note: {name} is served in {after[name]} week{'' if after[name] == 1 else 's'},"
         f" against {before[name]} in the old rotation."
@@ -218,9 +224,9 @@ def check_output(season, output):
         limit = season.get("max_per_cuisine", math.inf)
         assert most_alike(season, menus) <= max(most_alike(season, rotation), limit)
         if not cuisine_notes(season, rotation):
-            assert sorted(sum(menus, [])) == sorted(sum(rotation, [])), "a recipe lost a serving"
+            assert weeks_on_sale(season, menus) == weeks_on_sale(season, rotation), "a recipe lost a serving"
             assert cuisine_notes(season, menus) == []
-    assert sorted(notes) == sorted(serving_notes(rotation, menus) + cuisine_notes(season, menus))
+    assert sorted(notes) == sorted(serving_notes(season, rotation, menus) + cuisine_notes(season, menus))
     return menus, old_total, saved
 
 
