@@ -14,9 +14,10 @@
    Both are priced with shelf lives, from the same stock. Only a failure of the Python module, which
    has to price them, can prevent that.
 6. Saving waste never costs variety. If the old rotation keeps every rule, cuisine included, each
-   recipe is served exactly as often as in it, and the cuisines stay within their limit. That holds
+   recipe is on sale in exactly as many weeks as in it, and the cuisines stay within their limit. That holds
    for the open weeks even if an announced week is over the limit. If the old rotation is valid but
    over the limit, no open week has more of one cuisine than its most crowded open week had.
+   A closed week isn't a serving, and a dish loses one to it only to keep a rule or the limit.
 7. The purchase list balances. For every ingredient and week, what was on hand plus what's bought
    equals what's needed, wasted and carried, and nothing is used past its last good week.
 8. With the same season and effort, the list is for the menus that the report shows, and its waste
@@ -30,6 +31,8 @@
 - A season whose announced week breaks a rule is refused, and the message names the week.
 - If Python fails, nothing is printed, even if it had already priced a valid old rotation.
 - The wait before a return applies on both sides of an announced week.
+- A closed week's menu may differ from the old rotation's with no note. It's held to the cuisine
+  limit like any other.
 - Names, cuisines and diets are matched without regard to case or to spaces at their ends. Two
   recipes, ingredients, weeks or diet minimums can't share a name.
 - One diet doesn't imply another, so a vegan recipe has to list "vegetarian" too.

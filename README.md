@@ -70,6 +70,11 @@ It's JSON, like those in examples/. Fields in brackets are optional.
 | `recipes` | Each has a `name`, `cuisine`, [`diets`], `expected_orders` for a week, which is also its popularity, and `uses`, the amount of each ingredient in one order. [`weeks_since_served`] carries the wait over from last season, and is 1 for a recipe of its last week |
 | `weeks` | One for each week in a row, with a `name`, [`demand_percent`], which scales the orders, and [`announced`], its fixed list of recipes |
 
+A week whose `demand_percent` is 0 is *closed*. It has a full menu that keeps every rule, waits
+included, but that isn't a serving, either for variety or in the notes. A dish loses a serving to it
+only to keep a rule or the cuisine limit, and never to save waste. Any demand above 0 counts as a
+serving, however small it is.
+
 With a `keeps_weeks` of 3, a case bought for week 1 may be used in weeks 1 to 3. It's 1 by default.
 `stock` is what's on hand at the start. `{"amount": 4.5, "weeks_left": 2}` may be used in weeks 1
 and 2, and `weeks_left` is from 1 to `keeps_weeks`. A perishable is waste if it's left after its last
@@ -119,7 +124,7 @@ in examples/spring.json, none of them is promised, and the report has a note tha
   search returns menus that break a rule, the ones that it started from are kept.
 - The new menus' total cost of waste is no higher.
 - If the rotation's open (unannounced) weeks are within the cuisine limit, the new ones are too, and
-  each recipe is served in exactly as many weeks as before.
+  each recipe is on sale in exactly as many weeks as before. Closed weeks don't count.
 - If they're over the limit, no open week has more of one cuisine than the most crowded of them had.
 
 **The purchase list** is the one that Python gave for the new menus. It's refused only if Python

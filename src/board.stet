@@ -22,7 +22,8 @@ pub type Board {
   pub readonly crowding: Int = 0,
   // Those of them that also go beyond the most crowded week that the board began with.
   pub readonly piled: Int = 0,
-  // The servings that the board began with, and that have since gone to other recipes.
+  // The servings that the board began with, and that have since gone to other recipes. A closed
+  // week has none.
   pub readonly replaced: Int = 0,
   cuisine_ceiling: Int,
   diets_by_recipe: List<List<Size>>,
@@ -64,6 +65,7 @@ pub fn Board.new(season: read Season, menus: [Menu]) -> Board {
 pub fn Board.compare_with(edit self, original: [Menu]) {
   @extra_servings = List.filled(@season.recipes.size, 0)
   for week, menu in @menus {
+    if @season.weeks[week].is_closed() { continue }
     for recipe in menu { @extra_servings[recipe] += 1 }
     for recipe in original[week] { @extra_servings[recipe] -= 1 }
   }
@@ -124,6 +126,7 @@ fn Board.substitute(edit self, week: Size, removed: Size, added: Size) {
   @menus[week][slot] = added
   @count(week, removed, -1)
   @count(week, added, 1)
+  if @season.weeks[week].is_closed() { return }
   @replaced += add_above(edit @extra_servings[removed], -1, 0)
   @replaced += add_above(edit @extra_servings[added], 1, 0)
 }

@@ -1,10 +1,11 @@
 import ./rules
-import ./samples { Shape, crowding, most_alike, planted, servings }
+import ./samples { Shape, crowding, most_alike, on_sale, planted, with_closed_weeks }
 
 test "the running counts match a recount after each move, and undo restores them" (seed: Int) {
   start = planted(seed, Shape { weeks: 6, per_week: 3, wait: 2, recipes: 12 })
   menus = start.menus
-  season = Season { ..start.season, max_per_cuisine: each(start.season.max_per_cuisine, 1) }
+  drawn = if each(false, true) { with_closed_weeks(seed, start.season) } else { start.season }
+  season = Season { ..drawn, max_per_cuisine: each(drawn.max_per_cuisine, 1) }
   var board = Board(season, menus), rng = random.new(seed), move = List<Substitution>()
   if board.open_weeks.is_empty() { return }
   for _ in 0..40 {
@@ -22,8 +23,8 @@ test "the running counts match a recount after each move, and undo restores them
     expect board.crowding == crowding(season, board.menus)
     ceiling = max(season.max_per_cuisine, most_alike(season, menus))
     expect board.piled == crowding(Season { ..season, max_per_cuisine: ceiling }, board.menus)
-    var lost = servings(menus)
-    for recipe in servings(board.menus) {
+    var lost = on_sale(season, menus)
+    for recipe in on_sale(season, board.menus) {
       if lost.find(recipe) is some(position) { _ = lost.remove(position) }
     }
 

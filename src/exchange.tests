@@ -1,17 +1,19 @@
 import ./legacy
 import ./rules
 import ./samples {
-  Planted, Shape, crowding, most_alike, planted, servings, small, with_shelf_lives,
+  Planted, Shape, crowding, most_alike, on_sale, planted, servings, small, with_closed_weeks,
+  with_shelf_lives,
 }
 import ./season { Stock }
 
 test "exchanges keep the rules and every serving, and never add waste or crowding" (seed: Int) {
   start = planted(seed, Shape { weeks: 6, per_week: 3, wait: 2, recipes: 9 })
-  season = Season { ..start.season, max_per_cuisine: 1 }
+  drawn = if each(false, true) { with_closed_weeks(seed, start.season) } else { start.season }
+  season = Season { ..drawn, max_per_cuisine: 1 }
   menus = reduce_waste(season, legacy.forecast(season), start.menus, 30)
 
   expect rules.first_breach(season, menus) is none
-  expect servings(menus) == servings(start.menus)
+  expect on_sale(season, menus) == on_sale(season, start.menus)
   expect crowding(season, menus) <= crowding(season, start.menus)
   expect most_alike(season, menus) <= most_alike(season, start.menus)
   expect legacy.price(season, menus).cents() <= legacy.price(season, start.menus).cents()

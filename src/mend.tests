@@ -143,3 +143,13 @@ test "a long, tight season is mended without repeating what's announced and off 
   season = with_announced_off(seed, start)
   expect rules.are_valid(season, mend(season, legacy.old_rotation(season).menus, 500))
 }
+
+test "a closed week is mended with a spare recipe, and not with one that's on sale" {
+  var season = small()
+  season.weeks[1].demand_percent = 0
+  salad: Size = 4
+  season.recipes.push(Recipe { ..season.recipes[pesto], name: "Salad" })
+  season.diets[0].recipes.add(salad)
+  menus = mend(season, [[pesto, stroganoff], [korma, beef]], 500)
+  expect rules.are_valid(season, menus) and menus[0].sorted() == [pesto, stroganoff]
+}

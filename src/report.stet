@@ -148,8 +148,8 @@ fn rotation_notes(plan: Plan) -> List<Text> {
 fn serving_notes(plan: Plan) -> List<Text> {
   var notes = List<Text>()
   for position, recipe in plan.season.recipes {
-    before = servings(plan.rotation.menus, position)
-    after = servings(plan.chosen.menus, position)
+    before = servings(plan.season, plan.rotation.menus, position)
+    after = servings(plan.season, plan.chosen.menus, position)
     if after != before {
       weeks = after.with_noun("week", "weeks")
       notes.push("{recipe.name} is served in {weeks}, against {before} in the old rotation.")

@@ -212,5 +212,21 @@ pub fn most_alike(season: Season, menus: [Menu]) -> Int {
   most
 }
 
+// The same season, with about a quarter of its weeks closed.
+pub fn with_closed_weeks(seed: Int, take season: Season) -> Season {
+  var rng = random.new(seed)
+  for edit week in season.weeks {
+    if rng.chance(0.25) { week.demand_percent = 0 }
+  }
+
+  season
+}
+
+// The servings of the weeks that aren't closed.
+pub fn on_sale(season: Season, menus: [Menu]) -> List<Size> {
+  weeks = positions(menus.size).filter(week => season.weeks[week].demand_percent > 0)
+  servings(weeks.map(week => menus[week]))
+}
+
 // Every serving of the season, in an order that doesn't depend on the weeks.
 pub fn servings(menus: [Menu]) -> List<Size> { menus.flat_map(menu => menu).sorted() }

@@ -44,6 +44,9 @@ pub data Diet { name: Text, minimum: Size, recipes: Set<Size> }
 
 pub data Week { name: Text, demand_percent: Percent, announced: Menu? }
 
+// A closed week has a full menu, but nothing on it counts as a serving.
+pub fn Week.is_closed(self) -> Bool { @demand_percent == 0 }
+
 pub data Season {
   recipes_per_week: Positive,
   repeat_after_weeks: Positive,  // with 4, a recipe of week 1 may return in week 5

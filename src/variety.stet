@@ -3,8 +3,6 @@ import ./season { Menu, Season }
 
 // The promise.
 
-spec fn weeks_with(menus: [Menu], recipe: Size) -> Int { menus.count(menu => menu.has(recipe)) }
-
 // A closed week has a menu, but nobody can order from it.
 spec fn is_on_sale(season: Season, menus: [Menu], week: Int, recipe: Size) -> Bool {
   season.weeks.get(week)?.demand_percent != 0 and menus.get(week)?.has(recipe) == true
@@ -53,10 +51,17 @@ pub spec fn keeps_variety(season: Season, before: [Menu], after: [Menu]) -> Bool
 
 // The check.
 
-pub fn servings(menus: [Menu], recipe: Size) -> Size {
-  claim result == weeks_with(menus, recipe)
+pub fn servings(season: Season, menus: [Menu], recipe: Size) -> Int {
+  claim result == weeks_on_sale(season, menus, recipe)
 
-  menus.count(menu => menu.has(recipe))
+  var count = 0
+  for week, menu in menus {
+    invariant count == range_list(0, week).count(each => is_on_sale(season, menus, each, recipe))
+
+    if season.weeks.get(week)?.is_closed() != true and menu.has(recipe) { count += 1 }
+  }
+
+  count
 }
 
 // The most recipes that the menu has of one cuisine.
@@ -105,7 +110,7 @@ pub fn is_kept(season: Season, before: [Menu], after: [Menu]) -> Bool {
   claim result == keeps_variety(season, before, after)
 
   for recipe in 0..season.recipes.size {
-    if servings(before, recipe) != servings(after, recipe) { return false }
+    if servings(season, before, recipe) != servings(season, after, recipe) { return false }
   }
 
   keeps_ceiling(season, before, after)
@@ -120,4 +125,15 @@ pub proof fn no_dish_is_dropped(season: Season, before: [Menu], after: [Menu], r
   require any week, menu in before { menu.has(recipe) and season.weeks[week].demand_percent > 0 }
 
   claim any week, menu in after { menu.has(recipe) and season.weeks[week].demand_percent > 0 }
+
+  on_sale_somewhere(season, before, recipe, before.size)
+  on_sale_somewhere(season, after, recipe, after.size)
+}
+
+proof fn on_sale_somewhere(season: Season, menus: [Menu], recipe: Size, weeks: Int) {
+  require 0 <= weeks <= menus.size
+  claim (range_list(0, weeks).count(week => is_on_sale(season, menus, week, recipe)) > 0)
+    == any week in 0..weeks { is_on_sale(season, menus, week, recipe) }
+
+  if weeks > 0 { on_sale_somewhere(season, menus, recipe, weeks - 1) }
 }

@@ -18,6 +18,13 @@ test "serving the same recipes isn't enough, if one takes another's turn" {
   expect not is_kept(small(), before, rotation + [[pesto, beef]])
 }
 
+test "a closed week's menu is no serving" {
+  var season = small()
+  season.weeks[1].demand_percent = 0
+  expect not is_kept(season, rotation, shared_basil)
+  expect is_kept(season, rotation, [[pesto, korma], [stroganoff, korma]])
+}
+
 test "a cuisine may go over its limit only if one was over it before" {
   expect not is_kept(limited(), rotation, shared_basil)
   expect is_kept(limited(), shared_basil, shared_basil)
