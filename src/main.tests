@@ -627,3 +627,25 @@ test "any demand above 0 is a serving" with scenarios {
   expect output.contains("8 March\n  Pesto pasta          Italian  vegetarian\n  Basil beef ")
   expect not output.contains("Note: ")
 }
+
+// Whole seasons whose best menus are easy to miss.
+
+const two_italian: [u8] = embed "../test/cases/two_italian.json"
+
+test "a cuisine's limit is kept by a replacement that wastes no more" with scenarios {
+  expected = """
+    1 March
+      Pesto pasta    Italian
+      Basil beef     Thai
+
+    Waste  Old rotation  Cost  These menus  Cost  Saved
+    basil         400 g  9.60          0 g  0.00   9.60
+    cream           0 l  0.00          0 l  0.00   0.00
+    Total                9.60               0.00   9.60
+
+    Note: Carbonara is served in 0 weeks, against 1 in the old rotation.
+    Note: Basil beef is served in 1 week, against 0 in the old rotation.
+
+    """
+  expect run_on(two_italian) == CommandResult { stdout: expected }
+}

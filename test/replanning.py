@@ -1,0 +1,24 @@
+#!/usr/bin/env python3
+"""Runs the built program on the spring example as it's edited in mid-season."""
+import json
+
+from model import SPRING, check_output, cuisine_notes, run
+
+
+def planned(season):
+    """The menus, once all that's printed with them has been checked."""
+    parsed, result = run(json.dumps(season))
+    assert (result.returncode, result.stderr) == (0, ""), result.stderr
+    return check_output(parsed, result.stdout)[0]
+
+
+def announcing(menus, season):
+    weeks = [week | {"announced": menu} for week, menu in zip(season["weeks"], menus)]
+    return season | {"weeks": weeks + season["weeks"][len(menus):]}
+
+
+spring = json.loads(SPRING.read_text())
+menus = planned(spring)
+
+# With all but the last week announced as printed, that week still keeps the cuisine limit.
+assert cuisine_notes(spring, planned(announcing(menus[:12], spring))) == []
