@@ -5,7 +5,7 @@ import ./availability
 import ./legacy { Kitchen, Waste }
 import ./samples {
   Shape, beef, crowding, cuisine_counts, korma, pesto, planted, random_diet, random_season,
-  servings, small, stroganoff, with_announced_off, without,
+  servings, small, stroganoff, with_announced_off, with_closed_weeks, with_shelf_lives, without,
 }
 import ./season { Diet, Money, Recipe, Week }
 
@@ -174,4 +174,37 @@ test "a season that has menus gets them, whatever it announces that's off the me
       }
     }
   }
+}
+
+// Tries every replacement of one recipe by one that has orders, and has Python price it.
+fn expect_no_needless_crowding(result: Plan) {
+  season = result.season
+  menus = result.chosen.menus
+  for week, menu in menus {
+    for slot in 0..menu.size {
+      for added, recipe in season.recipes {
+        var other = copy menus
+        other[week][slot] = added
+        is_better = recipe.expected_orders > 0
+          and crowding(season, other) < crowding(season, menus)
+          and rules.are_valid(season, other)
+        if is_better {
+          expect legacy.price(season, other).cents() > result.rotation.cents()
+        }
+      }
+    }
+  }
+}
+
+test "no week stays over the limit if a replacement helps and wastes no more than the rotation" {
+  seed = each(0..150)
+  var rng = random.new(seed)
+  shape = Shape { weeks: Size(1 + rng.below(4)), per_week: 3, wait: 2, recipes: 10 }
+  var season = Season { ..random_season(edit rng, shape), max_per_cuisine: 1 }
+  if rng.chance(0.5) {
+    season = with_closed_weeks(seed, with_shelf_lives(seed, season))
+  }
+
+  result = plan(season, 100)
+  if rules.are_valid(season, result.rotation.menus) { expect_no_needless_crowding(result) }
 }

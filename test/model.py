@@ -3,6 +3,7 @@
 Nothing here comes from the program or from the old module, so it can't share their mistakes.
 """
 import csv
+import itertools
 import json
 import math
 import os
@@ -183,6 +184,26 @@ def waste(season, menus, ingredient):
     return sum(entry.wasted for entry in entries), sum(entry.waste_cost for entry in entries)
 
 
+def excess(season, menu):
+    """How many of a menu's recipes are beyond their cuisine's limit."""
+    recipes = recipes_by_name(season)
+    counts = Counter(recipes[name]["cuisine"] for name in menu)
+    return sum(max(count - season.get("max_per_cuisine", math.inf), 0) for count in counts.values())
+
+
+def less_crowded(season, menus):
+    """All the menus that keep the rules, and lessen a week's excess by one replacement that has orders."""
+    names = [recipe["name"] for recipe in season["recipes"] if recipe["expected_orders"] > 0]
+    for position, menu in enumerate(menus):
+        if not excess(season, menu):
+            continue
+        for removed, added in itertools.product(menu, names):
+            changed = [added if name == removed else name for name in menu]
+            others = menus[:position] + [changed] + menus[position + 1:]
+            if excess(season, changed) < excess(season, menu) and not breaches(season, others):
+                yield others
+
+
 def check_table(season, rotation, menus, lines):
     """Returns the old rotation's total cost of waste, and the saving."""
     *rows, total = [cells(line) for line in lines[1:]]
@@ -223,6 +244,8 @@ def check_output(season, output):
         assert saved >= 0
         limit = season.get("max_per_cuisine", math.inf)
         assert most_alike(season, menus) <= max(most_alike(season, rotation), limit)
+        for others in less_crowded(season, menus):
+            assert sum(waste(season, others, each)[1] for each in season["ingredients"]) > old_total, others
         if not cuisine_notes(season, rotation):
             assert weeks_on_sale(season, menus) == weeks_on_sale(season, rotation), "a recipe lost a serving"
             assert cuisine_notes(season, menus) == []

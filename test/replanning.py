@@ -1,5 +1,6 @@
 #!/usr/bin/env python3
 """Runs the built program on the spring example as it's edited in mid-season."""
+import itertools
 import json
 
 from model import SPRING, check_output, cuisine_notes, run
@@ -22,3 +23,7 @@ menus = planned(spring)
 
 # With all but the last week announced as printed, that week still keeps the cuisine limit.
 assert cuisine_notes(spring, planned(announcing(menus[:12], spring))) == []
+
+# Wherever the old rotation is valid, check_output tries every replacement in a week that's over the limit.
+for weeks, limit in itertools.product(range(10, 13), (1, 2)):
+    planned(announcing(menus[:weeks], spring) | {"max_per_cuisine": limit})
