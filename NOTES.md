@@ -24,6 +24,9 @@
    adds up to the report's.
 9. No unannounced week serves a recipe that uses an ingredient which isn't available, or buys a case
    of it. The old rotation's unannounced weeks are drawn from the remaining recipes too.
+10. If the old rotation is valid, no open week stays over the cuisine limit if replacing one of its
+    recipes, by one that has expected orders, would lessen its excess, keep every rule and waste no
+    more than the old rotation.
 
 ## Other rules
 - The cuisine limit is a preference. It's kept wherever the search can keep it, but gives way to
@@ -58,8 +61,10 @@
   says so.
 - An announced week is printed in its announced order, and any other in the order of the recipes.
   The old rotation may list an announced week in any order, and still be valid.
+- A week's excess is the number of its recipes that are beyond their cuisine's limit, added up over
+  the cuisines.
 - The search replaces few servings, and not always the fewest. It picks their replacements for the
-  rules alone, and not for popularity or waste.
+  rules alone, and not for popularity or waste. Only for rule 10 does it take the least wasteful.
 - If a bug makes a search crash or break a rule while valid menus are in hand, those menus are kept,
   with a warning on standard error, and the exit code is still 0.
 - The same file and effort give the same menus. Any edit to the file may change every open week, so

@@ -3,7 +3,8 @@
 Arranges a meal kit company's recipes into weekly menus that use up perishable cases. It starts from
 the old Python module's popularity rotation, and exchanges recipes among the weeks so that those
 which share herbs and cream are served together, or while the leftovers keep. It replaces a recipe
-only to keep a rule. The old module still does the purchasing arithmetic, for both sets of menus.
+only to keep a rule or the cuisine limit. The old module still does the purchasing arithmetic, for
+both sets of menus.
 
 ## Running it
 Build it with `stet build`, which needs Python 3.11 or later and a C compiler. Keep the folder
@@ -69,6 +70,10 @@ It's JSON, like those in examples/. Fields in brackets are optional.
 | `ingredients` | Each has a `name`, `unit`, `case_size`, `case_price`, [`perishable`] and [`available`], which are both true by default, [`keeps_weeks`] and [`stock`] |
 | `recipes` | Each has a `name`, `cuisine`, [`diets`], `expected_orders` for a week, which is also its popularity, and `uses`, the amount of each ingredient in one order. [`weeks_since_served`] carries the wait over from last season, and is 1 for a recipe of its last week |
 | `weeks` | One for each week in a row, with a `name`, [`demand_percent`], which scales the orders, and [`announced`], its fixed list of recipes |
+
+If the old rotation is valid, no unannounced week stays over `max_per_cuisine` when replacing one of
+its recipes, by one that has expected orders, would lessen the excess, keep every rule and waste no
+more than the old rotation.
 
 A week whose `demand_percent` is 0 is *closed*. It has a full menu that keeps every rule, waits
 included, but that isn't a serving, either for variety or in the notes. A dish loses a serving to it
@@ -176,6 +181,8 @@ build, whose warnings about long searches fail their check that standard error i
   exit codes.
 - That a rotation which crowds a cuisine is spread out where it can be, and that saving waste doesn't
   add to the season's total of recipes over the limit.
+- That no week stays over the cuisine limit where a single replacement would do. The tests try every
+  replacement.
 - That a rotation which is invalid, or over the cuisine limit, loses few of its servings.
 - That the search finds menus when the old rotation is invalid, and saves much. It's compared with
   trying everything on small seasons. On large ones it needn't find the least waste, and it can miss

@@ -142,6 +142,11 @@ pub fn Board.undo(edit self, move: [Substitution]) {
 // Zero when the menus keep the rules.
 pub fn Board.faults(self) -> Int { @shortfall + @clashes }
 
+// Whether this open week has too many recipes of this one's cuisine.
+pub fn Board.is_over_limit(self, week: Size, recipe: Size) -> Bool {
+  @cuisine_counts[week][@season.recipes[recipe].cuisine] > @season.max_per_cuisine
+}
+
 pub fn Board.open_slots(self) -> Int { @open_weeks.size * @season.recipes_per_week }
 
 fn Board.random_week(self, edit rng: Rng) -> Size { @open_weeks[rng.below(@open_weeks.size)] }

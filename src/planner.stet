@@ -66,6 +66,16 @@ fn improve_valid(season: Season, rotation: Priced, effort: Size) -> Priced {
   if thrifty.cents() < rotation.cents() { thrifty } else { rotation }
 }
 
+// Menus that are still over the cuisine limit may spend what they saved on lessening that.
+fn relieved(season: Season, improved: Priced, rotation: Priced) -> Priced {
+  proved require keeps_rules(season, improved.menus)
+
+  if not variety.has_crowded_week(season, improved.menus) { return improved }
+  menus = searches.relieved(season, legacy.forecast(season), improved.menus, rotation.cents())
+  varied = legacy.price(season, menus)
+  if varied.cents() <= rotation.cents() { varied } else { improved }
+}
+
 fn replace_invalid(season: Season, rotation: Priced, effort: Size) -> Priced {
   if obstacles.find(season) is some(obstacle) { fail NoPlan.impossible(obstacle) }
   mended = mend.mend(season, rotation.menus, effort)
@@ -82,7 +92,7 @@ fn plan_against(season: Season, rotation: Priced, effort: Size) -> Plan {
   claim if keeps_rules(season, rotation.menus) { never fails NoPlan }
 
   chosen = if rules.are_valid(season, rotation.menus) {
-    improve_valid(season, rotation, effort)
+    relieved(season, improve_valid(season, rotation, effort), rotation)
   } else {
     replace_invalid(season, rotation, effort)
   }

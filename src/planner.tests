@@ -22,14 +22,14 @@ test "if Python prices the search's menus no lower, the old rotation stays" {
 }
 
 test "if the searches panic, a valid old rotation is still served" with Log = FakeLog.new() {
-  // A crowded rotation sets off both searches, and they panic at a cuisine that isn't listed, which
-  // no file can give them.
+  // A crowded rotation sets off all three searches, and they panic at a cuisine that isn't listed,
+  // which no file can give them.
   var season = Season { ..small(), max_per_cuisine: 1, cuisines: [] }
   season.recipes[korma].cuisine = season.recipes[pesto].cuisine
-  sim.allow_panics(2)
+  sim.allow_panics(3)
   result = plan(season, 100)
   expect result.chosen == result.rotation
-  expect Log.line.calls.size == 2
+  expect Log.line.calls.size == 3
 }
 
 // In this season, the old rotation serves both basil dishes together, and wastes little.

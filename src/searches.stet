@@ -6,6 +6,7 @@ import tasks
 import ./exchange
 import ./legacy { Forecast }
 import ./mend
+import ./relief
 import ./rules { keeps_rules }
 import ./season { Menu, Season }
 import ./variety { is_no_more_crowded, keeps_cuisine_limit, keeps_variety }
@@ -46,6 +47,11 @@ pub fn exchanged(season: Season, forecast: Forecast, start: [Menu], effort: Size
   checked_exchange(season, start, found)
 }
 
+fn checked_spread(season: Season, start: [Menu], found: List<Menu>?) -> List<Menu> {
+  is_spread = found is some(menus) and variety.keeps_ceiling(season, start, menus)
+  checked(season, start, if is_spread { found } else { none })
+}
+
 // Spreads out the cuisines that are over their limit.
 pub fn uncrowded(season: Season, start: [Menu], effort: Size) -> List<Menu> {
   proved require keeps_rules(season, start)
@@ -53,7 +59,19 @@ pub fn uncrowded(season: Season, start: [Menu], effort: Size) -> List<Menu> {
   claim if keeps_cuisine_limit(season, start) { result == start }
 
   if not variety.has_crowded_week(season, start) { return start }
-  found = contained(() => mend.mend(season, start, effort))
-  is_spread = found is some(menus) and variety.keeps_ceiling(season, start, menus)
-  checked(season, start, if is_spread { found } else { none })
+  checked_spread(season, start, contained(() => mend.mend(season, start, effort)))
+}
+
+// Spreads them out further, by replacements that leave the waste within the budget.
+pub fn relieved(
+  season: Season,
+  forecast: Forecast,
+  start: [Menu],
+  budget_cents: i128,
+) -> List<Menu> {
+  proved require keeps_rules(season, start)
+  claim keeps_rules(season, result) and is_no_more_crowded(season, start, result)
+
+  found = contained(() => relief.relieve(season, forecast, start, budget_cents))
+  checked_spread(season, start, found)
 }
