@@ -649,3 +649,42 @@ test "a cuisine's limit is kept by a replacement that wastes no more" with scena
     """
   expect run_on(two_italian) == CommandResult { stdout: expected }
 }
+
+const cream_in_stock: [u8] = embed "../test/cases/cream_in_stock.json"
+
+test "whole menus trade places to use up stock" with scenarios {
+  expected = """
+    1 March
+      Paneer korma   Indian   vegetarian
+      Carbonara      Italian
+
+    8 March
+      Pesto pasta    Italian  vegetarian
+      Chicken tikka  Indian
+
+    15 March
+      Paneer korma   Indian   vegetarian
+      Carbonara      Italian
+
+    22 March
+      Pesto pasta    Italian  vegetarian
+      Chicken tikka  Indian
+
+    Waste  Old rotation   Cost  These menus  Cost  Saved
+    cream          12 l  54.00          0 l  0.00  54.00
+    Total                54.00               0.00  54.00
+
+    """
+  expect run_on(cream_in_stock) == CommandResult { stdout: expected }
+}
+
+test "they do so over 12 weeks too, with recipes to spare, and at a low effort" with scenarios {
+  weeks = List.filled_by(each(0, 8), number => ", \{\"name\": \"week {number}\"}").join("")
+  unpopular = `"cuisine": "French", "expected_orders": 1, "uses": {}}, `
+  spare = List.filled_by(each(0, 20), number => "\{\"name\": \"dish {number}\", {unpopular}")
+  season = cream_in_stock
+    .replace(`"22 March"}`, `"22 March"}` + weeks)
+    .replace(`"recipes": [`, `"recipes": [` + spare.join(""))
+  output = run_on(season, "--effort {each(1, 500)} season.json").stdout
+  expect output.lines().last()?.words().list() == ["Total", "54.00", "0.00", "54.00"]
+}
