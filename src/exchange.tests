@@ -1,8 +1,8 @@
 import ./legacy
 import ./rules
 import ./samples {
-  Planted, Shape, crowding, most_alike, on_sale, planted, servings, small, with_closed_weeks,
-  with_shelf_lives,
+  Planted, Shape, crowding, locked_cycle, most_alike, on_sale, planted, servings, small,
+  with_closed_weeks, with_shelf_lives,
 }
 import ./season { Stock }
 
@@ -82,6 +82,33 @@ test "recipes that all return as soon as they may are moved together" {
 
   found = reduce_waste(season, legacy.forecast(season), start, 100)
   expect found.all(menu => menu.sorted() == [0, 3] or menu.sorted() == [1, 2])
+}
+
+// Tries every order of the cycle's menus from this position on.
+fn least_reordered_waste(season: Season, edit cycle: [Menu], position: Int) -> i128 {
+  if position == cycle.size {
+    menus = List.filled_by(season.weeks.size, week => cycle[week % cycle.size])
+    return legacy.price(season, menus).cents()
+  }
+
+  var least = i128.max_value()
+  for other in position..cycle.size {
+    cycle.swap(position, other)
+    least = min(least, least_reordered_waste(season, edit cycle, position + 1))
+    cycle.swap(position, other)
+  }
+
+  least
+}
+
+test "where recipes can only move together, no other order of whole menus wastes less" {
+  seed = each(0..5)
+  wait = each(2, 3, 4)
+  start = locked_cycle(seed, per_week: each(2, 3, 5), wait, turns: each(1, 3))
+  season = with_shelf_lives(seed, start.season)
+  found = reduce_waste(season, legacy.forecast(season), start.menus, 200)
+  var cycle = copy start.menus[..wait]
+  expect legacy.price(season, found).cents() <= least_reordered_waste(season, edit cycle, 0)
 }
 
 test "with nothing perishable, the menus stay as they are" {

@@ -182,6 +182,30 @@ pub fn with_announced_off(seed: Int, take start: Planted) -> Season {
   season
 }
 
+// A cycle of `wait` menus, whose recipes can hardly move alone. Each place on a menu has its own
+// diet, and each menu has every cuisine once, in other places than the next menu has.
+pub fn locked_cycle(seed: Int, per_week: Positive, wait: Positive, turns: Positive) -> Planted {
+  var rng = random.new(seed)
+  shape = Shape { weeks: wait * turns, per_week, wait, recipes: per_week * wait }
+  var season = Season { ..random_season(edit rng, shape), max_per_cuisine: 1 }
+  season.cuisines = List.filled_by(per_week, number => "cuisine {number}")
+  for position, edit recipe in season.recipes {
+    recipe.cuisine = (position / per_week + position) % per_week
+    recipe.weeks_since_served = none
+  }
+
+  season.diets = List.filled_by(per_week, place => {
+    recipes = positions(shape.recipes).filter(recipe => recipe % per_week == place)
+    Diet { name: "diet {place}", minimum: 1, recipes: Set.of(recipes) }
+  })
+
+  menus = List.filled_by(shape.weeks, week => {
+    positions(shape.recipes).filter(recipe => recipe / per_week == week % wait)
+  })
+
+  Planted { season, menus }
+}
+
 pub fn cuisine_counts(season: Season, menu: Menu) -> List<Size> {
   positions(season.cuisines.size).map(cuisine => {
     menu.count(recipe => season.recipes[recipe].cuisine == cuisine)
