@@ -50,7 +50,8 @@
 - What's left ages whether or not it's needed, and is waste in its last good week. In the season's
   last week, every perishable that's left is waste, even if it's still good.
 - Wasted stock is valued at the case price, like any other waste.
-- Stock is used up by moving recipes to earlier weeks. No recipe gains a serving for it (rule 6).
+- Stock is used up by moving recipes to earlier weeks, alone or together. No recipe gains a serving
+  for it (rule 6).
 - A purchase list with a figure over a million million is refused, though the report isn't.
 - A purchase list from Python that breaks rule 7, 8 or 9 is a failure of the module, and so is an
   old rotation with a recipe that's off the menus, in a week that didn't announce it.

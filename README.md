@@ -50,6 +50,9 @@ takes about 7 seconds, and of 40 about 35. If every ingredient keeps, 13 weeks o
 about 2 seconds, 13 weeks of 40 about 6, and a year of 12 about 15. The time grows with
 `--effort N`, the moves to try for each place on a menu, which is 20000 by default.
 
+**The least waste isn't promised,** for a season of any size or at any effort. The search tries many
+arrangements, and keeps the best that it comes across.
+
 | Exit code | Meaning |
 |-|-|
 | 1 | The rules can't be kept, or the search found no way to. The message says which |
@@ -185,6 +188,6 @@ build, whose warnings about long searches fail their check that standard error i
   replacement.
 - That a rotation which is invalid, or over the cuisine limit, loses few of its servings.
 - That the search finds menus when the old rotation is invalid, and saves much. It's compared with
-  trying everything on small seasons. On large ones it needn't find the least waste, and it can miss
-  menus that exist if announced weeks are scattered through a season with only a recipe or two to
-  spare, overall or for a diet.
+  trying everything on small seasons, and with every order of a cycle of whole menus. It needn't find
+  the least waste at any size, and it can miss menus that exist if announced weeks are scattered
+  through a season with only a recipe or two to spare, overall or for a diet.

@@ -166,19 +166,20 @@ fn Board.trade(self, week: Size, a: Size, b: Size, edit move: List<Substitution>
   })
 }
 
-// Trades over a run of weeks that includes these two. When recipes return as soon as they may, one
-// can only move if its returns move with it.
+// Trades each pair over a run of weeks that includes these two. When recipes return as soon as they
+// may, one can only move if its returns move with it.
 fn Board.trade_over_run(
   self,
   weeks: (Size, Size),
-  a: Size,
-  b: Size,
+  pairs: [(Size, Size)],
   edit rng: Rng,
   edit move: List<Substitution>,
 ) {
   first = if rng.chance(0.5) { 0 } else { min(weeks.0, weeks.1) }
   last = if rng.chance(0.5) { @menus.size - 1 } else { max(weeks.0, weeks.1) }
-  for week in first..=last { @trade(week, a, b, edit move) }
+  for (a, b) in pairs {
+    for week in first..=last { @trade(week, a, b, edit move) }
+  }
 }
 
 // Sets `move` to a random one in which recipes trade places. It may be empty.
@@ -192,7 +193,7 @@ pub fn Board.draw_exchange(self, edit rng: Rng, edit move: List<Substitution>) {
   a = @random_recipe(here, edit rng)
   b = @random_recipe(there, edit rng)
   if rng.chance(0.5) {
-    return @trade_over_run((here, there), a, b, edit rng, edit move)
+    return @trade_over_run((here, there), [(a, b)], edit rng, edit move)
   }
 
   for week in [here, there] { @trade(week, a, b, edit move) }
@@ -203,6 +204,30 @@ pub fn Board.draw_exchange(self, edit rng: Rng, edit move: List<Substitution>) {
     d = @random_recipe(there, edit rng)
     if c == a or c == b or d == a or d == b { return }
     for week in [here, there] { @trade(week, c, d, edit move) }
+  }
+}
+
+// Sets `move` to a random one in which some or all of one week's recipes trade places with
+// another's. Diets and cuisines can keep each of them from moving alone. It may be empty.
+pub fn Board.draw_group_exchange(self, edit rng: Rng, edit move: List<Substitution>) {
+  require not @open_weeks.is_empty()
+
+  move.clear()
+  here = @random_week(edit rng)
+  there = @random_week(edit rng)
+  var leaving = @menus[here].filter(recipe => not @is_served[recipe][there])
+  var arriving = @menus[there].filter(recipe => not @is_served[recipe][here])
+  if leaving.is_empty() { return }
+  rng.shuffle(edit leaving)
+  rng.shuffle(edit arriving)
+  size = if rng.chance(0.5) { leaving.size } else { 1 + rng.below(leaving.size) }
+  pairs = List.filled_by(size, position => (leaving[position], arriving[position]))
+  if rng.chance(0.5) {
+    return @trade_over_run((here, there), pairs, edit rng, edit move)
+  }
+
+  for (a, b) in pairs {
+    for week in [here, there] { @trade(week, a, b, edit move) }
   }
 }
 
@@ -217,6 +242,6 @@ pub fn Board.draw_replacement(self, edit rng: Rng, edit move: List<Substitution>
   if rng.chance(0.5) {
     @trade(week, a, b, edit move)
   } else {
-    @trade_over_run((week, week), a, b, edit rng, edit move)
+    @trade_over_run((week, week), [(a, b)], edit rng, edit move)
   }
 }

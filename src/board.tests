@@ -10,10 +10,10 @@ test "the running counts match a recount after each move, and undo restores them
   if board.open_weeks.is_empty() { return }
   for _ in 0..40 {
     before = (board.menus, board.faults(), board.crowding, board.replaced)
-    if rng.chance(0.5) {
-      board.draw_exchange(edit rng, edit move)
-    } else {
-      board.draw_replacement(edit rng, edit move)
+    match rng.below(3) {
+      0 => board.draw_exchange(edit rng, edit move)
+      1 => board.draw_group_exchange(edit rng, edit move)
+      else => board.draw_replacement(edit rng, edit move)
     }
 
     board.apply(move)

@@ -13,7 +13,12 @@ test "the estimate is Python's price to the cent, after moves and undos" (seed: 
   var board = Board(season, menus), estimate = Estimate(season, forecast, menus)
   var rng = random.new(seed), move = List<Substitution>()
   for _ in 0..board.open_slots() {
-    board.draw_exchange(edit rng, edit move)
+    if rng.chance(0.5) {
+      board.draw_exchange(edit rng, edit move)
+    } else {
+      board.draw_group_exchange(edit rng, edit move)
+    }
+
     estimate.apply(move)
     if rng.chance(0.5) { board.apply(move) } else { estimate.undo(move) }
   }

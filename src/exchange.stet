@@ -1,5 +1,5 @@
 // Lowers waste by exchanging recipes among the open weeks. No recipe gains or loses a serving.
-import random
+import random { Rng }
 import ./board { Board, Substitution }
 import ./cooling { Cooling }
 import ./estimate { Estimate }
@@ -13,23 +13,57 @@ fn typical_case_cents(season: Season) -> Int {
   perishables.sum(ingredient => ingredient.case_price.units).ceil_div(perishables.size)
 }
 
-// Given menus that keep the rules, returns the least wasteful that it finds which keep them too,
-// and are no more crowded with one cuisine, in total or in their worst week. It tries `effort`
-// moves for each place on an open menu.
-pub fn reduce_waste(season: Season, forecast: Forecast, start: [Menu], effort: Size) -> List<Menu> {
-  scale = typical_case_cents(season)
-  if scale == 0 { return start }
+// Every round cools to this part of the scale.
+const coldest = 0.02
 
+// Each round starts from the best menus so far. The first does nearly all the work, with small
+// moves. The short ones add wide moves, for menus that small ones can't reach. One of them starts
+// afresh, which suits a small season, and the other stays close, which suits a large one.
+table Round | heat: F64 | is_wide: Bool {
+  main      | 1.0       | false
+  afresh    | 1.0       | true
+  close     | coldest   | true
+}
+
+// A group takes longer to move the larger a menu is, so it's drawn that much less often.
+fn moves_per_group(season: Season) -> Int { 2 * season.recipes_per_week }
+
+// Even at the least effort, a wide round tries some hundreds of groups.
+fn Round.steps(self, season: Season, full_steps: Int) -> Int {
+  if @is_wide { max(full_steps / 40, 500 * moves_per_group(season)) } else { full_steps }
+}
+
+fn Round.draw(self, season: Season, board: Board, edit rng: Rng, edit move: List<Substitution>) {
+  if not @is_wide {
+    board.draw_exchange(edit rng, edit move)
+  } else if rng.below(moves_per_group(season)) == 0 {
+    board.draw_group_exchange(edit rng, edit move)
+  } else if rng.chance(0.2) {
+    // This costs no serving in a closed week, whose recipes may be in the way of an exchange.
+    board.draw_replacement(edit rng, edit move)
+  } else {
+    board.draw_exchange(edit rng, edit move)
+  }
+}
+
+fn run_round(
+  round: Round,
+  season: Season,
+  forecast: Forecast,
+  start: [Menu],
+  scale: F64,
+  effort: Size,
+) -> List<Menu> {
   var board = Board(season, start), estimate = Estimate(season, forecast, start)
   var best = copy start, best_cents = estimate.cents
   crowding_limit = board.crowding
-  steps = effort * board.open_slots()
-  var cooling = Cooling(F64(scale), F64(scale) * 0.02, steps)
+  steps = round.steps(season, effort * board.open_slots())
+  var cooling = Cooling(scale * round.heat, scale * coldest, steps)
   var rng = random.new(1), move = List<Substitution>()
   for _ in 0..steps {
     if best_cents == 0 { break }
     cooling.step()
-    board.draw_exchange(edit rng, edit move)
+    round.draw(season, board, edit rng, edit move)
     board.apply(move)
     is_more_crowded = board.crowding > crowding_limit or board.piled > 0
     if board.faults() > 0 or board.replaced > 0 or is_more_crowded {
@@ -46,6 +80,21 @@ pub fn reduce_waste(season: Season, forecast: Forecast, start: [Menu], effort: S
       best = board.menus
       best_cents = estimate.cents
     }
+  }
+
+  best
+}
+
+// Given menus that keep the rules, returns the least wasteful that it finds which keep them too,
+// and are no more crowded with one cuisine, in total or in their worst week. It tries a little over
+// `effort` moves for each place on an open menu.
+pub fn reduce_waste(season: Season, forecast: Forecast, start: [Menu], effort: Size) -> List<Menu> {
+  scale = typical_case_cents(season)
+  if scale == 0 or season.weeks.all(week => week.announced is not none) { return start }
+
+  var best = copy start
+  for round in Round.all {
+    best = run_round(round, season, forecast, best, F64(scale), effort)
   }
 
   best

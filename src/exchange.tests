@@ -111,6 +111,16 @@ test "where recipes can only move together, no other order of whole menus wastes
   expect legacy.price(season, found).cents() <= least_reordered_waste(season, edit cycle, 0)
 }
 
+test "a closed week's recipe is replaced if it's in the way of an exchange" {
+  var season = one_a_week()
+  season.ingredients[0].stock = Stock { amount: 360, weeks_left: 1 }
+  season.weeks.push(season.weeks[0])
+  season.weeks[1].demand_percent = 0
+  season.weeks[2].announced = [0]
+  season.weeks[3].announced = [1]
+  expect reduce_waste(season, legacy.forecast(season), [[0], [3], [0], [1], [3]], 500)[0] == [3]
+}
+
 test "with nothing perishable, the menus stay as they are" {
   var season = small()
   for edit ingredient in season.ingredients { ingredient.is_perishable = false }
