@@ -688,3 +688,62 @@ test "they do so over 12 weeks too, with recipes to spare, and at a low effort" 
   output = run_on(season, "--effort {each(1, 500)} season.json").stdout
   expect output.lines().last()?.words().list() == ["Total", "54.00", "0.00", "54.00"]
 }
+
+const truffle: [u8] = embed "../test/cases/truffle.json"
+
+test "a very dear ingredient that no recipe uses doesn't spoil the plan" with scenarios {
+  expected = """
+    2027-03-01
+      Sweetcorn tostadas     Mexican
+
+    2027-03-08
+      Pork souvlaki          Greek
+
+    2027-03-15
+      Tandoori salmon        Indian
+
+    2027-03-22
+      Saag paneer            Indian
+
+    2027-03-29
+      Prawn saganaki         Greek
+
+    2027-04-05
+      Prawn pad thai         Thai
+
+    2027-04-12
+      Courgette fritters     Greek
+
+    2027-04-19
+      Basil beef             Thai
+
+    2027-04-26
+      Tuscan chicken         Italian
+
+    2027-05-03
+      Lemon ricotta gnocchi  Italian
+
+    2027-05-10
+      Spinach cannelloni     Italian
+
+    2027-05-17
+      Lamb kofta             Lebanese
+
+    Waste      Old rotation      Cost  These menus      Cost   Saved
+    basil           7,310 g    138.89      7,360 g    139.84   -0.95
+    coriander       5,570 g     69.07      6,072 g     75.30   -6.23
+    dill            2,998 g     57.56      2,498 g     47.96    9.60
+    mint            4,358 g     82.80      3,930 g     74.67    8.13
+    parsley         9,696 g     98.90     10,281 g    104.87   -5.97
+    cream           70.62 l    288.37      70.98 l    289.84   -1.47
+    yogurt         53.04 kg    148.51     40.26 kg    112.73   35.78
+    ricotta         20.6 kg    146.78     2.725 kg     19.42  127.36
+    feta           9.805 kg     92.17      7.08 kg     66.55   25.62
+    spinach        13.08 kg     71.94     13.08 kg     71.94    0.00
+    limes       460.5 limes    101.31    458 limes    100.76    0.55
+    truffle             0 g      0.00          0 g      0.00    0.00
+    Total                    1,296.30               1,103.88  192.42
+
+    """
+  expect run_on(truffle) == CommandResult { stdout: expected }
+}

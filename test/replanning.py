@@ -27,3 +27,12 @@ assert cuisine_notes(spring, planned(announcing(menus[:12], spring))) == []
 # Wherever the old rotation is valid, check_output tries every replacement in a week that's over the limit.
 for weeks, limit in itertools.product(range(10, 13), (1, 2)):
     planned(announcing(menus[:weeks], spring) | {"max_per_cuisine": limit})
+
+# A very dear ingredient changes no menu if it's unused, or if only the announced week can use it.
+truffle = {"name": "truffle", "unit": "g", "case_size": 1000, "case_price": 100000}
+assert planned(spring | {"ingredients": spring["ingredients"] + [truffle]}) == menus
+spring["ingredients"].append(truffle | {"available": False})
+spring["recipes"][0]["uses"]["truffle"] = 1
+dear = planned(spring)
+spring["ingredients"][-1]["case_price"] = 1
+assert planned(spring) == dear
