@@ -7,7 +7,7 @@ import ./samples {
   Shape, beef, crowding, cuisine_counts, korma, pesto, planted, random_diet, random_season,
   servings, small, stroganoff, with_announced_off, with_closed_weeks, with_shelf_lives, without,
 }
-import ./season { Diet, Money, Recipe, Week }
+import ./season { Diet, Ingredient, Money, Price, Recipe, Use, Week }
 
 fn costing(dollars: Int) -> List<Waste> {
   nothing = Waste { amount: 0, cost: 0 }
@@ -207,4 +207,48 @@ test "no week stays over the limit if a replacement helps and wastes no more tha
 
   result = plan(season, 100)
   if rules.are_valid(season, result.rotation.menus) { expect_no_needless_crowding(result) }
+}
+
+// The reasons why no open week could use an ingredient.
+type Unused = in_no_recipe | amount_of_0 | no_orders | off_the_menus | resting | only_announced
+
+// A season whose last ingredient has no stock, and can't be used in an open week.
+fn with_truffle(seed: Int, reason: Unused, price: Price) -> Season {
+  var rng = random.new(seed)
+  var season = random_season(edit rng, Shape { weeks: 6, per_week: 3, wait: 6, recipes: 20 })
+  for edit recipe in season.recipes { recipe.weeks_since_served = none }
+  season.max_per_cuisine = 1 + rng.below(3)
+  truffle = season.ingredients.size
+  season.ingredients.push(Ingredient {
+    ..season.ingredients[1],
+    name: "truffle",
+    case_price: price,
+    keeps_weeks: 1 + rng.below(2),
+    is_available: reason is not :off_the_menus,
+  })
+
+  edit recipe = season.recipes[0]
+  if reason is not :in_no_recipe {
+    recipe.uses.push(Use {
+      ingredient: truffle,
+      per_order: if reason is :amount_of_0 { 0 } else { 1 },
+    })
+  }
+
+  if reason is :no_orders { recipe.expected_orders = 0 }
+  if reason is :resting {
+    recipe.weeks_since_served = 1
+    season.weeks[5].demand_percent = 0  // This is the only week for which it has rested.
+  }
+
+  if reason is :off_the_menus | :only_announced { season.weeks[0].announced = [0, 1, 2] }
+  season
+}
+
+test "the price of what no open week could use doesn't change the menus" {
+  seed = each(0..4)
+  reason = each(Unused.all)
+  prices: List<Price> = [0, 50, 1_000_000]
+  plans = prices.map(price => plan(with_truffle(seed, reason, price), 100).chosen.menus)
+  expect plans.all(menus => menus == plans[0])
 }
