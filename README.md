@@ -51,7 +51,9 @@ about 2 seconds, 13 weeks of 40 about 6, and a year of 12 about 15. The time gro
 `--effort N`, the moves to try for each place on a menu, which is 20000 by default.
 
 **The least waste isn't promised,** for a season of any size or at any effort. The search tries many
-arrangements, and keeps the best that it comes across.
+arrangements, and keeps the best that it comes across. The price of an ingredient that has no stock,
+and that no unannounced week could use, doesn't change the menus. But if those weeks do need a
+perishable that's hundreds of times dearer than the rest, the search takes less care over the others.
 
 | Exit code | Meaning |
 |-|-|
@@ -186,6 +188,7 @@ build, whose warnings about long searches fail their check that standard error i
   add to the season's total of recipes over the limit.
 - That no week stays over the cuisine limit where a single replacement would do. The tests try every
   replacement.
+- That the price of an ingredient which no unannounced week could use doesn't change the menus.
 - That a rotation which is invalid, or over the cuisine limit, loses few of its servings.
 - That the search finds menus when the old rotation is invalid, and saves much. It's compared with
   trying everything on small seasons, and with every order of a cycle of whole menus. It needn't find

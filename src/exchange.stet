@@ -6,11 +6,24 @@ import ./estimate { Estimate }
 import ./legacy { Forecast }
 import ./season { Menu, Season }
 
-// Moves change the waste by parts of a case, so a case's price sets the scale of the search.
-fn typical_case_cents(season: Season) -> Int {
-  perishables = season.ingredients.filter(ingredient => ingredient.is_perishable)
-  if perishables.is_empty() { return 0 }
-  perishables.sum(ingredient => ingredient.case_price.units).ceil_div(perishables.size)
+// Moves change the waste by parts of a case, so a case's price sets the scale of the search. They
+// only change the waste of what the open weeks need, so no other price may count.
+fn typical_case_cents(season: Season, forecast: Forecast, menus: [Menu]) -> Int {
+  var needed = Set<Size>()
+  for week, menu in menus {
+    if season.weeks[week].announced is not none { continue }
+    for recipe in menu {
+      for use in season.recipes[recipe].uses {
+        is_needed = forecast[week][recipe] > 0 and use.per_order > 0
+        if is_needed and season.ingredients[use.ingredient].is_perishable {
+          needed.add(use.ingredient)
+        }
+      }
+    }
+  }
+
+  if needed.is_empty() { return 0 }
+  needed.keys().sum(position => season.ingredients[position].case_price.units).ceil_div(needed.size)
 }
 
 // Every round cools to this part of the scale.
@@ -89,8 +102,8 @@ fn run_round(
 // and are no more crowded with one cuisine, in total or in their worst week. It tries a little over
 // `effort` moves for each place on an open menu.
 pub fn reduce_waste(season: Season, forecast: Forecast, start: [Menu], effort: Size) -> List<Menu> {
-  scale = typical_case_cents(season)
-  if scale == 0 or season.weeks.all(week => week.announced is not none) { return start }
+  scale = typical_case_cents(season, forecast, start)
+  if scale == 0 { return start }
 
   var best = copy start
   for round in Round.all {
