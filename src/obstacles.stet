@@ -150,8 +150,6 @@ proof fn run_meets_needs(season: Season, menus: [Menu], diet: Diet?, first: Int,
   if end > first {
     run_meets_needs(season, menus, diet, first, end - 1)
     week_meets_need(season, menus, diet, end - 1)
-    needs = weekly_needs(season, diet)
-    prove needs[first..end] == needs[first..end - 1] + [needs[end - 1]]
   }
 }
 
@@ -167,7 +165,6 @@ proof fn week_meets_need(season: Season, menus: [Menu], diet: Diet?, week: Int) 
   suitable = menu.count(recipe => suits(diet, recipe))
   if season.weeks[week].announced is some(announced) {
     prove is_permutation(menu, announced)
-    prove off == announced.count(recipe => suits(diet, recipe) and not left.has(recipe))
   } else {
     prove every recipe in menu { left.has(recipe) }
     prove off == 0

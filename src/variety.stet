@@ -56,8 +56,6 @@ pub fn servings(season: Season, menus: [Menu], recipe: Size) -> Int {
 
   var count = 0
   for week, menu in menus {
-    invariant count == range_list(0, week).count(each => is_on_sale(season, menus, each, recipe))
-
     if season.weeks.get(week)?.is_closed() != true and menu.has(recipe) { count += 1 }
   }
 
