@@ -158,8 +158,9 @@ What's proved is that the checks are right, and that nothing can skip them.
   it has one that's off the menus only in a week that announced it.
 - The waste table has a row for each perishable, with Python's figures for the old rotation and for
   the new menus. Each total cost is the sum of its rows.
-- The week size, the wait, the diets, the announced weeks and `weeks_since_served` reach the planner
-  as the file gives them. Apart from the help, only that plan's report or list is printed.
+- The week size, the wait, the diets, the announced weeks, each week's demand and
+  `weeks_since_served` reach the planner as the file gives them. Apart from the help, only that
+  plan's report or list is printed.
 - The check of an ingredient's `keeps_weeks` and `weeks_left` accepts exactly what "The season's file"
   allows. That a failed check refuses the file, and that shelf lives and stock reach the planner, is
   only tested.

@@ -195,7 +195,9 @@ spec fn announces_same(entry: WeekEntry, week: Week, recipe_names: [Text]) -> Bo
 
 fn WeekEntry.resolve(self, recipes: Directory) -> Week {
   claim if succeeds {
-    result.name == @name and announces_same(self, result, recipes.names)
+    result.name == @name
+      and result.demand_percent == @demand_percent
+      and announces_same(self, result, recipes.names)
   }
 
   var week = Week { name: @name, demand_percent: @demand_percent, announced: none }
@@ -245,7 +247,7 @@ fn SeasonFile.diets(self) -> List<Diet> {
   diets
 }
 
-// The season has all that the file says about sizes, diets, waits and announcements, and no more.
+// The season has all that the file says about sizes, diets, waits and weeks, and no more.
 spec fn has_same_rules(file: SeasonFile, season: Season) -> Bool {
   season.recipes_per_week == file.recipes_per_week
     and season.repeat_after_weeks == file.repeat_after_weeks
@@ -258,6 +260,7 @@ spec fn has_same_rules(file: SeasonFile, season: Season) -> Bool {
     })
     and every position, week in season.weeks {
       week.name == file.weeks[position].name
+        and week.demand_percent == file.weeks[position].demand_percent
         and announces_same(file.weeks[position], week, file.recipes.map(entry => entry.name))
     }
 }
