@@ -14,10 +14,10 @@
    Both are priced with shelf lives, from the same stock. Only a failure of the Python module, which
    has to price them, can prevent that.
 6. Saving waste never costs variety. If the old rotation keeps every rule, cuisine included, each
-   recipe is on sale in exactly as many weeks as in it, and the cuisines stay within their limit. That holds
-   for the open weeks even if an announced week is over the limit. If the old rotation is valid but
-   over the limit, no open week has more of one cuisine than its most crowded open week had.
-   A closed week isn't a serving, and a dish loses one to it only to keep a rule or the limit.
+   recipe is on sale in exactly as many weeks as in it, and the cuisines stay within their limit.
+   That holds for the open weeks even if an announced week is over the limit. If the old rotation is
+   valid but over the limit, no open week has more of one cuisine than its most crowded open week
+   had. A closed week isn't a serving, and a dish loses one to it only to keep a rule or the limit.
 7. The purchase list balances. For every ingredient and week, what was on hand plus what's bought
    equals what's needed, wasted and carried, and nothing is used past its last good week.
 8. With the same season and effort, the list is for the menus that the report shows, and its waste

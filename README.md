@@ -24,9 +24,9 @@ main.foreign beside the program.
     cream       12.75 l  57.38       0.39 l  1.76  55.62
     Total                81.76               2.72  79.04
 
-Notes below the table say which recipes are off the menus, if the old rotation breaks a rule (in
-which case the new menus may waste more), which recipes are served more or less often, and which
-weeks are over a cuisine's limit.
+Notes below the table say which recipes are off the menus, which announced weeks keep one, if the old
+rotation breaks a rule (in which case the new menus may waste more), which recipes are served more or
+less often, and which weeks are over a cuisine's limit.
 
 `--purchases` prints what to buy for those menus, as CSV, in place of the report. Give it the same
 file and effort as the report.
@@ -92,9 +92,9 @@ good week, or after the season. Anything else keeps forever and is never waste, 
 `keeps_weeks`, and its stock has only an `amount`.
 
 When you can't get an ingredient, give it `"available": false`. Every recipe with an amount of it
-above 0 is then off the unannounced menus, in the old rotation too. Stock of it doesn't keep a recipe on,
-and is carried and wasted like any other. The report has a note for each such recipe, which names the
-first ingredient that it lacks, in the order of `ingredients`:
+above 0 is then off the unannounced menus, in the old rotation too. Stock of it doesn't keep a recipe
+on, and is carried and wasted like any other. The report has a note for each such recipe, which names
+the first ingredient that it lacks, in the order of `ingredients`:
 
     Note: Spanakopita is off the menus, as feta isn't available.
 
@@ -177,7 +177,7 @@ build, whose warnings about long searches fail their check that standard error i
   to change with it.
 - That two runs with the same file and effort make the same plan, so that a list matches a report.
 - That switching an ingredient off gives the same list as deleting its recipes from the file, and
-  that `"available": true` changes nothing. Both are tried on one season.
+  that `"available": true` changes nothing. Both are tried on one season, which doesn't announce them.
 - That a panic in a search leaves the valid menus in hand, and that a call to Python counts as failed
   only if it raises an exception, crashes or answers out of range. If the search that mends an
   *invalid* rotation panicked, the command would stop, since it has no menus to fall back on.
@@ -187,10 +187,12 @@ build, whose warnings about long searches fail their check that standard error i
   exit codes.
 - That a rotation which crowds a cuisine is spread out where it can be, and that saving waste doesn't
   add to the season's total of recipes over the limit.
-- That no week stays over the cuisine limit where a single replacement would do. The tests try every
-  replacement.
-- That the price of an ingredient which no unannounced week could use doesn't change the menus.
-- That a rotation which is invalid, or over the cuisine limit, loses few of its servings.
+- That with a valid old rotation, no open week stays over the cuisine limit where a single
+  replacement would lessen it and waste no more than that rotation. The tests try every replacement.
+- That the price of an ingredient with no stock, which no open week could use, doesn't change the
+  menus.
+- That a rotation which is invalid, or over the cuisine limit, loses few of its servings, whether to a
+  closed week or to another recipe. It needn't lose the fewest.
 - That the search finds menus when the old rotation is invalid, and saves much. It's compared with
   trying everything on small seasons, and with every order of a cycle of whole menus. It needn't find
   the least waste at any size, and it can miss menus that exist if announced weeks are scattered
