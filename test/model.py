@@ -91,6 +91,16 @@ def old_rotation(season):
     return menus
 
 
+def following(last_season):
+    """The same season again, with the waits that the last one's rotation left."""
+    menus = old_rotation(last_season)
+    recipes = []
+    for recipe in last_season["recipes"]:
+        served = weeks_served(last_season, menus, recipe)
+        recipes.append(recipe | ({"weeks_since_served": len(menus) - served[-1]} if served else {}))
+    return last_season | {"recipes": recipes}
+
+
 def breaches(season, menus):
     recipes = recipes_by_name(season)
     off = off_the_menus(season)
