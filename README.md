@@ -76,9 +76,13 @@ It's JSON, like those in examples/. Fields in brackets are optional.
 | `recipes` | Each has a `name`, `cuisine`, [`diets`], `expected_orders` for a week, which is also its popularity, and `uses`, the amount of each ingredient in one order. [`weeks_since_served`] carries the wait over from last season, and is 1 for a recipe of its last week |
 | `weeks` | One for each week in a row, with a `name`, [`demand_percent`], which scales the orders, and [`announced`], its fixed list of recipes |
 
-If the old rotation is valid, no unannounced week stays over `max_per_cuisine` when replacing one of
-its recipes, by one that has expected orders, would lessen the excess, keep every rule and waste no
-more than the old rotation.
+A week's *excess* is the number of its recipes that are beyond their cuisine's limit, added up over
+the cuisines. If the old rotation is valid, no unannounced week stays over `max_per_cuisine` when
+replacing one of its recipes, by one that has expected orders, would lessen the excess, keep every
+rule and waste no more than the old rotation.
+
+Any edit to the file may change every unannounced week, so list a week as announced once customers
+have seen it.
 
 A week whose `demand_percent` is 0 is *closed*. It has a full menu that keeps every rule, waits
 included, but that isn't a serving, either for variety or in the notes. A dish loses a serving to it
