@@ -5,6 +5,16 @@ import ./legacy { Kitchen }
 import ./season { Menu, Season }
 
 const small: [u8] = embed "../examples/small.json"
+const cases = embed "../test/cases/"
+
+// The contents of the season's file in test/cases that has this name.
+fn case(name: Str) -> List<u8> {
+  for (file_name, contents) in cases {
+    if file_name == "{name}.json" { return copy contents }
+  }
+
+  panic("test/cases has no {name}.json")
+}
 
 // Runs the command on a machine whose file season.json has these contents.
 fn run_on(season: [u8], arguments: Str = "season.json") -> CommandResult {
@@ -77,6 +87,67 @@ test "a week that's over a cuisine's limit has a note" with scenarios {
     .ends_with("\n\nNote: 1 March has 2 Italian recipes, over the limit of 1.\n")
 }
 
+test "names match whatever their case and spaces, and last season's wait is kept" with scenarios {
+  expected = """
+    1 March
+      Chicken korma        Indian
+      Mushroom stroganoff  Russian  vegetarian
+
+    8 March
+      Pesto pasta          Italian  vegetarian
+      Basil beef           Thai
+
+    Waste  Old rotation   Cost  These menus   Cost  Saved
+    basil       1,016 g  24.38        986 g  23.66   0.72
+    cream       12.75 l  57.38          1 l   4.50  52.88
+    Total                81.76               28.16  53.60
+
+    """
+  expect run_on(case("loose_names_and_a_carried_wait")) == CommandResult { stdout: expected }
+}
+
+test "a cuisine's limit gives way to wasting no more than the old rotation" with scenarios {
+  expected = """
+    1 March
+      Pesto pasta          Italian  vegetarian
+      Tuscan chicken       Italian
+
+    8 March
+      Chicken korma        Indian
+      Mushroom stroganoff  Russian  vegetarian
+
+    Waste  Old rotation  Cost  These menus  Cost  Saved
+    basil          15 g  0.36         15 g  0.36   0.00
+    cream        0.39 l  1.76       0.39 l  1.76   0.00
+    Total                2.12               2.12   0.00
+
+    Note: 1 March has 2 Italian recipes, over the limit of 1.
+
+    """
+  expect run_on(case("cuisine_limit_would_add_waste")) == CommandResult { stdout: expected }
+}
+
+test "a diet's minimum is kept though that adds waste, and the saving is negative" with scenarios {
+  expected = """
+    1 March
+      Beef stroganoff  Russian
+      Basil tofu       Thai     vegetarian
+
+    8 March
+      Pesto pasta      Italian  vegetarian
+      Chicken korma    Indian
+
+    Waste  Old rotation   Cost  These menus   Cost   Saved
+    basil          15 g   0.36        985 g  23.64  -23.28
+    cream       11.86 l  53.37      12.11 l  54.50   -1.13
+    Total                53.73               78.14  -24.41
+
+    Note: The old rotation breaks a rule: 8 March has 0 vegetarian of the 1 required.
+
+    """
+  expect run_on(case("diet_minimum_adds_waste")) == CommandResult { stdout: expected }
+}
+
 test "the dearest stock that a file may have is added up, past 64 bits of cents" with scenarios {
   dearest = `"unit": "g", "case_size": 0.001, "case_price": 1000000, `
     + `"stock": {"amount": 1000000, "weeks_left": 1}`
@@ -120,11 +191,16 @@ test "rules that can't be kept exit with 1, and no menus are printed" with scena
   }
 }
 
+test "an announced week that breaks a rule exits with 1, and is named" with scenarios {
+  problem = "an announced week breaks a rule: 8 March brings back Chicken korma too soon"
+  expect run_on(case("announced_weeks_repeat_a_recipe"))
+    == CommandResult { exit_code: 1, stderr: "menus: {problem}\n" }
+}
+
 test "a search that gives up exits with 1, and doesn't say that no menus exist" with scenarios {
-  season =
-    small.replace(`"1 March"`, `"1 March", "announced": ["Pesto pasta", "Mushroom stroganoff"]`)
+  season = case("announced_week_takes_both_vegetarian")
   message = "found no menus that keep the rules, though more --effort might."
-  expect run_on(season, "--effort 50 season.json") == CommandResult {
+  expect run_on(season, each("season.json", "--effort 50 season.json")) == CommandResult {
     exit_code: 1,
     stderr: "menus: {message} In the closest, 8 March has 0 vegetarian of the 1 required\n",
   }
@@ -214,6 +290,14 @@ test "any larger figure refuses the list with 2, and not the report" with scenar
   }
 
   expect run_on(season).exit_code == 0
+}
+
+test "that refusal names the ingredient and the week that have the figure" with scenarios {
+  problem = "a figure for basil in 1 March is too large for the purchase list"
+  expect run_on(case("too_much_basil_to_list"), listing) == CommandResult {
+    exit_code: 2,
+    stderr: "menus: {problem}, which goes up to 1,000,000,000,000\n",
+  }
 }
 
 test "a season that has no report has no list, for the same reason" with scenarios {
@@ -620,6 +704,41 @@ test "a dish may lose its serving to a closed week to keep a rule, with a note" 
 
     """
   expect run_on(season) == CommandResult { stdout: expected }
+}
+
+test "a week that's announced and closed keeps the note on what it still needs" with scenarios {
+  expected = """
+    1 March
+      Pesto pasta          Italian  vegetarian
+      Chicken korma        Indian
+
+    8 March (announced)
+      Spanakopita          Greek    vegetarian
+      Basil beef           Thai
+
+    Waste  Old rotation   Cost  These menus   Cost  Saved
+    basil         400 g   9.60        400 g   9.60   0.00
+    cream           6 l  27.00          6 l  27.00   0.00
+    feta           0 kg   0.00         0 kg   0.00   0.00
+    Total                36.60               36.60   0.00
+
+    Note: Spanakopita is off the menus, as feta isn't available.
+    Note: 8 March is announced, so it keeps Spanakopita and still needs feta.
+
+    """
+  expect run_on(case("announced_closed_week_lacks_feta")) == CommandResult { stdout: expected }
+}
+
+test "nothing is bought for a week that's announced and closed" with scenarios {
+  rows = """
+    1 March,basil,g,600,1,24.00,400,9.60,0
+    1 March,cream,l,6,1,54.00,6,27.00,0
+    1 March,rice,kg,7.5,1,40.00,0,0.00,17.5
+    8 March,rice,kg,0,0,0.00,0,0.00,17.5
+
+    """
+  expect run_on(case("announced_closed_week_lacks_feta"), listing)
+    == CommandResult { stdout: header + rows }
 }
 
 test "any demand above 0 is a serving" with scenarios {
