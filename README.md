@@ -137,9 +137,9 @@ in examples/spring.json, none of them is promised, and the report has a note tha
 - The season gets menus, unless Python fails or gives an answer that doesn't fit the season. If a
   search returns menus that break a rule, the ones that it started from are kept.
 - The new menus' total cost of waste is no higher.
-- If the rotation's open (unannounced) weeks are within the cuisine limit, the new ones are too, and
+- If the rotation's unannounced weeks are within the cuisine limit, the new ones are too, and
   each recipe is on sale in exactly as many weeks as before. Closed weeks don't count.
-- If they're over the limit, no open week has more of one cuisine than the most crowded of them had.
+- If they're over the limit, no unannounced week has more of one cuisine than the most crowded of them had.
 
 **The purchase list** is the one that Python gave for the new menus. It's refused only if Python
 fails or says that a figure is too large, or if the list doesn't fit the season or breaks one of these:
@@ -191,9 +191,9 @@ build, whose warnings about long searches fail their check that standard error i
   exit codes.
 - That a rotation which crowds a cuisine is spread out where it can be, and that saving waste doesn't
   add to the season's total of recipes over the limit.
-- That with a valid old rotation, no open week stays over the cuisine limit where a single
+- That with a valid old rotation, no unannounced week stays over the cuisine limit where a single
   replacement would lessen it and waste no more than that rotation. The tests try every replacement.
-- That the price of an ingredient with no stock, which no open week could use, doesn't change the
+- That the price of an ingredient with no stock, which no unannounced week could use, doesn't change the
   menus.
 - That a rotation which is invalid, or over the cuisine limit, loses few of its servings, whether to a
   closed week or to another recipe. It needn't lose the fewest.

@@ -1,7 +1,7 @@
 // Which recipes are off the menus, because an ingredient isn't available.
 import ./season { Season }
 
-// The promise, in the words of the ticket.
+// The promise.
 
 pub spec fn lacks(season: Season, recipe: Size, ingredient: Size) -> Bool {
   season.ingredients.get(ingredient)?.is_available == false

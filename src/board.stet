@@ -11,14 +11,14 @@ pub data Substitution { week: Size, removed: Size, added: Size }
 pub type Board {
   season: read Season,
   pub readonly menus: List<Menu>,
-  pub readonly open_weeks: List<Size>,
+  pub readonly unannounced_weeks: List<Size>,
   // The recipes that aren't off the menus.
   pub readonly remaining: List<Size>,
   // The suitable recipes that weeks lack for their diets' minimums.
   pub readonly shortfall: Int,
   // The pairs of servings of one recipe that are too close together.
   pub readonly clashes: Int = 0,
-  // The recipes beyond their cuisine's limit, in the open weeks.
+  // The recipes beyond their cuisine's limit, in the unannounced weeks.
   pub readonly crowding: Int = 0,
   // Those of them that also go beyond the most crowded week that the board began with.
   pub readonly piled: Int = 0,
@@ -33,15 +33,15 @@ pub type Board {
   extra_servings: List<Int>,        // by recipe, compared with the start
 }
 
-// Each open menu has to be full of remaining recipes, with none twice. Moves keep it so, and leave
-// announced weeks alone.
+// Each unannounced menu has to be full of remaining recipes, with none twice. Moves keep it so, and
+// leave announced weeks alone.
 pub fn Board.new(season: read Season, menus: [Menu]) -> Board {
   weeks = season.weeks.size
   recipes = season.recipes.size
   var board = Board {
     season,
     menus,
-    open_weeks: List
+    unannounced_weeks: List
       .filled_by(weeks, week => Size(week))
       .filter(week => season.weeks[week].announced is none),
     remaining: availability.remaining(season),
@@ -122,8 +122,8 @@ fn Board.count(edit self, week: Size, recipe: Size, step: Int) {
 }
 
 fn Board.substitute(edit self, week: Size, removed: Size, added: Size) {
-  slot = @menus[week].find(removed) else panic("a move removes only what's on the menu")
-  @menus[week][slot] = added
+  place = @menus[week].find(removed) else panic("a move removes only what's on the menu")
+  @menus[week][place] = added
   @count(week, removed, -1)
   @count(week, added, 1)
   if @season.weeks[week].is_closed() { return }
@@ -142,20 +142,22 @@ pub fn Board.undo(edit self, move: [Substitution]) {
 // Zero when the menus keep the rules.
 pub fn Board.faults(self) -> Int { @shortfall + @clashes }
 
-// Whether this open week has too many recipes of this one's cuisine.
+// Whether this unannounced week has too many recipes of this one's cuisine.
 pub fn Board.is_over_limit(self, week: Size, recipe: Size) -> Bool {
   @cuisine_counts[week][@season.recipes[recipe].cuisine] > @season.max_per_cuisine
 }
 
-pub fn Board.open_slots(self) -> Int { @open_weeks.size * @season.recipes_per_week }
+pub fn Board.unannounced_places(self) -> Int { @unannounced_weeks.size * @season.recipes_per_week }
 
-fn Board.random_week(self, edit rng: Rng) -> Size { @open_weeks[rng.below(@open_weeks.size)] }
+fn Board.random_week(self, edit rng: Rng) -> Size {
+  @unannounced_weeks[rng.below(@unannounced_weeks.size)]
+}
 
 fn Board.random_recipe(self, week: Size, edit rng: Rng) -> Size {
   @menus[week][rng.below(@menus[week].size)]
 }
 
-// Adds to the move, if the week is open and has just one of the two recipes.
+// Adds to the move, if the week is unannounced and has just one of the two recipes.
 fn Board.trade(self, week: Size, a: Size, b: Size, edit move: List<Substitution>) {
   has_a = @is_served[a][week]
   if has_a == @is_served[b][week] or @season.weeks[week].announced is not none { return }
@@ -184,7 +186,7 @@ fn Board.trade_over_run(
 
 // Sets `move` to a random one in which recipes trade places. It may be empty.
 pub fn Board.draw_exchange(self, edit rng: Rng, edit move: List<Substitution>) {
-  require not @open_weeks.is_empty()
+  require not @unannounced_weeks.is_empty()
 
   move.clear()
   here = @random_week(edit rng)
@@ -210,7 +212,7 @@ pub fn Board.draw_exchange(self, edit rng: Rng, edit move: List<Substitution>) {
 // Sets `move` to a random one in which some or all of one week's recipes trade places with
 // another's. Diets and cuisines can keep each of them from moving alone. It may be empty.
 pub fn Board.draw_group_exchange(self, edit rng: Rng, edit move: List<Substitution>) {
-  require not @open_weeks.is_empty()
+  require not @unannounced_weeks.is_empty()
 
   move.clear()
   here = @random_week(edit rng)
@@ -233,7 +235,7 @@ pub fn Board.draw_group_exchange(self, edit rng: Rng, edit move: List<Substituti
 
 // Sets `move` to a random one in which a recipe gives way to any that remains. It may be empty.
 pub fn Board.draw_replacement(self, edit rng: Rng, edit move: List<Substitution>) {
-  require not @open_weeks.is_empty()
+  require not @unannounced_weeks.is_empty()
 
   move.clear()
   week = @random_week(edit rng)

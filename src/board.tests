@@ -7,7 +7,7 @@ test "the running counts match a recount after each move, and undo restores them
   drawn = if each(false, true) { with_closed_weeks(seed, start.season) } else { start.season }
   season = Season { ..drawn, max_per_cuisine: each(drawn.max_per_cuisine, 1) }
   var board = Board(season, menus), rng = random.new(seed), move = List<Substitution>()
-  if board.open_weeks.is_empty() { return }
+  if board.unannounced_weeks.is_empty() { return }
   for _ in 0..40 {
     before = (board.menus, board.faults(), board.crowding, board.replaced)
     match rng.below(3) {

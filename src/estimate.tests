@@ -12,7 +12,7 @@ test "the estimate is Python's price to the cent, after moves and undos" (seed: 
   forecast = legacy.forecast(season)
   var board = Board(season, menus), estimate = Estimate(season, forecast, menus)
   var rng = random.new(seed), move = List<Substitution>()
-  for _ in 0..board.open_slots() {
+  for _ in 0..board.unannounced_places() {
     if rng.chance(0.5) {
       board.draw_exchange(edit rng, edit move)
     } else {

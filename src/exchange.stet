@@ -1,4 +1,5 @@
-// Lowers waste by exchanging recipes among the open weeks. No recipe gains or loses a serving.
+// Lowers waste by exchanging recipes among the unannounced weeks. No recipe gains or loses a
+// serving.
 import random { Rng }
 import ./board { Board, Substitution }
 import ./cooling { Cooling }
@@ -7,7 +8,7 @@ import ./legacy { Forecast }
 import ./season { Menu, Season }
 
 // Moves change the waste by parts of a case, so a case's price sets the scale of the search. They
-// only change the waste of what the open weeks need, so no other price may count.
+// only change the waste of what the unannounced weeks need, so no other price may count.
 fn typical_case_cents(season: Season, forecast: Forecast, menus: [Menu]) -> Int {
   var needed = Set<Size>()
   for week, menu in menus {
@@ -31,11 +32,12 @@ const coldest = 0.02
 
 // Each round starts from the best menus so far. The first does nearly all the work, with small
 // moves. The short ones add wide moves, for menus that small ones can't reach. One of them starts
-// afresh, which suits a small season, and the other stays close, which suits a large one.
+// afresh, which suits a small season, and the other polishes the best so far, which suits a large
+// one.
 table Round | heat: F64 | is_wide: Bool {
   main      | 1.0       | false
   afresh    | 1.0       | true
-  close     | coldest   | true
+  polish    | coldest   | true
 }
 
 // A group takes longer to move the larger a menu is, so it's drawn that much less often.
@@ -70,7 +72,7 @@ fn run_round(
   var board = Board(season, start), estimate = Estimate(season, forecast, start)
   var best = copy start, best_cents = estimate.cents
   crowding_limit = board.crowding
-  steps = round.steps(season, effort * board.open_slots())
+  steps = round.steps(season, effort * board.unannounced_places())
   var cooling = Cooling(scale * round.heat, scale * coldest, steps)
   var rng = random.new(1), move = List<Substitution>()
   for _ in 0..steps {
@@ -100,7 +102,7 @@ fn run_round(
 
 // Given menus that keep the rules, returns the least wasteful that it finds which keep them too,
 // and are no more crowded with one cuisine, in total or in their worst week. It tries a little over
-// `effort` moves for each place on an open menu.
+// `effort` moves for each place on an unannounced menu.
 pub fn reduce_waste(season: Season, forecast: Forecast, start: [Menu], effort: Size) -> List<Menu> {
   scale = typical_case_cents(season, forecast, start)
   if scale == 0 { return start }

@@ -59,7 +59,7 @@ fn run_round(round: Round, take board: Board, effort: Size, edit best: Attempt) 
   proved require best.menus.size == board.menus.size
   claim best.menus.size == (old best).menus.size
 
-  steps = effort * board.open_slots()
+  steps = effort * board.unannounced_places()
   var cooling = Cooling(round.heat, round.heat / 8.0, steps)
   var rng = random.new(1), move = List<Substitution>()
   for _ in 0..steps {
@@ -86,18 +86,18 @@ fn settled(season: Season, menus: [Menu], rotation: [Menu]) -> Attempt {
   board.compare_with(rotation)
   loop {
     before = rank(board)
-    for week in copy board.open_weeks {
-      for slot in 0..season.recipes_per_week { improve_slot(edit board, week, slot) }
+    for week in copy board.unannounced_weeks {
+      for place in 0..season.recipes_per_week { improve_place(edit board, week, place) }
     }
 
     if rank(board) == before { return Attempt { menus: board.menus, rank: before } }
   }
 }
 
-fn improve_slot(edit board: Board, week: Size, slot: Int) {
+fn improve_place(edit board: Board, week: Size, place: Int) {
   for added in copy board.remaining {
     if board.menus[week].has(added) { continue }
-    move = [Substitution { week, removed: board.menus[week][slot], added }]
+    move = [Substitution { week, removed: board.menus[week][place], added }]
     before = rank(board)
     board.apply(move)
     if rank(board) >= before { board.undo(move) }
@@ -176,7 +176,7 @@ fn search_from(opening: [Week], season: Season, start: [Menu], effort: Size) -> 
 }
 
 // Returns the best menus that it finds, which may still break a rule. The season must have no
-// obstacle. Each round tries `effort` moves for each place on an open menu.
+// obstacle. Each round tries `effort` moves for each place on an unannounced menu.
 pub fn mend(season: Season, rotation: [Menu], effort: Size) -> List<Menu> {
   claim result.size == season.weeks.size
 

@@ -85,11 +85,11 @@ fn expect_no_needless_loss(season: Season, effort: Size) {
   })
 
   for week, menu in menus {
-    for slot, recipe in menu {
+    for place, recipe in menu {
       for loser, gain in gains {
         if gains[recipe] <= 0 or gain >= 0 { continue }
         var restored = copy menus
-        restored[week][slot] = loser
+        restored[week][place] = loser
         is_as_good = rules.are_valid(season, restored)
           and crowding(season, restored) <= crowding(season, menus)
         expect not is_as_good

@@ -41,7 +41,7 @@ pub fn NoPlan.describe(self, season: Season) -> Text {
   }
 }
 
-// The moves that a search tries for each place on an open week's menu.
+// The moves that a search tries for each place on an unannounced week's menu.
 pub const usual_effort: Size = 20_000
 
 // Exchanges recipes in menus that keep the rules, and has Python price the result.

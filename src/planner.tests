@@ -181,10 +181,10 @@ fn expect_no_needless_crowding(result: Plan) {
   season = result.season
   menus = result.chosen.menus
   for week, menu in menus {
-    for slot in 0..menu.size {
+    for place in 0..menu.size {
       for added, recipe in season.recipes {
         var other = copy menus
-        other[week][slot] = added
+        other[week][place] = added
         is_better = recipe.expected_orders > 0
           and crowding(season, other) < crowding(season, menus)
           and rules.are_valid(season, other)
@@ -209,10 +209,10 @@ test "no week stays over the limit if a replacement helps and wastes no more tha
   if rules.are_valid(season, result.rotation.menus) { expect_no_needless_crowding(result) }
 }
 
-// The reasons why no open week could use an ingredient.
+// The reasons why no unannounced week could use an ingredient.
 type Unused = in_no_recipe | amount_of_0 | no_orders | off_the_menus | resting | only_announced
 
-// A season whose last ingredient has no stock, and can't be used in an open week.
+// A season whose last ingredient has no stock, and can't be used in an unannounced week.
 fn with_truffle(seed: Int, reason: Unused, price: Price) -> Season {
   var rng = random.new(seed)
   var season = random_season(edit rng, Shape { weeks: 6, per_week: 3, wait: 6, recipes: 20 })
@@ -245,7 +245,7 @@ fn with_truffle(seed: Int, reason: Unused, price: Price) -> Season {
   season
 }
 
-test "the price of what no open week could use doesn't change the menus" {
+test "the price of what no unannounced week could use doesn't change the menus" {
   seed = each(0..4)
   reason = each(Unused.all)
   prices: List<Price> = [0, 50, 1_000_000]

@@ -3,7 +3,7 @@ import ./legacy { Entry, Kitchen, KitchenError, Ledger, Waste, python_failed, py
 import ./planner { Plan }
 import ./season { Ingredient, Week }
 
-// The promises, in the words of the ticket. Amounts are in thousandths of the ingredient's unit.
+// The promises. Amounts are in thousandths of the ingredient's unit.
 
 spec fn on_hand(ingredient: Ingredient, ledger: Ledger, week: Size) -> Int {
   if week == 0 { ingredient.stock.amount.units } else { ledger[week - 1].carried.units }
@@ -75,8 +75,8 @@ fn week_flaw(ingredient: Ingredient, ledger: Ledger, week: Size) -> Flaw? {
   entry = ledger[week]
   size = i128(ingredient.case_size.units)
   stock = ingredient.stock.amount.units
-  opening = if week == 0 { stock } else { ledger[week - 1].carried.units }
-  if opening + entry.cases * size != (entry.needed + entry.wasted + entry.carried).units {
+  brought_in = if week == 0 { stock } else { ledger[week - 1].carried.units }
+  if brought_in + entry.cases * size != (entry.needed + entry.wasted + entry.carried).units {
     return :unbalanced
   }
 
@@ -85,7 +85,7 @@ fn week_flaw(ingredient: Ingredient, ledger: Ledger, week: Size) -> Flaw? {
   recent = ledger[max(week + 1 - ingredient.keeps_weeks, 0)..week]
   var good = recent.sum(earlier => i128(earlier.cases)) * size
   if week < ingredient.stock.weeks_left { good += stock }
-  if opening > good { :kept_too_long } else { none }
+  if brought_in > good { :kept_too_long } else { none }
 }
 
 fn first_flaw(weeks: [Week], ingredient: Ingredient, ledger: Ledger, waste: Waste) -> Flaw? {

@@ -47,7 +47,7 @@ pub fn relieve(
   var board = Board(season, start), estimate = Estimate(season, forecast, start)
   loop {
     before = board.crowding
-    for week in copy board.open_weeks {
+    for week in copy board.unannounced_weeks {
       for removed in copy board.menus[week] {
         if not board.is_over_limit(week, removed) { continue }
         replacement = cheapest_replacement(

@@ -5,8 +5,8 @@ import ./season { Diet, Menu, Season }
 // The promises, in the words of the spec.
 
 spec fn is_full(season: Season, menu: [Size]) -> Bool {
-  menu.size == season.recipes_per_week and every slot, recipe in menu {
-    recipe < season.recipes.size and not menu[..slot].has(recipe)
+  menu.size == season.recipes_per_week and every place, recipe in menu {
+    recipe < season.recipes.size and not menu[..place].has(recipe)
   }
 }
 
@@ -60,9 +60,9 @@ pub data Breach { week: Size, fault: Fault }
 fn size_fault(season: Season, menu: [Size]) -> Fault? {
   claim (result is none) == is_full(season, menu)
 
-  for slot, recipe in menu {
+  for place, recipe in menu {
     if recipe >= season.recipes.size { return :unknown_recipe }
-    if menu[..slot].has(recipe) { return :listed_twice(recipe) }
+    if menu[..place].has(recipe) { return :listed_twice(recipe) }
   }
 
   if menu.size != season.recipes_per_week { :wrong_size(menu.size) } else { none }
@@ -183,7 +183,7 @@ pub proof fn nobody_goes_hungry(season: Season, menus: [Menu], diet: Diet, week:
   claim any recipe in menus[week] { diet.recipes.has(recipe) }
 }
 
-// Whatever someone orders in an open week, the kitchen can get all that goes into it.
+// Whatever someone orders in an unannounced week, the kitchen can get all that goes into it.
 pub proof fn every_order_can_be_cooked(season: Season, menus: [Menu], week: Size) {
   require keeps_rules(season, menus), week < season.weeks.size
   require season.weeks[week].announced is none
@@ -197,7 +197,7 @@ pub proof fn every_order_can_be_cooked(season: Season, menus: [Menu], week: Size
   }
 }
 
-// If any menus keep the rules, so does each announced week, with the open weeks left empty.
+// If any menus keep the rules, so does each announced week, with the unannounced weeks left empty.
 pub proof fn announced_week_has_no_fault(
   season: Season,
   menus: [Menu],

@@ -153,8 +153,8 @@ pub fn planted_with_scarce_diet(seed: Int, shape: Shape, minimum: Size, spare: S
   season
 }
 
-// The same season, in which only the recipes that its open weeks serve remain. Half of what it
-// announces is changed to twins that are off the menus, so it still has menus.
+// The same season, in which only the recipes that its unannounced weeks serve remain. Half of what
+// it announces is changed to twins that are off the menus, so it still has menus.
 pub fn with_announced_off(seed: Int, take start: Planted) -> Season {
   var rng = random.new(seed), season = take start.season
   season.ingredients.push(Ingredient { ..season.ingredients[1], name: "feta", is_available: false })
@@ -212,7 +212,7 @@ pub fn cuisine_counts(season: Season, menu: Menu) -> List<Size> {
   })
 }
 
-// The recipes beyond their cuisine's limit, in the open weeks.
+// The recipes beyond their cuisine's limit, in the unannounced weeks.
 pub fn crowding(season: Season, menus: [Menu]) -> Int {
   var total = 0
   for week, menu in menus {
@@ -224,7 +224,7 @@ pub fn crowding(season: Season, menus: [Menu]) -> Int {
   total
 }
 
-// The most recipes of one cuisine in an open week.
+// The most recipes of one cuisine in an unannounced week.
 pub fn most_alike(season: Season, menus: [Menu]) -> Int {
   var most = 0
   for week, menu in menus {

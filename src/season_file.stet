@@ -103,7 +103,7 @@ fn IngredientEntry.shelf_life(self) -> Positive {
   Positive.of(weeks) else fail @refusal("needs a keeps_weeks of at least 1")
 }
 
-fn IngredientEntry.opening_stock(self, keeps_weeks: Positive) -> Stock {
+fn IngredientEntry.starting_stock(self, keeps_weeks: Positive) -> Stock {
   StockEntry { amount, weeks_left } = @stock else return Stock {}
   if not @perishable {
     if weeks_left is none { return Stock { amount } }
@@ -146,7 +146,7 @@ fn IngredientEntry.resolve(self) -> Ingredient {
     case_price: @case_price,
     is_perishable: @perishable,
     keeps_weeks,
-    stock: @opening_stock(keeps_weeks),
+    stock: @starting_stock(keeps_weeks),
     is_available: @available,
   }
 }
@@ -185,11 +185,11 @@ fn RecipeEntry.resolve(self, ingredients: Directory, edit cuisines: List<Text>) 
   }
 }
 
-// The week announces the recipes that the entry names, in the same order, or else both are open.
+// The week announces the recipes that the entry names, in the same order, or neither is announced.
 spec fn announces_same(entry: WeekEntry, week: Week, recipe_names: [Text]) -> Bool {
   names = entry.announced else return week.announced is none
-  week.announced is some(menu) and menu.size == names.size and every slot, recipe in menu {
-    recipe < recipe_names.size and match_as_names(recipe_names[recipe], names[slot])
+  week.announced is some(menu) and menu.size == names.size and every place, recipe in menu {
+    recipe < recipe_names.size and match_as_names(recipe_names[recipe], names[place])
   }
 }
 

@@ -76,7 +76,8 @@ fn most_alike(season: Season, menu: [Size]) -> Int {
   most
 }
 
-// The season's limit on a cuisine, or the most that an open week has of one if that's higher.
+// The season's limit on a cuisine, or the most that an unannounced week has of one if that's
+// higher.
 pub fn cuisine_ceiling(season: Season, menus: [Menu]) -> Int {
   claim every limit: Int {
     (result <= limit) == (limit >= season.max_per_cuisine and is_within(season, menus, limit))

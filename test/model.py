@@ -134,7 +134,7 @@ def cuisine_notes(season, menus):
 
 
 def most_alike(season, menus):
-    """The most recipes of one cuisine in an open week."""
+    """The most recipes of one cuisine in an unannounced week."""
     recipes = recipes_by_name(season)
     return max(
         (count for week, menu in zip(season["weeks"], menus) if "announced" not in week
