@@ -139,7 +139,7 @@ in examples/spring.json, none of them is promised, and the report has a note tha
 - The new menus' total cost of waste is no higher.
 - If the rotation's unannounced weeks are within the cuisine limit, the new ones are too, and
   each recipe is on sale in exactly as many weeks as before. Closed weeks don't count.
-- If they're over the limit, no unannounced week has more of one cuisine than the most crowded of them had.
+- If they're over the limit, no unannounced week has more of one cuisine than the worst of them had.
 
 **The purchase list** is the one that Python gave for the new menus. It's refused only if Python
 fails or says that a figure is too large, or if the list doesn't fit the season or breaks one of these:
@@ -189,8 +189,8 @@ build, whose warnings about long searches fail their check that standard error i
   limit, and the ingredients, apart from whether they're available.
 - Turning the plan into text or CSV, including the Saved column and the notes, and the messages and
   exit codes.
-- That a rotation which crowds a cuisine is spread out where it can be, and that saving waste doesn't
-  add to the season's total of recipes over the limit.
+- That a rotation that's over the cuisine limit is spread out where it can be, and that saving waste doesn't
+  add to the season's total excess.
 - That with a valid old rotation, no unannounced week stays over the cuisine limit where a single
   replacement would lessen it and waste no more than that rotation. The tests try every replacement.
 - That the price of an ingredient with no stock, which no unannounced week could use, doesn't change the

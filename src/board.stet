@@ -18,10 +18,10 @@ pub type Board {
   pub readonly shortfall: Int,
   // The pairs of servings of one recipe that are too close together.
   pub readonly clashes: Int = 0,
-  // The recipes beyond their cuisine's limit, in the unannounced weeks.
-  pub readonly crowding: Int = 0,
-  // Those of them that also go beyond the most crowded week that the board began with.
-  pub readonly piled: Int = 0,
+  // The recipes beyond their cuisine's limit, added up over the unannounced weeks.
+  pub readonly excess: Int = 0,
+  // Those of them that are beyond the cuisine ceiling of the menus that the board began with.
+  pub readonly over_ceiling: Int = 0,
   // The servings that the board began with, and that have since gone to other recipes. A closed
   // week has none.
   pub readonly replaced: Int = 0,
@@ -61,7 +61,7 @@ pub fn Board.new(season: read Season, menus: [Menu]) -> Board {
   board
 }
 
-// Counts `replaced` and `piled` from these menus instead of those that the board began with.
+// Counts `replaced` and `over_ceiling` from these menus instead of those that the board began with.
 pub fn Board.compare_with(edit self, original: [Menu]) {
   @extra_servings = List.filled(@season.recipes.size, 0)
   for week, menu in @menus {
@@ -73,7 +73,8 @@ pub fn Board.compare_with(edit self, original: [Menu]) {
   @replaced = @extra_servings.sum(extra => max(extra, 0))
 
   @cuisine_ceiling = cuisine_ceiling(@season, original)
-  @piled = @cuisine_counts.sum(counts => counts.sum(count => max(count - @cuisine_ceiling, 0)))
+  @over_ceiling =
+    @cuisine_counts.sum(counts => counts.sum(count => max(count - @cuisine_ceiling, 0)))
 }
 
 fn diets_of(season: Season, recipe: Size) -> List<Size> {
@@ -116,8 +117,8 @@ fn Board.count(edit self, week: Size, recipe: Size, step: Int) {
 
   if @season.weeks[week].announced is none {
     edit alike = @cuisine_counts[week][@season.recipes[recipe].cuisine]
-    @piled += max(alike + step - @cuisine_ceiling, 0) - max(alike - @cuisine_ceiling, 0)
-    @crowding += add_above(edit alike, step, @season.max_per_cuisine)
+    @over_ceiling += max(alike + step - @cuisine_ceiling, 0) - max(alike - @cuisine_ceiling, 0)
+    @excess += add_above(edit alike, step, @season.max_per_cuisine)
   }
 }
 

@@ -1,5 +1,5 @@
 import ./rules
-import ./samples { Shape, crowding, most_alike, on_sale, planted, with_closed_weeks }
+import ./samples { Shape, excess, most_alike, on_sale, planted, with_closed_weeks }
 
 test "the running counts match a recount after each move, and undo restores them" (seed: Int) {
   start = planted(seed, Shape { weeks: 6, per_week: 3, wait: 2, recipes: 12 })
@@ -9,7 +9,7 @@ test "the running counts match a recount after each move, and undo restores them
   var board = Board(season, menus), rng = random.new(seed), move = List<Substitution>()
   if board.unannounced_weeks.is_empty() { return }
   for _ in 0..40 {
-    before = (board.menus, board.faults(), board.crowding, board.replaced)
+    before = (board.menus, board.faults(), board.excess, board.replaced)
     match rng.below(3) {
       0 => board.draw_exchange(edit rng, edit move)
       1 => board.draw_group_exchange(edit rng, edit move)
@@ -20,9 +20,9 @@ test "the running counts match a recount after each move, and undo restores them
 
     expect (board.faults() == 0) == (rules.first_breach(season, board.menus) is none)
     expect board.faults() == Board(season, board.menus).faults()
-    expect board.crowding == crowding(season, board.menus)
+    expect board.excess == excess(season, board.menus)
     ceiling = max(season.max_per_cuisine, most_alike(season, menus))
-    expect board.piled == crowding(Season { ..season, max_per_cuisine: ceiling }, board.menus)
+    expect board.over_ceiling == excess(Season { ..season, max_per_cuisine: ceiling }, board.menus)
     var lost = on_sale(season, menus)
     for recipe in on_sale(season, board.menus) {
       if lost.find(recipe) is some(position) { _ = lost.remove(position) }
@@ -31,11 +31,11 @@ test "the running counts match a recount after each move, and undo restores them
     expect board.replaced == lost.size
     var recounted = Board(season, board.menus)
     recounted.compare_with(menus)
-    expect recounted.replaced == lost.size and recounted.piled == board.piled
+    expect recounted.replaced == lost.size and recounted.over_ceiling == board.over_ceiling
 
     if board.faults() > 1 {
       board.undo(move)
-      expect (board.menus, board.faults(), board.crowding, board.replaced) == before
+      expect (board.menus, board.faults(), board.excess, board.replaced) == before
     }
   }
 }

@@ -71,7 +71,7 @@ fn run_round(
 ) -> List<Menu> {
   var board = Board(season, start), estimate = Estimate(season, forecast, start)
   var best = copy start, best_cents = estimate.cents
-  crowding_limit = board.crowding
+  most_excess = board.excess
   steps = round.steps(season, effort * board.unannounced_places())
   var cooling = Cooling(scale * round.heat, scale * coldest, steps)
   var rng = random.new(1), move = List<Substitution>()
@@ -80,8 +80,8 @@ fn run_round(
     cooling.step()
     round.draw(season, board, edit rng, edit move)
     board.apply(move)
-    is_more_crowded = board.crowding > crowding_limit or board.piled > 0
-    if board.faults() > 0 or board.replaced > 0 or is_more_crowded {
+    is_less_varied = board.excess > most_excess or board.over_ceiling > 0
+    if board.faults() > 0 or board.replaced > 0 or is_less_varied {
       board.undo(move)
       continue
     }
@@ -101,7 +101,7 @@ fn run_round(
 }
 
 // Given menus that keep the rules, returns the least wasteful that it finds which keep them too,
-// and are no more crowded with one cuisine, in total or in their worst week. It tries a little over
+// and have no more excess, and no higher cuisine ceiling. It tries a little over
 // `effort` moves for each place on an unannounced menu.
 pub fn reduce_waste(season: Season, forecast: Forecast, start: [Menu], effort: Size) -> List<Menu> {
   scale = typical_case_cents(season, forecast, start)

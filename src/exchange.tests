@@ -1,12 +1,12 @@
 import ./legacy
 import ./rules
 import ./samples {
-  Planted, Shape, crowding, locked_cycle, most_alike, on_sale, planted, servings, small,
+  Planted, Shape, excess, locked_cycle, most_alike, on_sale, planted, servings, small,
   with_closed_weeks, with_shelf_lives,
 }
 import ./season { Stock }
 
-test "exchanges keep the rules and every serving, and never add waste or crowding" (seed: Int) {
+test "exchanges keep the rules and every serving, and never add waste or excess" (seed: Int) {
   start = planted(seed, Shape { weeks: 6, per_week: 3, wait: 2, recipes: 9 })
   drawn = if each(false, true) { with_closed_weeks(seed, start.season) } else { start.season }
   season = Season { ..drawn, max_per_cuisine: 1 }
@@ -14,7 +14,7 @@ test "exchanges keep the rules and every serving, and never add waste or crowdin
 
   expect rules.first_breach(season, menus) is none
   expect on_sale(season, menus) == on_sale(season, start.menus)
-  expect crowding(season, menus) <= crowding(season, start.menus)
+  expect excess(season, menus) <= excess(season, start.menus)
   expect most_alike(season, menus) <= most_alike(season, start.menus)
   expect legacy.price(season, menus).cents() <= legacy.price(season, start.menus).cents()
 }
@@ -32,7 +32,7 @@ fn least_waste(season: Season, start: [Menu]) -> i128 {
       }
     }
 
-    if rules.first_breach(season, menus) is none and crowding(season, menus) == 0 {
+    if rules.first_breach(season, menus) is none and excess(season, menus) == 0 {
       least = min(least, Estimate(season, forecast, menus).cents)
     }
   }

@@ -1,4 +1,4 @@
-// Changes a rotation that breaks a rule, or crowds a cuisine, while replacing few of its servings.
+// Changes a rotation that breaks a rule, or the cuisine limit, while replacing few of its servings.
 import random
 import ./availability
 import ./board { Board, Substitution }
@@ -8,29 +8,30 @@ import ./season { Menu, Season, Week }
 // The search is tried with each of these sets of charges in turn, until one leaves nothing wrong.
 // The first stays close to the rotation and preserves its cycle, which is hard to find again when
 // few recipes are spare. The others get past announced weeks that the cycle doesn't fit.
-table Round  | heat: F64 | clash: Int | shortfall: Int | crowding: Int | piled: Int | replaced: Int {
-  careful    | 0.5       | 1000       | 12             | 6             | 3          | 2
-  loose      | 3.0       | 12         | 12             | 6             | 3          | 2
-  rules_only | 3.0       | 12         | 12             | 0             | 0          | 0
+table Round | heat: F64 | clash: Int | shortfall: Int | excess: Int | over_ceiling: Int
+    | replaced: Int {
+  careful    | 0.5 | 1000 | 12 | 6 | 3 | 2
+  loose      | 3.0 | 12   | 12 | 6 | 3 | 2
+  rules_only | 3.0 | 12   | 12 | 0 | 0 | 0
 }
 
 fn Round.score(self, board: Board) -> Int {
   @clash * board.clashes
     + @shortfall * board.shortfall
-    + @crowding * board.crowding
-    + @piled * board.piled
+    + @excess * board.excess
+    + @over_ceiling * board.over_ceiling
     + @replaced * board.replaced
 }
 
 // Lower is better. The rules come first, then cuisines, then keeping the rotation's servings.
-data Rank { faults: Int, piled: Int, crowding: Int, replaced: Int }
+data Rank { faults: Int, over_ceiling: Int, excess: Int, replaced: Int }
 Rank is Ordered
 
 fn rank(board: Board) -> Rank {
   Rank {
     faults: board.faults(),
-    piled: board.piled,
-    crowding: board.crowding,
+    over_ceiling: board.over_ceiling,
+    excess: board.excess,
     replaced: board.replaced,
   }
 }
@@ -63,7 +64,7 @@ fn run_round(round: Round, take board: Board, effort: Size, edit best: Attempt) 
   var cooling = Cooling(round.heat, round.heat / 8.0, steps)
   var rng = random.new(1), move = List<Substitution>()
   for _ in 0..steps {
-    if best.rank == Rank { faults: 0, piled: 0, crowding: 0, replaced: 0 } { return }
+    if best.rank == Rank { faults: 0, over_ceiling: 0, excess: 0, replaced: 0 } { return }
     cooling.step()
     if rng.chance(0.5) {
       board.draw_exchange(edit rng, edit move)
@@ -117,7 +118,7 @@ fn search(season: Season, start: [Menu], rotation: [Menu], effort: Size) -> Atte
 
     // This round was blind to variety, so the others have to win it back.
     if round is :rules_only { return search(season, best.menus, rotation, effort) }
-    if best.rank.crowding == 0 { break }
+    if best.rank.excess == 0 { break }
   }
 
   settled(season, best.menus, rotation)

@@ -1,7 +1,7 @@
 import ./legacy
 import ./rules
 import ./samples {
-  Shape, basil, beef, crowding, korma, most_alike, pesto, planted, planted_with_scarce_diet,
+  Shape, basil, beef, excess, korma, most_alike, pesto, planted, planted_with_scarce_diet,
   random_season, servings, small, stroganoff, with_announced_off, without,
 }
 import ./season { Diet, Recipe }
@@ -11,7 +11,7 @@ const half_year = Shape { weeks: 26, per_week: 8, wait: 6, recipes: 80 }
 fn expect_mended(season: Season, effort: Size) {
   menus = mend(season, legacy.old_rotation(season).menus, effort)
   expect rules.first_breach(season, menus) is none
-  expect crowding(season, menus) == 0
+  expect excess(season, menus) == 0
 }
 
 test "it finds menus for small seasons that are known to have some" {
@@ -74,7 +74,7 @@ test "a season that's hard to mend still loses only the servings that its diet n
   expect board.faults() == 0 and board.replaced == lacking
 }
 
-// Giving any one serving back to a recipe that lost it would break a rule or crowd a cuisine.
+// Giving any one serving back to a recipe that lost it would break a rule or add to the excess.
 fn expect_no_needless_loss(season: Season, effort: Size) {
   rotation = legacy.old_rotation(season).menus
   menus = mend(season, rotation, effort)
@@ -90,8 +90,8 @@ fn expect_no_needless_loss(season: Season, effort: Size) {
         if gains[recipe] <= 0 or gain >= 0 { continue }
         var restored = copy menus
         restored[week][place] = loser
-        is_as_good = rules.are_valid(season, restored)
-          and crowding(season, restored) <= crowding(season, menus)
+        is_as_good =
+          rules.are_valid(season, restored) and excess(season, restored) <= excess(season, menus)
         expect not is_as_good
       }
     }
@@ -121,7 +121,7 @@ test "the rules are kept even where a cuisine's limit can't be" {
   expect rules.first_breach(season, mend(season, legacy.old_rotation(season).menus, 500)) is none
 }
 
-test "spreading out the cuisines makes no week more crowded than the worst one was" {
+test "mending the excess gives no week more of one cuisine than the worst one had" {
   start = planted(each(0..40), Shape { weeks: 8, per_week: 5, wait: 2, recipes: 11 })
   season = Season { ..start.season, max_per_cuisine: 1 }
   menus = mend(season, start.menus, 200)

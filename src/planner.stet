@@ -9,7 +9,7 @@ import ./obstacles { Obstacle }
 import ./rules { Breach, keeps_rules }
 import ./searches
 import ./season { Menu, Season }
-import ./variety { is_no_more_crowded, keeps_cuisine_limit, serves_as_often }
+import ./variety { keeps_ceiling, keeps_cuisine_limit, serves_as_often }
 
 // Only a Plan is printed, so these claims cover all the menus that anyone sees.
 pub type Plan {
@@ -23,7 +23,7 @@ pub type Plan {
     @chosen.waste.sum(each => each.cost) <= @rotation.waste.sum(each => each.cost)
   }
   claim if keeps_rules(@season, @rotation.menus) {
-    is_no_more_crowded(@season, @rotation.menus, @chosen.menus)
+    keeps_ceiling(@season, @rotation.menus, @chosen.menus)
   }
   claim if keeps_rules(@season, @rotation.menus) and keeps_cuisine_limit(@season, @rotation.menus) {
     serves_as_often(@season, @rotation.menus, @chosen.menus)
@@ -70,7 +70,7 @@ fn improve_valid(season: Season, rotation: Priced, effort: Size) -> Priced {
 fn relieved(season: Season, improved: Priced, rotation: Priced) -> Priced {
   proved require keeps_rules(season, improved.menus)
 
-  if not variety.has_crowded_week(season, improved.menus) { return improved }
+  if not variety.has_excess(season, improved.menus) { return improved }
   menus = searches.relieved(season, legacy.forecast(season), improved.menus, rotation.cents())
   varied = legacy.price(season, menus)
   if varied.cents() <= rotation.cents() { varied } else { improved }

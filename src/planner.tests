@@ -4,8 +4,8 @@ import system { FakeLog }
 import ./availability
 import ./legacy { Kitchen, Waste }
 import ./samples {
-  Shape, beef, crowding, cuisine_counts, korma, pesto, planted, random_diet, random_season,
-  servings, small, stroganoff, with_announced_off, with_closed_weeks, with_shelf_lives, without,
+  Shape, beef, excess, cuisine_counts, korma, pesto, planted, random_diet, random_season, servings,
+  small, stroganoff, with_announced_off, with_closed_weeks, with_shelf_lives, without,
 }
 import ./season { Diet, Ingredient, Money, Price, Recipe, Use, Week }
 
@@ -22,8 +22,8 @@ test "if Python prices the search's menus no lower, the old rotation stays" {
 }
 
 test "if the searches panic, a valid old rotation is still served" with Log = FakeLog.new() {
-  // A crowded rotation sets off all three searches, and they panic at a cuisine that isn't listed,
-  // which no file can give them.
+  // A rotation with excess sets off all three searches, and they panic at a cuisine that isn't
+  // listed, which no file can give them.
   var season = Season { ..small(), max_per_cuisine: 1, cuisines: [] }
   season.recipes[korma].cuisine = season.recipes[pesto].cuisine
   sim.allow_panics(3)
@@ -44,14 +44,14 @@ test "a cuisine's limit is kept when that wastes no more than the old rotation" 
   var season = Season { ..small(), max_per_cuisine: 1 }
   season.recipes[korma].cuisine = season.recipes[pesto].cuisine
   result = plan(season, 500)
-  expect crowding(season, result.rotation.menus) == 1 and crowding(season, result.chosen.menus) == 0
+  expect excess(season, result.rotation.menus) == 1 and excess(season, result.chosen.menus) == 0
 }
 
 test "a cuisine's limit gives way if keeping it would waste more than a valid rotation" {
   var season = Season { ..basil_first(), max_per_cuisine: 1 }
   season.recipes[beef].cuisine = season.recipes[pesto].cuisine
   result = plan(season, 500)
-  expect crowding(season, result.chosen.menus) == 1
+  expect excess(season, result.chosen.menus) == 1
   expect result.chosen.cents() <= result.rotation.cents()
 }
 
@@ -144,10 +144,8 @@ fn expect_refused_only_if_impossible(season: Season) {
   expect is_possible
   rotation = result.rotation.menus
   if rules.first_breach(season, rotation) is none {
-    expect crowding(season, result.chosen.menus) <= crowding(season, rotation)
-    if crowding(season, rotation) == 0 {
-      expect servings(result.chosen.menus) == servings(rotation)
-    }
+    expect excess(season, result.chosen.menus) <= excess(season, rotation)
+    if excess(season, rotation) == 0 { expect servings(result.chosen.menus) == servings(rotation) }
   }
 }
 
@@ -177,7 +175,7 @@ test "a season that has menus gets them, whatever it announces that's off the me
 }
 
 // Tries every replacement of one recipe by one that has orders, and has Python price it.
-fn expect_no_needless_crowding(result: Plan) {
+fn expect_no_needless_excess(result: Plan) {
   season = result.season
   menus = result.chosen.menus
   for week, menu in menus {
@@ -186,7 +184,7 @@ fn expect_no_needless_crowding(result: Plan) {
         var other = copy menus
         other[week][place] = added
         is_better = recipe.expected_orders > 0
-          and crowding(season, other) < crowding(season, menus)
+          and excess(season, other) < excess(season, menus)
           and rules.are_valid(season, other)
         if is_better {
           expect legacy.price(season, other).cents() > result.rotation.cents()
@@ -206,7 +204,7 @@ test "no week stays over the limit if a replacement helps and wastes no more tha
   }
 
   result = plan(season, 100)
-  if rules.are_valid(season, result.rotation.menus) { expect_no_needless_crowding(result) }
+  if rules.are_valid(season, result.rotation.menus) { expect_no_needless_excess(result) }
 }
 
 // The reasons why no unannounced week could use an ingredient.

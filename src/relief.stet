@@ -1,10 +1,10 @@
-// Lessens the crowding that the other searches leave, as far as a budget for waste allows.
+// Lessens the excess that the other searches leave, as far as a budget for waste allows.
 import ./board { Board, Substitution }
 import ./estimate { Estimate }
 import ./legacy { Forecast }
 import ./season { Menu, Season }
 
-// The least wasteful way to replace this serving that lessens the crowding and keeps the rules, if
+// The least wasteful way to replace this serving that lessens the excess and keeps the rules, if
 // one is within the budget. A recipe that nobody orders would waste least, so none is considered.
 fn cheapest_replacement(
   season: Season,
@@ -14,13 +14,13 @@ fn cheapest_replacement(
   removed: Size,
   budget_cents: i128,
 ) -> Substitution? {
-  crowding = board.crowding
+  excess = board.excess
   var cheapest: Substitution? = none, most_cents = budget_cents
   for added in copy board.remaining {
     if season.recipes[added].expected_orders == 0 or board.menus[week].has(added) { continue }
     move = [Substitution { week, removed, added }]
     board.apply(move)
-    helps = board.faults() == 0 and board.crowding < crowding
+    helps = board.faults() == 0 and board.excess < excess
     board.undo(move)
     if not helps { continue }
 
@@ -37,7 +37,7 @@ fn cheapest_replacement(
 }
 
 // Given menus that keep the rules, replaces one serving at a time, until no replacement lessens the
-// crowding, keeps the rules and leaves the season's waste within the budget.
+// excess, keeps the rules and leaves the season's waste within the budget.
 pub fn relieve(
   season: Season,
   forecast: Forecast,
@@ -46,7 +46,7 @@ pub fn relieve(
 ) -> List<Menu> {
   var board = Board(season, start), estimate = Estimate(season, forecast, start)
   loop {
-    before = board.crowding
+    before = board.excess
     for week in copy board.unannounced_weeks {
       for removed in copy board.menus[week] {
         if not board.is_over_limit(week, removed) { continue }
@@ -63,6 +63,6 @@ pub fn relieve(
       }
     }
 
-    if board.crowding == before { return board.menus }
+    if board.excess == before { return board.menus }
   }
 }

@@ -2,7 +2,7 @@ import ./legacy
 import ./samples { beef, korma, pesto, small, stroganoff }
 
 // One week, whose pesto and korma have one cuisine. They waste 36.60.
-fn crowded() -> Season {
+fn with_excess() -> Season {
   var season = Season { ..small(), max_per_cuisine: 1, weeks: [small().weeks[0]] }
   season.recipes[korma].cuisine = season.recipes[pesto].cuisine
   season
@@ -13,22 +13,22 @@ fn relieved(season: Season, budget_cents: Int) -> Menu {
 }
 
 test "a replacement may use up the budget, and not a cent more" {
-  expect relieved(crowded(), 96) == [beef, pesto]
-  expect relieved(crowded(), 95) == [korma, pesto]
+  expect relieved(with_excess(), 96) == [beef, pesto]
+  expect relieved(with_excess(), 95) == [korma, pesto]
 }
 
 test "the least wasteful replacement is taken, and no more once the limit is kept" {
-  expect relieved(crowded(), 100_000) == [beef, pesto]
+  expect relieved(with_excess(), 100_000) == [beef, pesto]
 }
 
 test "a recipe that nobody orders is no replacement" {
-  var season = crowded()
+  var season = with_excess()
   season.recipes[beef].expected_orders = 0
   expect relieved(season, 100_000) == [stroganoff, pesto]
 }
 
 test "a replacement has to keep the rules" {
-  var season = crowded()
+  var season = with_excess()
   season.recipes[beef].weeks_since_served = 1
   expect relieved(season, 3660) == [korma, stroganoff]
 }

@@ -213,7 +213,7 @@ pub fn cuisine_counts(season: Season, menu: Menu) -> List<Size> {
 }
 
 // The recipes beyond their cuisine's limit, in the unannounced weeks.
-pub fn crowding(season: Season, menus: [Menu]) -> Int {
+pub fn excess(season: Season, menus: [Menu]) -> Int {
   var total = 0
   for week, menu in menus {
     if season.weeks[week].announced is none {

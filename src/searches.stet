@@ -9,7 +9,7 @@ import ./mend
 import ./relief
 import ./rules { keeps_rules }
 import ./season { Menu, Season }
-import ./variety { is_no_more_crowded, keeps_cuisine_limit, keeps_variety }
+import ./variety { keeps_ceiling, keeps_cuisine_limit, keeps_variety }
 
 // Returns none if the search panics.
 fn contained(search: concurrent fn() -> List<Menu>) -> List<Menu>? {
@@ -48,17 +48,17 @@ pub fn exchanged(season: Season, forecast: Forecast, start: [Menu], effort: Size
 }
 
 fn checked_spread(season: Season, start: [Menu], found: List<Menu>?) -> List<Menu> {
-  is_spread = found is some(menus) and variety.keeps_ceiling(season, start, menus)
+  is_spread = found is some(menus) and variety.is_ceiling_kept(season, start, menus)
   checked(season, start, if is_spread { found } else { none })
 }
 
 // Spreads out the cuisines that are over their limit.
 pub fn uncrowded(season: Season, start: [Menu], effort: Size) -> List<Menu> {
   proved require keeps_rules(season, start)
-  claim keeps_rules(season, result) and is_no_more_crowded(season, start, result)
+  claim keeps_rules(season, result) and keeps_ceiling(season, start, result)
   claim if keeps_cuisine_limit(season, start) { result == start }
 
-  if not variety.has_crowded_week(season, start) { return start }
+  if not variety.has_excess(season, start) { return start }
   checked_spread(season, start, contained(() => mend.mend(season, start, effort)))
 }
 
@@ -70,7 +70,7 @@ pub fn relieved(
   budget_cents: i128,
 ) -> List<Menu> {
   proved require keeps_rules(season, start)
-  claim keeps_rules(season, result) and is_no_more_crowded(season, start, result)
+  claim keeps_rules(season, result) and keeps_ceiling(season, start, result)
 
   found = contained(() => relief.relieve(season, forecast, start, budget_cents))
   checked_spread(season, start, found)

@@ -18,7 +18,7 @@ pub spec fn serves_as_often(season: Season, a: [Menu], b: [Menu]) -> Bool {
   }
 }
 
-spec fn is_crowded(season: Season, menu: [Size], limit: Int) -> Bool {
+spec fn is_over(season: Season, menu: [Size], limit: Int) -> Bool {
   any recipe in menu {
     menu.count(other => season.recipes.get(other)?.cuisine == season.recipes.get(recipe)?.cuisine)
       > limit
@@ -28,7 +28,7 @@ spec fn is_crowded(season: Season, menu: [Size], limit: Int) -> Bool {
 // Announced weeks can't change, so they may be over the limit.
 spec fn is_within(season: Season, menus: [Menu], limit: Int) -> Bool {
   every week, menu in menus {
-    season.weeks.get(week)?.announced is not none or not is_crowded(season, menu, limit)
+    season.weeks.get(week)?.announced is not none or not is_over(season, menu, limit)
   }
 }
 
@@ -36,8 +36,9 @@ pub spec fn keeps_cuisine_limit(season: Season, menus: [Menu]) -> Bool {
   is_within(season, menus, season.max_per_cuisine)
 }
 
-// The season's limit is kept if it was before, and so is any looser one.
-pub spec fn is_no_more_crowded(season: Season, before: [Menu], after: [Menu]) -> Bool {
+// The cuisine ceiling doesn't rise: the season's limit is kept if it was before, and so is any
+// looser one.
+pub spec fn keeps_ceiling(season: Season, before: [Menu], after: [Menu]) -> Bool {
   every limit: Int {
     if limit >= season.max_per_cuisine and is_within(season, before, limit) {
       is_within(season, after, limit)
@@ -46,7 +47,7 @@ pub spec fn is_no_more_crowded(season: Season, before: [Menu], after: [Menu]) ->
 }
 
 pub spec fn keeps_variety(season: Season, before: [Menu], after: [Menu]) -> Bool {
-  serves_as_often(season, before, after) and is_no_more_crowded(season, before, after)
+  serves_as_often(season, before, after) and keeps_ceiling(season, before, after)
 }
 
 // The check.
@@ -64,8 +65,8 @@ pub fn servings(season: Season, menus: [Menu], recipe: Size) -> Int {
 
 // The most recipes that the menu has of one cuisine.
 fn most_alike(season: Season, menu: [Size]) -> Int {
-  claim not is_crowded(season, menu, result)
-  claim result == 0 or is_crowded(season, menu, result - 1)
+  claim not is_over(season, menu, result)
+  claim result == 0 or is_over(season, menu, result - 1)
 
   var most = 0
   for recipe in menu {
@@ -93,14 +94,15 @@ pub fn cuisine_ceiling(season: Season, menus: [Menu]) -> Int {
   ceiling
 }
 
-pub fn has_crowded_week(season: Season, menus: [Menu]) -> Bool {
+// Whether any unannounced week is over the cuisine limit.
+pub fn has_excess(season: Season, menus: [Menu]) -> Bool {
   claim result == not keeps_cuisine_limit(season, menus)
 
   cuisine_ceiling(season, menus) > season.max_per_cuisine
 }
 
-pub fn keeps_ceiling(season: Season, before: [Menu], after: [Menu]) -> Bool {
-  claim result == is_no_more_crowded(season, before, after)
+pub fn is_ceiling_kept(season: Season, before: [Menu], after: [Menu]) -> Bool {
+  claim result == keeps_ceiling(season, before, after)
 
   cuisine_ceiling(season, after) <= cuisine_ceiling(season, before)
 }
@@ -112,7 +114,7 @@ pub fn is_kept(season: Season, before: [Menu], after: [Menu]) -> Bool {
     if servings(season, before, recipe) != servings(season, after, recipe) { return false }
   }
 
-  keeps_ceiling(season, before, after)
+  is_ceiling_kept(season, before, after)
 }
 
 // What it means for a customer.

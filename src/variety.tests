@@ -35,13 +35,13 @@ test "where a week was over the limit, none may go further over it" {
   var season = limited()
   season.recipes[korma].cuisine = season.recipes[pesto].cuisine
   even: List<Menu> = [[pesto, korma, stroganoff], [pesto, beef, stroganoff]]
-  piled: List<Menu> = [[pesto, korma, beef], [pesto, stroganoff]]
-  expect not keeps_ceiling(season, even, piled) and keeps_ceiling(season, piled, even)
+  uneven: List<Menu> = [[pesto, korma, beef], [pesto, stroganoff]]
+  expect not is_ceiling_kept(season, even, uneven) and is_ceiling_kept(season, uneven, even)
 }
 
-test "an announced week doesn't count as crowded" {
+test "an announced week has no excess" {
   var season = limited()
-  expect has_crowded_week(season, shared_basil)
+  expect has_excess(season, shared_basil)
   season.weeks[0].announced = [pesto, beef]
-  expect not has_crowded_week(season, shared_basil)
+  expect not has_excess(season, shared_basil)
 }

@@ -201,7 +201,7 @@ def excess(season, menu):
     return sum(max(count - season.get("max_per_cuisine", math.inf), 0) for count in counts.values())
 
 
-def less_crowded(season, menus):
+def with_less_excess(season, menus):
     """All the menus that keep the rules, and lessen a week's excess by one replacement that has orders."""
     names = [recipe["name"] for recipe in season["recipes"] if recipe["expected_orders"] > 0]
     for position, menu in enumerate(menus):
@@ -254,7 +254,7 @@ def check_output(season, output):
         assert saved >= 0
         limit = season.get("max_per_cuisine", math.inf)
         assert most_alike(season, menus) <= max(most_alike(season, rotation), limit)
-        for others in less_crowded(season, menus):
+        for others in with_less_excess(season, menus):
             assert sum(waste(season, others, each)[1] for each in season["ingredients"]) > old_total, others
         if not cuisine_notes(season, rotation):
             assert weeks_on_sale(season, menus) == weeks_on_sale(season, rotation), "a recipe lost a serving"
