@@ -138,7 +138,7 @@ in examples/spring.json, none of them is promised, and the report has a note tha
   search returns menus that break a rule, the ones that it started from are kept.
 - The new menus' total cost of waste is no higher.
 - If the rotation's unannounced weeks are within the cuisine limit, the new ones are too, and
-  each recipe is on sale in exactly as many weeks as before. Closed weeks don't count.
+  each recipe has exactly as many servings as before. Closed weeks don't count.
 - If they're over the limit, no unannounced week has more of one cuisine than the worst of them had.
 
 **The purchase list** is the one that Python gave for the new menus. It's refused only if Python

@@ -15,7 +15,7 @@ pub spec fn remains(season: Season, recipe: Size) -> Bool {
 }
 
 // A week keeps what it has announced, even if that's off the menus.
-pub spec fn may_serve(season: Season, week: Int, recipe: Size) -> Bool {
+pub spec fn may_be_on_menu(season: Season, week: Int, recipe: Size) -> Bool {
   remains(season, recipe)
     or (season.weeks.get(week)?.announced is some(announced) and announced.has(recipe))
 }
@@ -39,7 +39,7 @@ pub fn first_lacking(season: Season, recipe: Size) -> Size? {
     .min()
 }
 
-// The recipes that may be served, in order.
+// The recipes that aren't off the menus, in order.
 pub fn remaining(season: Season) -> List<Size> {
   claim every recipe: Size { result.has(recipe) == remains(season, recipe) }
 

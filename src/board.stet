@@ -16,7 +16,7 @@ pub type Board {
   pub readonly remaining: List<Size>,
   // The suitable recipes that weeks lack for their diets' minimums.
   pub readonly shortfall: Int,
-  // The pairs of servings of one recipe that are too close together.
+  // The pairs of weeks that have the same recipe too close together.
   pub readonly clashes: Int = 0,
   // The recipes beyond their cuisine's limit, added up over the unannounced weeks.
   pub readonly excess: Int = 0,
@@ -27,7 +27,7 @@ pub type Board {
   pub readonly replaced: Int = 0,
   cuisine_ceiling: Int,
   diets_by_recipe: List<List<Size>>,
-  is_served: List<List<Bool>>,      // by recipe, then week
+  is_on_menu: List<List<Bool>>,     // by recipe, then week
   diet_counts: List<List<Int>>,     // by week, then diet
   cuisine_counts: List<List<Int>>,  // by week, then cuisine
   extra_servings: List<Int>,        // by recipe, compared with the start
@@ -48,7 +48,7 @@ pub fn Board.new(season: read Season, menus: [Menu]) -> Board {
     shortfall: weeks * season.diets.sum(diet => diet.minimum),
     cuisine_ceiling: cuisine_ceiling(season, menus),
     diets_by_recipe: List.filled_by(recipes, recipe => diets_of(season, Size(recipe))),
-    is_served: List.filled(recipes, List.filled(weeks, false)),
+    is_on_menu: List.filled(recipes, List.filled(weeks, false)),
     diet_counts: List.filled(weeks, List.filled(season.diets.size, 0)),
     cuisine_counts: List.filled(weeks, List.filled(season.cuisines.size, 0)),
     extra_servings: List.filled(recipes, 0),
@@ -86,12 +86,13 @@ fn diets_of(season: Season, recipe: Size) -> List<Size> {
   diets
 }
 
-// How many other servings of the recipe, last season's included, are too close to this week.
+// How many other weeks, last season's included, have the recipe too close to this one.
 fn Board.clashes_with(self, week: Size, recipe: Size) -> Int {
   wait = @season.repeat_after_weeks
   reach = min(wait - 1, @menus.size)
-  nearby = @is_served[recipe][max(week - reach, 0)..min(week + reach + 1, @menus.size)]
-  var clashes = nearby.count(is_served => is_served) - if @is_served[recipe][week] { 1 } else { 0 }
+  nearby = @is_on_menu[recipe][max(week - reach, 0)..min(week + reach + 1, @menus.size)]
+  var clashes = nearby.count(is_on_menu => is_on_menu)
+    - if @is_on_menu[recipe][week] { 1 } else { 0 }
   if @season.recipes[recipe].weeks_since_served is some(since) and since < wait - week {
     clashes += 1
   }
@@ -106,9 +107,9 @@ fn add_above(edit counter: Int, step: Int, limit: Int) -> Int {
   max(counter - limit, 0) - before
 }
 
-// Counts a serving if `step` is 1, and stops counting it if `step` is -1.
+// Counts a recipe on a menu if `step` is 1, and stops counting it if `step` is -1.
 fn Board.count(edit self, week: Size, recipe: Size, step: Int) {
-  @is_served[recipe][week] = step > 0
+  @is_on_menu[recipe][week] = step > 0
   @clashes += step * @clashes_with(week, recipe)
   for diet in @diets_by_recipe[recipe] {
     // Whatever part of the step isn't above the minimum changes the shortfall.
@@ -160,8 +161,8 @@ fn Board.random_recipe(self, week: Size, edit rng: Rng) -> Size {
 
 // Adds to the move, if the week is unannounced and has just one of the two recipes.
 fn Board.trade(self, week: Size, a: Size, b: Size, edit move: List<Substitution>) {
-  has_a = @is_served[a][week]
-  if has_a == @is_served[b][week] or @season.weeks[week].announced is not none { return }
+  has_a = @is_on_menu[a][week]
+  if has_a == @is_on_menu[b][week] or @season.weeks[week].announced is not none { return }
   move.push(Substitution {
     week,
     removed: if has_a { a } else { b },
@@ -218,8 +219,8 @@ pub fn Board.draw_group_exchange(self, edit rng: Rng, edit move: List<Substituti
   move.clear()
   here = @random_week(edit rng)
   there = @random_week(edit rng)
-  var leaving = @menus[here].filter(recipe => not @is_served[recipe][there])
-  var arriving = @menus[there].filter(recipe => not @is_served[recipe][here])
+  var leaving = @menus[here].filter(recipe => not @is_on_menu[recipe][there])
+  var arriving = @menus[there].filter(recipe => not @is_on_menu[recipe][here])
   if leaving.is_empty() { return }
   rng.shuffle(edit leaving)
   rng.shuffle(edit arriving)

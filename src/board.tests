@@ -1,5 +1,5 @@
 import ./rules
-import ./samples { Shape, excess, most_alike, on_sale, planted, with_closed_weeks }
+import ./samples { Shape, excess, most_alike, servings, planted, with_closed_weeks }
 
 test "the running counts match a recount after each move, and undo restores them" (seed: Int) {
   start = planted(seed, Shape { weeks: 6, per_week: 3, wait: 2, recipes: 12 })
@@ -23,8 +23,8 @@ test "the running counts match a recount after each move, and undo restores them
     expect board.excess == excess(season, board.menus)
     ceiling = max(season.max_per_cuisine, most_alike(season, menus))
     expect board.over_ceiling == excess(Season { ..season, max_per_cuisine: ceiling }, board.menus)
-    var lost = on_sale(season, menus)
-    for recipe in on_sale(season, board.menus) {
+    var lost = servings(season, menus)
+    for recipe in servings(season, board.menus) {
       if lost.find(recipe) is some(position) { _ = lost.remove(position) }
     }
 

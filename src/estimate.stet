@@ -85,7 +85,7 @@ fn Estimate.reprice(edit self) {
   }
 }
 
-// Counts a serving if `step` is 1, and stops counting it if `step` is -1.
+// Counts a recipe on a menu if `step` is 1, and stops counting it if `step` is -1.
 fn Estimate.count(edit self, week: Size, recipe: Size, step: Int) {
   orders = step * @forecast[week][recipe]
   for use in @season.recipes[recipe].uses {

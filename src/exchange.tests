@@ -1,8 +1,8 @@
 import ./legacy
 import ./rules
 import ./samples {
-  Planted, Shape, excess, locked_cycle, most_alike, on_sale, planted, servings, small,
-  with_closed_weeks, with_shelf_lives,
+  Planted, Shape, excess, locked_cycle, most_alike, planted, servings, small, with_closed_weeks,
+  with_shelf_lives,
 }
 import ./season { Stock }
 
@@ -13,7 +13,7 @@ test "exchanges keep the rules and every serving, and never add waste or excess"
   menus = reduce_waste(season, legacy.forecast(season), start.menus, 30)
 
   expect rules.first_breach(season, menus) is none
-  expect on_sale(season, menus) == on_sale(season, start.menus)
+  expect servings(season, menus) == servings(season, start.menus)
   expect excess(season, menus) <= excess(season, start.menus)
   expect most_alike(season, menus) <= most_alike(season, start.menus)
   expect legacy.price(season, menus).cents() <= legacy.price(season, start.menus).cents()
@@ -25,7 +25,7 @@ fn least_waste(season: Season, start: [Menu]) -> i128 {
   var least = i128.max_value()
   for deal in 0..64 {
     var menus: List<Menu> = [[], []]
-    for position, recipe in servings(start) { menus[(deal >> position) & 1].push(recipe) }
+    for position, recipe in servings(season, start) { menus[(deal >> position) & 1].push(recipe) }
     for week, each in season.weeks {
       if each.announced is some(announced) and announced.sorted() == menus[week] {
         menus[week] = announced

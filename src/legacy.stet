@@ -2,7 +2,7 @@
 // legacy.py answers the port by calling legacy/kitchen.py.
 import glue
 import tasks
-import ./availability { may_serve, remaining, remains }
+import ./availability { may_be_on_menu, remaining, remains }
 import ./season { Menu, Money, Quantity, Season }
 
 // What's thrown away of one ingredient, over the whole season.
@@ -143,7 +143,7 @@ pub fn price(season: Season, menus: List<Menu>) -> Priced {
 // It may break any other rule.
 spec fn is_rotation_of(season: Season, menus: [Menu]) -> Bool {
   menus.size == season.weeks.size and every week, menu in menus {
-    every recipe in menu { may_serve(season, week, recipe) }
+    every recipe in menu { may_be_on_menu(season, week, recipe) }
   }
 }
 

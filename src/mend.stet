@@ -79,7 +79,7 @@ fn run_round(round: Round, take board: Board, effort: Size, edit best: Attempt) 
   }
 }
 
-// Replaces one serving at a time, for as long as that improves the rank.
+// Replaces one recipe at a time, for as long as that improves the rank.
 fn settled(season: Season, menus: [Menu], rotation: [Menu]) -> Attempt {
   claim result.menus.size == menus.size
 

@@ -59,16 +59,16 @@ test "a rotation that keeps every rule is left alone" {
 test "a recipe is replaced only if exchanges aren't enough" {
   var season = small()
   season.recipes.push(season.recipes[beef])
-  expect servings(mend(season, [[pesto, stroganoff], [korma, beef]], 500)) == [0, 1, 2, 3]
+  expect servings(season, mend(season, [[pesto, stroganoff], [korma, beef]], 500)) == [0, 1, 2, 3]
 
-  kept = servings(mend(season, [[pesto, korma], [beef, 4]], 500))
+  kept = servings(season, mend(season, [[pesto, korma], [beef, 4]], 500))
   expect kept.has(pesto) and kept.has(stroganoff) and Set.of(kept).size == 4
 }
 
 test "a season that's hard to mend still loses only the servings that its diet needs" {
   season = planted_with_scarce_diet(1, half_year, minimum: 3, spare: 1)
   rotation = legacy.old_rotation(season).menus
-  lacking = 26 * 3 - servings(rotation).count(recipe => season.diets[0].recipes.has(recipe))
+  lacking = 26 * 3 - servings(season, rotation).count(recipe => season.diets[0].recipes.has(recipe))
   var board = Board(season, mend(season, rotation, 1000))
   board.compare_with(rotation)
   expect board.faults() == 0 and board.replaced == lacking
@@ -81,7 +81,8 @@ fn expect_no_needless_loss(season: Season, effort: Size) {
   expect rules.are_valid(season, menus)
 
   gains = List.filled_by(season.recipes.size, recipe => {
-    servings(menus).count(each => each == recipe) - servings(rotation).count(each => each == recipe)
+    servings(season, menus).count(each => each == recipe)
+      - servings(season, rotation).count(each => each == recipe)
   })
 
   for week, menu in menus {
@@ -144,7 +145,7 @@ test "a long, tight season is mended without repeating what's announced and off 
   expect rules.are_valid(season, mend(season, legacy.old_rotation(season).menus, 500))
 }
 
-test "a closed week is mended with a spare recipe, and not with one that's on sale" {
+test "a closed week is mended with a spare recipe, and not with one that's served" {
   var season = small()
   season.weeks[1].demand_percent = 0
   salad: Size = 4

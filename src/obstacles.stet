@@ -119,24 +119,24 @@ proof fn has_enough(season: Season, menus: [Menu], diet: Diet?) {
   prove every first in 0..menus.size - run + 1 { needs[first..first + run].sum() <= pool.size } by {
     run_has_no_repeat(season, menus, pool, first, first + run)
     run_meets_needs(season, menus, diet, first, first + run)
-    pigeonhole(served(menus, pool, first, first + run), recipe => recipe, pool)
+    pigeonhole(on_menus(menus, pool, first, first + run), recipe => recipe, pool)
   }
 }
 
-// The servings from the pool in the weeks `first..end`.
-spec fn served(menus: [Menu], pool: [Size], first: Int, end: Int) -> [Size] {
+// The pool's recipes that are on the menus of the weeks `first..end`.
+spec fn on_menus(menus: [Menu], pool: [Size], first: Int, end: Int) -> [Size] {
   if end <= first or end <= 0 or end > menus.size { return [] }
-  served(menus, pool, first, end - 1) + menus[end - 1].filter(recipe => pool.has(recipe))
+  on_menus(menus, pool, first, end - 1) + menus[end - 1].filter(recipe => pool.has(recipe))
 }
 
 proof fn run_has_no_repeat(season: Season, menus: [Menu], pool: [Size], first: Int, end: Int) {
   require keeps_rules(season, menus)
   require 0 <= first <= end <= min(first + season.repeat_after_weeks, menus.size)
-  claim every recipe in served(menus, pool, first, end) {
+  claim every recipe in on_menus(menus, pool, first, end) {
     pool.has(recipe) and any week in first..end { menus[week].has(recipe) }
   }
 
-  claim served(menus, pool, first, end).all_distinct(recipe => recipe)
+  claim on_menus(menus, pool, first, end).all_distinct(recipe => recipe)
 
   if end > first { run_has_no_repeat(season, menus, pool, first, end - 1) }
 }
@@ -145,7 +145,7 @@ proof fn run_meets_needs(season: Season, menus: [Menu], diet: Diet?, first: Int,
   require keeps_rules(season, menus), if diet is some(one) { season.diets.has(one) }
   require 0 <= first <= end <= menus.size
   claim weekly_needs(season, diet)[first..end].sum()
-    <= served(menus, remaining_for(season, diet), first, end).size
+    <= on_menus(menus, remaining_for(season, diet), first, end).size
 
   if end > first {
     run_meets_needs(season, menus, diet, first, end - 1)

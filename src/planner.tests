@@ -145,7 +145,9 @@ fn expect_refused_only_if_impossible(season: Season) {
   rotation = result.rotation.menus
   if rules.first_breach(season, rotation) is none {
     expect excess(season, result.chosen.menus) <= excess(season, rotation)
-    if excess(season, rotation) == 0 { expect servings(result.chosen.menus) == servings(rotation) }
+    if excess(season, rotation) == 0 {
+      expect servings(season, result.chosen.menus) == servings(season, rotation)
+    }
   }
 }
 

@@ -4,7 +4,7 @@ import ./estimate { Estimate }
 import ./legacy { Forecast }
 import ./season { Menu, Season }
 
-// The least wasteful way to replace this serving that lessens the excess and keeps the rules, if
+// The least wasteful way to replace this recipe that lessens the excess and keeps the rules, if
 // one is within the budget. A recipe that nobody orders would waste least, so none is considered.
 fn cheapest_replacement(
   season: Season,
@@ -36,7 +36,7 @@ fn cheapest_replacement(
   cheapest
 }
 
-// Given menus that keep the rules, replaces one serving at a time, until no replacement lessens the
+// Given menus that keep the rules, replaces one recipe at a time, until no replacement lessens the
 // excess, keeps the rules and leaves the season's waste within the budget.
 pub fn relieve(
   season: Season,

@@ -1,5 +1,5 @@
 // The promises that every season's menus keep, and the check that decides whether they do.
-import ./availability { first_lacking, may_serve, remains }
+import ./availability { first_lacking, may_be_on_menu, remains }
 import ./season { Diet, Menu, Season }
 
 // The promises, in the words of the spec.
@@ -35,7 +35,7 @@ spec fn week_keeps_rules(season: Season, menus: [Menu], week: Int, menu: Menu) -
     and meets_diets(season, menu)
     and is_as_announced(season, week, menu)
     and every recipe in menu {
-      may_serve(season, week, recipe) and is_rested(season, menus, week, recipe)
+      may_be_on_menu(season, week, recipe) and is_rested(season, menus, week, recipe)
     }
 }
 

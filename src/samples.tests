@@ -246,11 +246,9 @@ pub fn with_closed_weeks(seed: Int, take season: Season) -> Season {
   season
 }
 
-// The servings of the weeks that aren't closed.
-pub fn on_sale(season: Season, menus: [Menu]) -> List<Size> {
+// Every serving of the season, in an order that doesn't depend on the weeks. A closed week has
+// none.
+pub fn servings(season: Season, menus: [Menu]) -> List<Size> {
   weeks = positions(menus.size).filter(week => season.weeks[week].demand_percent > 0)
-  servings(weeks.map(week => menus[week]))
+  weeks.flat_map(week => menus[week]).sorted()
 }
-
-// Every serving of the season, in an order that doesn't depend on the weeks.
-pub fn servings(menus: [Menu]) -> List<Size> { menus.flat_map(menu => menu).sorted() }

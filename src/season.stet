@@ -44,7 +44,8 @@ pub data Diet { name: Text, minimum: Size, recipes: Set<Size> }
 
 pub data Week { name: Text, demand_percent: Percent, announced: Menu? }
 
-// A closed week has a full menu, but nothing on it counts as a serving.
+// A serving is a recipe on the menu of a week that isn't closed. A closed week has a full menu too,
+// and may be announced or unannounced.
 pub fn Week.is_closed(self) -> Bool { @demand_percent == 0 }
 
 pub data Season {

@@ -4,17 +4,17 @@ import ./season { Menu, Season }
 // The promise.
 
 // A closed week has a menu, but nobody can order from it.
-spec fn is_on_sale(season: Season, menus: [Menu], week: Int, recipe: Size) -> Bool {
+spec fn is_served(season: Season, menus: [Menu], week: Int, recipe: Size) -> Bool {
   season.weeks.get(week)?.demand_percent != 0 and menus.get(week)?.has(recipe) == true
 }
 
-spec fn weeks_on_sale(season: Season, menus: [Menu], recipe: Size) -> Int {
-  range_list(0, menus.size).count(week => is_on_sale(season, menus, week, recipe))
+spec fn weeks_served(season: Season, menus: [Menu], recipe: Size) -> Int {
+  range_list(0, menus.size).count(week => is_served(season, menus, week, recipe))
 }
 
 pub spec fn serves_as_often(season: Season, a: [Menu], b: [Menu]) -> Bool {
   every recipe, _ in season.recipes {
-    weeks_on_sale(season, a, recipe) == weeks_on_sale(season, b, recipe)
+    weeks_served(season, a, recipe) == weeks_served(season, b, recipe)
   }
 }
 
@@ -53,7 +53,7 @@ pub spec fn keeps_variety(season: Season, before: [Menu], after: [Menu]) -> Bool
 // The check.
 
 pub fn servings(season: Season, menus: [Menu], recipe: Size) -> Int {
-  claim result == weeks_on_sale(season, menus, recipe)
+  claim result == weeks_served(season, menus, recipe)
 
   var count = 0
   for week, menu in menus {
@@ -127,14 +127,14 @@ pub proof fn no_dish_is_dropped(season: Season, before: [Menu], after: [Menu], r
 
   claim any week, menu in after { menu.has(recipe) and season.weeks[week].demand_percent > 0 }
 
-  on_sale_somewhere(season, before, recipe, before.size)
-  on_sale_somewhere(season, after, recipe, after.size)
+  served_somewhere(season, before, recipe, before.size)
+  served_somewhere(season, after, recipe, after.size)
 }
 
-proof fn on_sale_somewhere(season: Season, menus: [Menu], recipe: Size, weeks: Int) {
+proof fn served_somewhere(season: Season, menus: [Menu], recipe: Size, weeks: Int) {
   require 0 <= weeks <= menus.size
-  claim (range_list(0, weeks).count(week => is_on_sale(season, menus, week, recipe)) > 0)
-    == any week in 0..weeks { is_on_sale(season, menus, week, recipe) }
+  claim (range_list(0, weeks).count(week => is_served(season, menus, week, recipe)) > 0)
+    == any week in 0..weeks { is_served(season, menus, week, recipe) }
 
-  if weeks > 0 { on_sale_somewhere(season, menus, recipe, weeks - 1) }
+  if weeks > 0 { served_somewhere(season, menus, recipe, weeks - 1) }
 }

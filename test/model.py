@@ -65,8 +65,8 @@ def off_the_menus(season):
     return lacking
 
 
-def weeks_served(season, menus, recipe):
-    """The weeks in which a recipe is served. Last season's are negative."""
+def weeks_on_menu(season, menus, recipe):
+    """The weeks whose menus have a recipe, closed or not. Last season's are negative."""
     earlier = [-recipe["weeks_since_served"]] if "weeks_since_served" in recipe else []
     return earlier + [position for position, menu in enumerate(menus) if recipe["name"] in menu]
 
@@ -82,7 +82,7 @@ def old_rotation(season):
         for order, recipe in enumerate(season["recipes"]):
             if recipe["name"] in off:
                 continue
-            rest = position - max(weeks_served(season, menus, recipe), default=-wait)
+            rest = position - max(weeks_on_menu(season, menus, recipe), default=-wait)
             is_promised = any(recipe["name"] in menu for menu in announced[position + 1:position + wait])
             queue = ready if rest >= wait and not is_promised else unready
             queue.append((-rest * recipe["expected_orders"], order, recipe["name"]))
@@ -96,8 +96,8 @@ def following(last_season):
     menus = old_rotation(last_season)
     recipes = []
     for recipe in last_season["recipes"]:
-        served = weeks_served(last_season, menus, recipe)
-        recipes.append(recipe | ({"weeks_since_served": len(menus) - served[-1]} if served else {}))
+        weeks = weeks_on_menu(last_season, menus, recipe)
+        recipes.append(recipe | ({"weeks_since_served": len(menus) - weeks[-1]} if weeks else {}))
     return last_season | {"recipes": recipes}
 
 
@@ -116,8 +116,8 @@ def breaches(season, menus):
             if sum(diet in recipes[name].get("diets", []) for name in menu) < minimum:
                 found.append((week["name"], diet))
     for recipe in season["recipes"]:
-        served = weeks_served(season, menus, recipe)
-        if any(b - a < season["repeat_after_weeks"] for a, b in zip(served, served[1:])):
+        weeks = weeks_on_menu(season, menus, recipe)
+        if any(b - a < season["repeat_after_weeks"] for a, b in zip(weeks, weeks[1:])):
             found.append((recipe["name"], "too soon"))
     return found
 
@@ -143,14 +143,15 @@ def most_alike(season, menus):
     )
 
 
-def weeks_on_sale(season, menus):
+def servings(season, menus):
+    """How many servings each recipe has. A closed week has none."""
     return Counter(
         name for week, menu in zip(season["weeks"], menus) if week.get("demand_percent", 100) > 0 for name in menu
     )
 
 
 def serving_notes(season, rotation, menus):
-    before, after = weeks_on_sale(season, rotation), weeks_on_sale(season, menus)
+    before, after = servings(season, rotation), servings(season, menus)
     return [
         f"Note: {name} is served in {after[name]} week{'' if after[name] == 1 else 's'},"
         f" against {before[name]} in the old rotation."
@@ -257,7 +258,7 @@ def check_output(season, output):
         for others in with_less_excess(season, menus):
             assert sum(waste(season, others, each)[1] for each in season["ingredients"]) > old_total, others
         if not cuisine_notes(season, rotation):
-            assert weeks_on_sale(season, menus) == weeks_on_sale(season, rotation), "a recipe lost a serving"
+            assert servings(season, menus) == servings(season, rotation), "a recipe lost a serving"
             assert cuisine_notes(season, menus) == []
     assert sorted(notes) == sorted(serving_notes(season, rotation, menus) + cuisine_notes(season, menus))
     return menus, old_total, saved
