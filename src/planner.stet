@@ -44,43 +44,84 @@ pub fn NoPlan.describe(self, season: Season) -> Text {
 // The moves that a search tries for each place on an unannounced week's menu.
 pub const usual_effort: Size = 20_000
 
-// Exchanges recipes in menus that keep the rules, and has Python price the result.
-fn rearranged(season: Season, start: [Menu], effort: Size) -> Priced {
+// Exchanges recipes in menus that keep the rules, and has Python price the result. The searches go
+// by an estimate, so it's always Python's prices that are compared here.
+fn exchanged(season: Season, start: [Menu], effort: Size) -> Priced {
   proved require keeps_rules(season, start)
-  claim if succeeds { searches.is_fair(season, start, result.menus) }
-
-  legacy.price(season, searches.exchanged(season, legacy.forecast(season), start, effort))
-}
-
-// The searches go by an estimate, so it's Python's prices that are compared here.
-fn improve_valid(season: Season, rotation: Priced, effort: Size) -> Priced {
-  proved require keeps_rules(season, rotation.menus)
-
-  uncrowded = searches.uncrowded(season, rotation.menus, effort)
-  if uncrowded != rotation.menus {
-    varied = rearranged(season, uncrowded, effort)
-    if varied.cents() <= rotation.cents() { return varied }
+  claim if succeeds {
+    searches.is_fair(season, start, result.menus) and is_waste_of(season, result.waste)
   }
 
-  thrifty = rearranged(season, rotation.menus, effort)
-  if thrifty.cents() < rotation.cents() { thrifty } else { rotation }
+  legacy.price(season, searches.reduce_waste(season, legacy.forecast(season), start, effort))
 }
 
-// Menus that are still over the cuisine limit may spend what they saved on lessening that.
-fn relieved(season: Season, improved: Priced, rotation: Priced) -> Priced {
-  proved require keeps_rules(season, improved.menus)
+// Menus that were changed for the cuisine limit are better than the rotation already, so they may
+// waste just as much as it does.
+fn is_affordable(changed: Priced, rotation: Priced) -> Bool { changed.cents() <= rotation.cents() }
 
-  if not variety.has_excess(season, improved.menus) { return improved }
-  menus = searches.relieved(season, legacy.forecast(season), improved.menus, rotation.cents())
-  varied = legacy.price(season, menus)
-  if varied.cents() <= rotation.cents() { varied } else { improved }
+// Menus that were changed only to save waste have to save some. In a tie, the rotation stays.
+fn saves_waste(changed: Priced, rotation: Priced) -> Bool { changed.cents() < rotation.cents() }
+
+// A valid rotation goes through three stages, and this holds after each.
+spec fn is_no_worse(season: Season, rotation: Priced, changed: Priced) -> Bool {
+  keeps_rules(season, changed.menus)
+    and is_waste_of(season, changed.waste)
+    and changed.cents() <= rotation.cents()
+    and keeps_ceiling(season, rotation.menus, changed.menus)
+    and if keeps_cuisine_limit(season, rotation.menus) {
+      serves_as_often(season, rotation.menus, changed.menus)
+    }
 }
 
-fn replace_invalid(season: Season, rotation: Priced, effort: Size) -> Priced {
+fn improve_valid(season: Season, rotation: Priced, effort: Size) -> Priced {
+  proved require keeps_rules(season, rotation.menus) and is_waste_of(season, rotation.waste)
+  claim if succeeds { is_no_worse(season, rotation, result) }
+
+  // 1. If the rotation is over the cuisine limit, mend that first, and then save waste.
+  mended = mend_then_save(season, rotation, effort)
+
+  // 2. If nothing was mended, or it cost too much, save waste with the rotation's own servings.
+  thrifty = mended else save_only(season, rotation, effort)
+
+  // 3. If a week is still over the limit, spend what was saved on replacing its recipes.
+  spend_savings(season, thrifty, rotation)
+}
+
+fn mend_then_save(season: Season, rotation: Priced, effort: Size) -> Priced? {
+  proved require keeps_rules(season, rotation.menus)
+  claim if succeeds and result is some(found) { is_no_worse(season, rotation, found) }
+
+  mended = searches.mend_excess(season, rotation.menus, effort)
+  if mended == rotation.menus { return none }
+  changed = exchanged(season, mended, effort)
+  if is_affordable(changed, rotation) { changed } else { none }
+}
+
+fn save_only(season: Season, rotation: Priced, effort: Size) -> Priced {
+  proved require keeps_rules(season, rotation.menus) and is_waste_of(season, rotation.waste)
+  claim if succeeds { is_no_worse(season, rotation, result) }
+
+  changed = exchanged(season, rotation.menus, effort)
+  if saves_waste(changed, rotation) { changed } else { rotation }
+}
+
+fn spend_savings(season: Season, thrifty: Priced, rotation: Priced) -> Priced {
+  proved require is_no_worse(season, rotation, thrifty)
+  claim if succeeds { is_no_worse(season, rotation, result) }
+
+  if not variety.has_excess(season, thrifty.menus) { return thrifty }
+  forecast = legacy.forecast(season)
+  menus = searches.replace_within_budget(season, forecast, thrifty.menus, rotation.cents())
+  changed = legacy.price(season, menus)
+  if is_affordable(changed, rotation) { changed } else { thrifty }
+}
+
+// An invalid rotation is mended, and then saves what waste it can. Its own waste is no limit.
+fn mend_invalid(season: Season, rotation: Priced, effort: Size) -> Priced {
   if obstacles.find(season) is some(obstacle) { fail NoPlan.impossible(obstacle) }
   mended = mend.mend(season, rotation.menus, effort)
   if rules.first_breach(season, mended) is some(breach) { fail NoPlan.not_found(breach) }
-  rearranged(season, mended, effort)
+  exchanged(season, mended, effort)
 }
 
 fn plan_against(season: Season, rotation: Priced, effort: Size) -> Plan {
@@ -92,9 +133,9 @@ fn plan_against(season: Season, rotation: Priced, effort: Size) -> Plan {
   claim if keeps_rules(season, rotation.menus) { never fails NoPlan }
 
   chosen = if rules.are_valid(season, rotation.menus) {
-    relieved(season, improve_valid(season, rotation, effort), rotation)
+    improve_valid(season, rotation, effort)
   } else {
-    replace_invalid(season, rotation, effort)
+    mend_invalid(season, rotation, effort)
   }
 
   Plan { season, chosen, rotation }

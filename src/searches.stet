@@ -6,7 +6,7 @@ import tasks
 import ./exchange
 import ./legacy { Forecast }
 import ./mend
-import ./relief
+import ./replacement
 import ./rules { keeps_rules }
 import ./season { Menu, Season }
 import ./variety { keeps_ceiling, keeps_cuisine_limit, keeps_variety }
@@ -30,7 +30,7 @@ pub spec fn is_fair(season: Season, start: [Menu], menus: [Menu]) -> Bool {
   keeps_rules(season, menus) and keeps_variety(season, start, menus)
 }
 
-fn checked_exchange(season: Season, start: [Menu], found: List<Menu>?) -> List<Menu> {
+fn checked_with_variety(season: Season, start: [Menu], found: List<Menu>?) -> List<Menu> {
   claim never panics
   claim result == if found is some(menus) and is_fair(season, start, menus) { menus } else { start }
 
@@ -39,31 +39,31 @@ fn checked_exchange(season: Season, start: [Menu], found: List<Menu>?) -> List<M
 }
 
 // Exchanges recipes to lower the waste.
-pub fn exchanged(season: Season, forecast: Forecast, start: [Menu], effort: Size) -> List<Menu> {
+pub fn reduce_waste(season: Season, forecast: Forecast, start: [Menu], effort: Size) -> List<Menu> {
   proved require keeps_rules(season, start)
   claim is_fair(season, start, result)
 
   found = contained(() => exchange.reduce_waste(season, forecast, start, effort))
-  checked_exchange(season, start, found)
+  checked_with_variety(season, start, found)
 }
 
-fn checked_spread(season: Season, start: [Menu], found: List<Menu>?) -> List<Menu> {
-  is_spread = found is some(menus) and variety.is_ceiling_kept(season, start, menus)
-  checked(season, start, if is_spread { found } else { none })
+fn checked_with_ceiling(season: Season, start: [Menu], found: List<Menu>?) -> List<Menu> {
+  is_kept = found is some(menus) and variety.is_ceiling_kept(season, start, menus)
+  checked(season, start, if is_kept { found } else { none })
 }
 
-// Spreads out the cuisines that are over their limit.
-pub fn uncrowded(season: Season, start: [Menu], effort: Size) -> List<Menu> {
+// Lessens the excess by exchanges and few replacements, whatever that does to the waste.
+pub fn mend_excess(season: Season, start: [Menu], effort: Size) -> List<Menu> {
   proved require keeps_rules(season, start)
   claim keeps_rules(season, result) and keeps_ceiling(season, start, result)
   claim if keeps_cuisine_limit(season, start) { result == start }
 
   if not variety.has_excess(season, start) { return start }
-  checked_spread(season, start, contained(() => mend.mend(season, start, effort)))
+  checked_with_ceiling(season, start, contained(() => mend.mend(season, start, effort)))
 }
 
-// Spreads them out further, by replacements that leave the waste within the budget.
-pub fn relieved(
+// Lessens the excess by single replacements, each of which leaves the waste within the budget.
+pub fn replace_within_budget(
   season: Season,
   forecast: Forecast,
   start: [Menu],
@@ -72,6 +72,6 @@ pub fn relieved(
   proved require keeps_rules(season, start)
   claim keeps_rules(season, result) and keeps_ceiling(season, start, result)
 
-  found = contained(() => relief.relieve(season, forecast, start, budget_cents))
-  checked_spread(season, start, found)
+  found = contained(() => replacement.replace_within_budget(season, forecast, start, budget_cents))
+  checked_with_ceiling(season, start, found)
 }

@@ -26,6 +26,6 @@ test "an exchange that keeps the rules and drops a recipe gives way to the start
   season = Season { ..small(), repeat_after_weeks: 1 }
   found: List<Menu> = [[pesto, beef], [pesto, beef]]
   expect rules.are_valid(season, found)
-  expect checked_exchange(season, rotation, found) == rotation
+  expect checked_with_variety(season, rotation, found) == rotation
   expect Log.line.calls.size == 1
 }

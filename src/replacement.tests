@@ -8,27 +8,27 @@ fn with_excess() -> Season {
   season
 }
 
-fn relieved(season: Season, budget_cents: Int) -> Menu {
-  relieve(season, legacy.forecast(season), [[korma, pesto]], budget_cents)[0]
+fn replaced(season: Season, budget_cents: Int) -> Menu {
+  replace_within_budget(season, legacy.forecast(season), [[korma, pesto]], budget_cents)[0]
 }
 
 test "a replacement may use up the budget, and not a cent more" {
-  expect relieved(with_excess(), 96) == [beef, pesto]
-  expect relieved(with_excess(), 95) == [korma, pesto]
+  expect replaced(with_excess(), 96) == [beef, pesto]
+  expect replaced(with_excess(), 95) == [korma, pesto]
 }
 
 test "the least wasteful replacement is taken, and no more once the limit is kept" {
-  expect relieved(with_excess(), 100_000) == [beef, pesto]
+  expect replaced(with_excess(), 100_000) == [beef, pesto]
 }
 
 test "a recipe that nobody orders is no replacement" {
   var season = with_excess()
   season.recipes[beef].expected_orders = 0
-  expect relieved(season, 100_000) == [stroganoff, pesto]
+  expect replaced(season, 100_000) == [stroganoff, pesto]
 }
 
 test "a replacement has to keep the rules" {
   var season = with_excess()
   season.recipes[beef].weeks_since_served = 1
-  expect relieved(season, 3660) == [korma, stroganoff]
+  expect replaced(season, 3660) == [korma, stroganoff]
 }

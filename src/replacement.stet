@@ -1,4 +1,4 @@
-// Lessens the excess that the other searches leave, as far as a budget for waste allows.
+// Replaces single recipes to lessen the excess, as far as a budget for waste allows.
 import ./board { Board, Substitution }
 import ./estimate { Estimate }
 import ./legacy { Forecast }
@@ -38,7 +38,7 @@ fn cheapest_replacement(
 
 // Given menus that keep the rules, replaces one recipe at a time, until no replacement lessens the
 // excess, keeps the rules and leaves the season's waste within the budget.
-pub fn relieve(
+pub fn replace_within_budget(
   season: Season,
   forecast: Forecast,
   start: [Menu],
