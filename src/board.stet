@@ -1,6 +1,5 @@
 // Menus that are being rearranged, with running counts of what's wrong with them, so that a search
 // can judge a move without looking at the whole season. rules.stet has the last word.
-import random { Rng }
 import ./availability
 import ./season { Menu, Season }
 import ./variety { cuisine_ceiling }
@@ -116,7 +115,7 @@ fn Board.count(edit self, week: Size, recipe: Size, step: Int) {
     @shortfall -= step - add_above(edit @diet_counts[week][diet], step, @season.diets[diet].minimum)
   }
 
-  if @season.weeks[week].announced is none {
+  if not @is_announced(week) {
     edit alike = @cuisine_counts[week][@season.recipes[recipe].cuisine]
     @over_ceiling += max(alike + step - @cuisine_ceiling, 0) - max(alike - @cuisine_ceiling, 0)
     @excess += add_above(edit alike, step, @season.max_per_cuisine)
@@ -141,6 +140,10 @@ pub fn Board.undo(edit self, move: [Substitution]) {
   for each in move { @substitute(each.week, each.added, each.removed) }
 }
 
+pub fn Board.has(self, week: Size, recipe: Size) -> Bool { @is_on_menu[recipe][week] }
+
+pub fn Board.is_announced(self, week: Size) -> Bool { @season.weeks[week].announced is not none }
+
 // Zero when the menus keep the rules.
 pub fn Board.faults(self) -> Int { @shortfall + @clashes }
 
@@ -150,102 +153,3 @@ pub fn Board.is_over_limit(self, week: Size, recipe: Size) -> Bool {
 }
 
 pub fn Board.unannounced_places(self) -> Int { @unannounced_weeks.size * @season.recipes_per_week }
-
-fn Board.random_week(self, edit rng: Rng) -> Size {
-  @unannounced_weeks[rng.below(@unannounced_weeks.size)]
-}
-
-fn Board.random_recipe(self, week: Size, edit rng: Rng) -> Size {
-  @menus[week][rng.below(@menus[week].size)]
-}
-
-// Adds to the move, if the week is unannounced and has just one of the two recipes.
-fn Board.trade(self, week: Size, a: Size, b: Size, edit move: List<Substitution>) {
-  has_a = @is_on_menu[a][week]
-  if has_a == @is_on_menu[b][week] or @season.weeks[week].announced is not none { return }
-  move.push(Substitution {
-    week,
-    removed: if has_a { a } else { b },
-    added: if has_a { b } else { a },
-  })
-}
-
-// Trades each pair over a run of weeks that includes these two. When recipes return as soon as they
-// may, one can only move if its returns move with it.
-fn Board.trade_over_run(
-  self,
-  weeks: (Size, Size),
-  pairs: [(Size, Size)],
-  edit rng: Rng,
-  edit move: List<Substitution>,
-) {
-  first = if rng.chance(0.5) { 0 } else { min(weeks.0, weeks.1) }
-  last = if rng.chance(0.5) { @menus.size - 1 } else { max(weeks.0, weeks.1) }
-  for (a, b) in pairs {
-    for week in first..=last { @trade(week, a, b, edit move) }
-  }
-}
-
-// Sets `move` to a random one in which recipes trade places. It may be empty.
-pub fn Board.draw_exchange(self, edit rng: Rng, edit move: List<Substitution>) {
-  require not @unannounced_weeks.is_empty()
-
-  move.clear()
-  here = @random_week(edit rng)
-  there = @random_week(edit rng)
-  if here == there { return }
-  a = @random_recipe(here, edit rng)
-  b = @random_recipe(there, edit rng)
-  if rng.chance(0.5) {
-    return @trade_over_run((here, there), [(a, b)], edit rng, edit move)
-  }
-
-  for week in [here, there] { @trade(week, a, b, edit move) }
-
-  // When a week only just meets its diets, it may take a second trade to make up for the first.
-  if rng.chance(0.2) {
-    c = @random_recipe(here, edit rng)
-    d = @random_recipe(there, edit rng)
-    if c == a or c == b or d == a or d == b { return }
-    for week in [here, there] { @trade(week, c, d, edit move) }
-  }
-}
-
-// Sets `move` to a random one in which some or all of one week's recipes trade places with
-// another's. Diets and cuisines can keep each of them from moving alone. It may be empty.
-pub fn Board.draw_group_exchange(self, edit rng: Rng, edit move: List<Substitution>) {
-  require not @unannounced_weeks.is_empty()
-
-  move.clear()
-  here = @random_week(edit rng)
-  there = @random_week(edit rng)
-  var leaving = @menus[here].filter(recipe => not @is_on_menu[recipe][there])
-  var arriving = @menus[there].filter(recipe => not @is_on_menu[recipe][here])
-  if leaving.is_empty() { return }
-  rng.shuffle(edit leaving)
-  rng.shuffle(edit arriving)
-  size = if rng.chance(0.5) { leaving.size } else { 1 + rng.below(leaving.size) }
-  pairs = List.filled_by(size, position => (leaving[position], arriving[position]))
-  if rng.chance(0.5) {
-    return @trade_over_run((here, there), pairs, edit rng, edit move)
-  }
-
-  for (a, b) in pairs {
-    for week in [here, there] { @trade(week, a, b, edit move) }
-  }
-}
-
-// Sets `move` to a random one in which a recipe gives way to any that remains. It may be empty.
-pub fn Board.draw_replacement(self, edit rng: Rng, edit move: List<Substitution>) {
-  require not @unannounced_weeks.is_empty()
-
-  move.clear()
-  week = @random_week(edit rng)
-  a = @random_recipe(week, edit rng)
-  b = @remaining[rng.below(@remaining.size)]
-  if rng.chance(0.5) {
-    @trade(week, a, b, edit move)
-  } else {
-    @trade_over_run((week, week), [(a, b)], edit rng, edit move)
-  }
-}

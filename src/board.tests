@@ -1,3 +1,5 @@
+import random
+import ./moves
 import ./rules
 import ./samples { Shape, excess, most_alike, servings, planted, with_closed_weeks }
 
@@ -11,9 +13,9 @@ test "the running counts match a recount after each move, and undo restores them
   for _ in 0..40 {
     before = (board.menus, board.faults(), board.excess, board.replaced)
     match rng.below(3) {
-      0 => board.draw_exchange(edit rng, edit move)
-      1 => board.draw_group_exchange(edit rng, edit move)
-      else => board.draw_replacement(edit rng, edit move)
+      0 => moves.draw_exchange(board, edit rng, edit move)
+      1 => moves.draw_group_exchange(board, edit rng, edit move)
+      else => moves.draw_replacement(board, edit rng, edit move)
     }
 
     board.apply(move)

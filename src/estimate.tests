@@ -1,6 +1,7 @@
 import random
 import ./board { Board }
 import ./legacy
+import ./moves
 import ./samples { Shape, planted, small, with_shelf_lives }
 import ./season { Recipe, Stock }
 
@@ -14,9 +15,9 @@ test "the estimate is Python's price to the cent, after moves and undos" (seed: 
   var rng = random.new(seed), move = List<Substitution>()
   for _ in 0..board.unannounced_places() {
     if rng.chance(0.5) {
-      board.draw_exchange(edit rng, edit move)
+      moves.draw_exchange(board, edit rng, edit move)
     } else {
-      board.draw_group_exchange(edit rng, edit move)
+      moves.draw_group_exchange(board, edit rng, edit move)
     }
 
     estimate.apply(move)

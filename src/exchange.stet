@@ -5,6 +5,7 @@ import ./board { Board, Substitution }
 import ./cooling { Cooling }
 import ./estimate { Estimate }
 import ./legacy { Forecast }
+import ./moves
 import ./season { Menu, Season }
 
 // Moves change the waste by parts of a case, so a case's price sets the scale of the search. They
@@ -50,14 +51,14 @@ fn Round.steps(self, season: Season, full_steps: Int) -> Int {
 
 fn Round.draw(self, season: Season, board: Board, edit rng: Rng, edit move: List<Substitution>) {
   if not @is_wide {
-    board.draw_exchange(edit rng, edit move)
+    moves.draw_exchange(board, edit rng, edit move)
   } else if rng.below(moves_per_group(season)) == 0 {
-    board.draw_group_exchange(edit rng, edit move)
+    moves.draw_group_exchange(board, edit rng, edit move)
   } else if rng.chance(0.2) {
     // This costs no serving in a closed week, whose recipes may be in the way of an exchange.
-    board.draw_replacement(edit rng, edit move)
+    moves.draw_replacement(board, edit rng, edit move)
   } else {
-    board.draw_exchange(edit rng, edit move)
+    moves.draw_exchange(board, edit rng, edit move)
   }
 }
 

@@ -3,6 +3,7 @@ import random
 import ./availability
 import ./board { Board, Substitution }
 import ./cooling { Cooling }
+import ./moves
 import ./season { Menu, Season, Week }
 
 // The search is tried with each of these sets of charges in turn, until one leaves nothing wrong.
@@ -67,9 +68,9 @@ fn run_round(round: Round, take board: Board, effort: Size, edit best: Attempt) 
     if best.rank == Rank { faults: 0, over_ceiling: 0, excess: 0, replaced: 0 } { return }
     cooling.step()
     if rng.chance(0.5) {
-      board.draw_exchange(edit rng, edit move)
+      moves.draw_exchange(board, edit rng, edit move)
     } else {
-      board.draw_replacement(edit rng, edit move)
+      moves.draw_replacement(board, edit rng, edit move)
     }
 
     before = round.score(board)
