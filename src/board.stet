@@ -19,22 +19,21 @@ pub type Board {
   pub readonly clashes: Int = 0,
   // The recipes beyond their cuisine's limit, added up over the unannounced weeks.
   pub readonly excess: Int = 0,
-  // Those of them that are beyond the cuisine ceiling of the menus that the board began with.
+  // Those of them that are beyond the baseline's cuisine ceiling.
   pub readonly over_ceiling: Int = 0,
-  // The servings that the board began with, and that have since gone to other recipes. A closed
-  // week has none.
+  // The baseline's servings that have gone to other recipes.
   pub readonly replaced: Int = 0,
   cuisine_ceiling: Int,
   diets_by_recipe: List<List<Size>>,
   is_on_menu: List<List<Bool>>,     // by recipe, then week
   diet_counts: List<List<Int>>,     // by week, then diet
   cuisine_counts: List<List<Int>>,  // by week, then cuisine
-  extra_servings: List<Int>,        // by recipe, compared with the start
+  extra_servings: List<Int>,        // by recipe, compared with the baseline
 }
 
 // Each unannounced menu has to be full of remaining recipes, with none twice. Moves keep it so, and
-// leave announced weeks alone.
-pub fn Board.new(season: read Season, menus: [Menu]) -> Board {
+// leave announced weeks alone. The baseline is the menus whose variety a search tries to keep.
+pub fn Board.new(season: read Season, menus: [Menu], baseline: [Menu]) -> Board {
   weeks = season.weeks.size
   recipes = season.recipes.size
   var board = Board {
@@ -45,7 +44,7 @@ pub fn Board.new(season: read Season, menus: [Menu]) -> Board {
       .filter(week => season.weeks[week].announced is none),
     remaining: availability.remaining(season),
     shortfall: weeks * season.diets.sum(diet => diet.minimum),
-    cuisine_ceiling: cuisine_ceiling(season, menus),
+    cuisine_ceiling: cuisine_ceiling(season, baseline),
     diets_by_recipe: List.filled_by(recipes, recipe => diets_of(season, Size(recipe))),
     is_on_menu: List.filled(recipes, List.filled(weeks, false)),
     diet_counts: List.filled(weeks, List.filled(season.diets.size, 0)),
@@ -55,25 +54,12 @@ pub fn Board.new(season: read Season, menus: [Menu]) -> Board {
 
   for week, menu in menus {
     for recipe in menu { board.count(week, recipe, 1) }
+    if season.weeks[week].is_closed() { continue }
+    for recipe in menu { board.count_serving(recipe, 1) }
+    for recipe in baseline[week] { board.count_serving(recipe, -1) }
   }
 
   board
-}
-
-// Counts `replaced` and `over_ceiling` from these menus instead of those that the board began with.
-pub fn Board.compare_with(edit self, original: [Menu]) {
-  @extra_servings = List.filled(@season.recipes.size, 0)
-  for week, menu in @menus {
-    if @season.weeks[week].is_closed() { continue }
-    for recipe in menu { @extra_servings[recipe] += 1 }
-    for recipe in original[week] { @extra_servings[recipe] -= 1 }
-  }
-
-  @replaced = @extra_servings.sum(extra => max(extra, 0))
-
-  @cuisine_ceiling = cuisine_ceiling(@season, original)
-  @over_ceiling =
-    @cuisine_counts.sum(counts => counts.sum(count => max(count - @cuisine_ceiling, 0)))
 }
 
 fn diets_of(season: Season, recipe: Size) -> List<Size> {
@@ -99,11 +85,9 @@ fn Board.clashes_with(self, week: Size, recipe: Size) -> Int {
   clashes
 }
 
-// Adds `step` to the counter, and returns how much the part of it above `limit` grew.
-fn add_above(edit counter: Int, step: Int, limit: Int) -> Int {
-  before = max(counter - limit, 0)
-  counter += step
-  max(counter - limit, 0) - before
+// How much the part of a count that's above `limit` grows when `step` is added to it.
+fn growth_above(limit: Int, count: Int, step: Int) -> Int {
+  max(count + step - limit, 0) - max(count - limit, 0)
 }
 
 // Counts a recipe on a menu if `step` is 1, and stops counting it if `step` is -1.
@@ -112,14 +96,23 @@ fn Board.count(edit self, week: Size, recipe: Size, step: Int) {
   @clashes += step * @clashes_with(week, recipe)
   for diet in @diets_by_recipe[recipe] {
     // Whatever part of the step isn't above the minimum changes the shortfall.
-    @shortfall -= step - add_above(edit @diet_counts[week][diet], step, @season.diets[diet].minimum)
+    edit suitable = @diet_counts[week][diet]
+    @shortfall -= step - growth_above(@season.diets[diet].minimum, suitable, step)
+    suitable += step
   }
 
   if not @is_announced(week) {
     edit alike = @cuisine_counts[week][@season.recipes[recipe].cuisine]
-    @over_ceiling += max(alike + step - @cuisine_ceiling, 0) - max(alike - @cuisine_ceiling, 0)
-    @excess += add_above(edit alike, step, @season.max_per_cuisine)
+    @excess += growth_above(@season.max_per_cuisine, alike, step)
+    @over_ceiling += growth_above(@cuisine_ceiling, alike, step)
+    alike += step
   }
+}
+
+fn Board.count_serving(edit self, recipe: Size, step: Int) {
+  edit extra = @extra_servings[recipe]
+  @replaced += growth_above(0, extra, step)
+  extra += step
 }
 
 fn Board.substitute(edit self, week: Size, removed: Size, added: Size) {
@@ -128,8 +121,8 @@ fn Board.substitute(edit self, week: Size, removed: Size, added: Size) {
   @count(week, removed, -1)
   @count(week, added, 1)
   if @season.weeks[week].is_closed() { return }
-  @replaced += add_above(edit @extra_servings[removed], -1, 0)
-  @replaced += add_above(edit @extra_servings[added], 1, 0)
+  @count_serving(removed, -1)
+  @count_serving(added, 1)
 }
 
 pub fn Board.apply(edit self, move: [Substitution]) {

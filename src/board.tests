@@ -8,7 +8,9 @@ test "the running counts match a recount after each move, and undo restores them
   menus = start.menus
   drawn = if each(false, true) { with_closed_weeks(seed, start.season) } else { start.season }
   season = Season { ..drawn, max_per_cuisine: each(drawn.max_per_cuisine, 1) }
-  var board = Board(season, menus), rng = random.new(seed), move = List<Substitution>()
+  var board = Board(season, menus, baseline: menus)
+  var rng = random.new(seed)
+  var move = List<Substitution>()
   if board.unannounced_weeks.is_empty() { return }
   for _ in 0..40 {
     before = (board.menus, board.faults(), board.excess, board.replaced)
@@ -20,8 +22,9 @@ test "the running counts match a recount after each move, and undo restores them
 
     board.apply(move)
 
+    recounted = Board(season, board.menus, baseline: menus)
     expect (board.faults() == 0) == (rules.first_breach(season, board.menus) is none)
-    expect board.faults() == Board(season, board.menus).faults()
+    expect board.faults() == recounted.faults()
     expect board.excess == excess(season, board.menus)
     ceiling = max(season.max_per_cuisine, most_alike(season, menus))
     expect board.over_ceiling == excess(Season { ..season, max_per_cuisine: ceiling }, board.menus)
@@ -31,8 +34,6 @@ test "the running counts match a recount after each move, and undo restores them
     }
 
     expect board.replaced == lost.size
-    var recounted = Board(season, board.menus)
-    recounted.compare_with(menus)
     expect recounted.replaced == lost.size and recounted.over_ceiling == board.over_ceiling
 
     if board.faults() > 1 {

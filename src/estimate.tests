@@ -11,7 +11,7 @@ test "the estimate is Python's price to the cent, after moves and undos" (seed: 
   menus = start.menus
   season = if each(false, true) { with_shelf_lives(seed, start.season) } else { start.season }
   forecast = legacy.forecast(season)
-  var board = Board(season, menus), estimate = Estimate(season, forecast, menus)
+  var board = Board(season, menus, baseline: menus), estimate = Estimate(season, forecast, menus)
   var rng = random.new(seed), move = List<Substitution>()
   for _ in 0..board.unannounced_places() {
     if rng.chance(0.5) {

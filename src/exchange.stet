@@ -70,7 +70,7 @@ fn run_round(
   scale: F64,
   effort: Size,
 ) -> List<Menu> {
-  var board = Board(season, start), estimate = Estimate(season, forecast, start)
+  var board = Board(season, start, baseline: start), estimate = Estimate(season, forecast, start)
   var best = copy start, best_cents = estimate.cents
   most_excess = board.excess
   steps = round.steps(season, effort * board.unannounced_places())

@@ -81,11 +81,10 @@ fn run_round(round: Round, take board: Board, effort: Size, edit best: Attempt) 
 }
 
 // Replaces one recipe at a time, for as long as that improves the rank.
-fn settled(season: Season, menus: [Menu], rotation: [Menu]) -> Attempt {
+fn settled(season: Season, menus: [Menu], baseline: [Menu]) -> Attempt {
   claim result.menus.size == menus.size
 
-  var board = Board(season, menus)
-  board.compare_with(rotation)
+  var board = Board(season, menus, baseline)
   loop {
     before = rank(board)
     for week in copy board.unannounced_weeks {
@@ -106,11 +105,10 @@ fn improve_place(edit board: Board, week: Size, place: Int) {
   }
 }
 
-fn search(season: Season, start: [Menu], rotation: [Menu], effort: Size) -> Attempt {
+fn search(season: Season, start: [Menu], baseline: [Menu], effort: Size) -> Attempt {
   claim result.menus.size == start.size
 
-  var board = Board(season, start)
-  board.compare_with(rotation)
+  var board = Board(season, start, baseline)
   var best = Attempt { menus: start, rank: rank(board) }
   for round in Round.all {
     if round is :rules_only and best.rank.faults == 0 { break }
@@ -118,11 +116,11 @@ fn search(season: Season, start: [Menu], rotation: [Menu], effort: Size) -> Atte
     if best.rank.faults > 0 { continue }
 
     // This round was blind to variety, so the others have to win it back.
-    if round is :rules_only { return search(season, best.menus, rotation, effort) }
+    if round is :rules_only { return search(season, best.menus, baseline, effort) }
     if best.rank.excess == 0 { break }
   }
 
-  settled(season, best.menus, rotation)
+  settled(season, best.menus, baseline)
 }
 
 // Short seasons that are much easier to solve than this one, and whose menus can be repeated to

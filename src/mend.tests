@@ -69,8 +69,7 @@ test "a season that's hard to mend still loses only the servings that its diet n
   season = planted_with_scarce_diet(1, half_year, minimum: 3, spare: 1)
   rotation = legacy.old_rotation(season).menus
   lacking = 26 * 3 - servings(season, rotation).count(recipe => season.diets[0].recipes.has(recipe))
-  var board = Board(season, mend(season, rotation, 1000))
-  board.compare_with(rotation)
+  board = Board(season, mend(season, rotation, 1000), baseline: rotation)
   expect board.faults() == 0 and board.replaced == lacking
 }
 

@@ -44,7 +44,7 @@ pub fn replace_within_budget(
   start: [Menu],
   budget_cents: i128,
 ) -> List<Menu> {
-  var board = Board(season, start), estimate = Estimate(season, forecast, start)
+  var board = Board(season, start, baseline: start), estimate = Estimate(season, forecast, start)
   loop {
     before = board.excess
     for week in copy board.unannounced_weeks {
