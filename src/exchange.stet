@@ -3,9 +3,9 @@
 import random { Rng }
 import ./board { Board, Substitution }
 import ./cooling { Cooling }
-import ./estimate { Estimate }
 import ./legacy { Forecast }
 import ./moves
+import ./priced_board { PricedBoard }
 import ./season { Menu, Season }
 
 // Moves change the waste by parts of a case, so a case's price sets the scale of the search. They
@@ -62,6 +62,14 @@ fn Round.draw(self, season: Season, board: Board, edit rng: Rng, edit move: List
   }
 }
 
+// Saving waste may cost neither a rule nor any variety.
+fn is_allowed(board: Board, most_excess: Int) -> Bool {
+  board.faults() == 0
+    and board.replaced == 0
+    and board.over_ceiling == 0
+    and board.excess <= most_excess
+}
+
 fn run_round(
   round: Round,
   season: Season,
@@ -70,31 +78,23 @@ fn run_round(
   scale: F64,
   effort: Size,
 ) -> List<Menu> {
-  var board = Board(season, start, baseline: start), estimate = Estimate(season, forecast, start)
-  var best = copy start, best_cents = estimate.cents
-  most_excess = board.excess
-  steps = round.steps(season, effort * board.unannounced_places())
+  var priced = PricedBoard(season, forecast, start)
+  var best = copy start, best_cents = priced.cents()
+  most_excess = priced.board.excess
+  steps = round.steps(season, effort * priced.board.unannounced_places())
   var cooling = Cooling(scale * round.heat, scale * coldest, steps)
   var rng = random.new(1), move = List<Substitution>()
   for _ in 0..steps {
     if best_cents == 0 { break }
     cooling.step()
-    round.draw(season, board, edit rng, edit move)
-    board.apply(move)
-    is_less_varied = board.excess > most_excess or board.over_ceiling > 0
-    if board.faults() > 0 or board.replaced > 0 or is_less_varied {
-      board.undo(move)
-      continue
-    }
-
-    before = estimate.cents
-    estimate.apply(move)
-    if not cooling.accepts(estimate.cents - before, edit rng) {
-      estimate.undo(move)
-      board.undo(move)
-    } else if estimate.cents < best_cents {
-      best = board.menus
-      best_cents = estimate.cents
+    round.draw(season, priced.board, edit rng, edit move)
+    before = priced.cents()
+    if not priced.apply_if(move, board => is_allowed(board, most_excess)) { continue }
+    if not cooling.accepts(priced.cents() - before, edit rng) {
+      priced.undo(move)
+    } else if priced.cents() < best_cents {
+      best = priced.board.menus
+      best_cents = priced.cents()
     }
   }
 

@@ -1,3 +1,4 @@
+import ./estimate { Estimate }
 import ./legacy
 import ./rules
 import ./samples {

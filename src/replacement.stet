@@ -1,36 +1,33 @@
 // Replaces single recipes to lessen the excess, as far as a budget for waste allows.
-import ./board { Board, Substitution }
-import ./estimate { Estimate }
+import ./board { Substitution }
 import ./legacy { Forecast }
+import ./priced_board { PricedBoard }
 import ./season { Menu, Season }
 
-// The least wasteful way to replace this recipe that lessens the excess and keeps the rules, if
-// one is within the budget. A recipe that nobody orders would waste least, so none is considered.
+// The least wasteful way to replace this recipe that lessens the excess and keeps the rules, if one
+// is within the budget. A recipe that nobody orders would waste least, so none is considered.
 fn cheapest_replacement(
   season: Season,
-  edit board: Board,
-  edit estimate: Estimate,
+  edit priced: PricedBoard,
   week: Size,
   removed: Size,
   budget_cents: i128,
 ) -> Substitution? {
-  excess = board.excess
+  excess = priced.board.excess
   var cheapest: Substitution? = none, most_cents = budget_cents
-  for added in copy board.remaining {
-    if season.recipes[added].expected_orders == 0 or board.menus[week].has(added) { continue }
+  for added in copy priced.board.remaining {
+    if season.recipes[added].expected_orders == 0 or priced.board.has(week, added) { continue }
     move = [Substitution { week, removed, added }]
-    board.apply(move)
-    helps = board.faults() == 0 and board.excess < excess
-    board.undo(move)
-    if not helps { continue }
-
-    estimate.apply(move)
-    if estimate.cents <= most_cents {
-      cheapest = move[0]
-      most_cents = estimate.cents - 1
+    if not priced.apply_if(move, board => board.faults() == 0 and board.excess < excess) {
+      continue
     }
 
-    estimate.undo(move)
+    if priced.cents() <= most_cents {
+      cheapest = move[0]
+      most_cents = priced.cents() - 1
+    }
+
+    priced.undo(move)
   }
 
   cheapest
@@ -44,25 +41,17 @@ pub fn replace_within_budget(
   start: [Menu],
   budget_cents: i128,
 ) -> List<Menu> {
-  var board = Board(season, start, baseline: start), estimate = Estimate(season, forecast, start)
+  var priced = PricedBoard(season, forecast, start)
   loop {
-    before = board.excess
-    for week in copy board.unannounced_weeks {
-      for removed in copy board.menus[week] {
-        if not board.is_over_limit(week, removed) { continue }
-        replacement = cheapest_replacement(
-          season,
-          edit board,
-          edit estimate,
-          week,
-          removed,
-          budget_cents,
-        ) else continue
-        board.apply([replacement])
-        estimate.apply([replacement])
+    before = priced.board.excess
+    for week in copy priced.board.unannounced_weeks {
+      for removed in copy priced.board.menus[week] {
+        if not priced.board.is_over_limit(week, removed) { continue }
+        cheapest = cheapest_replacement(season, edit priced, week, removed, budget_cents)
+        if cheapest is some(replacement) { priced.apply([replacement]) }
       }
     }
 
-    if board.excess == before { return board.menus }
+    if priced.board.excess == before { return priced.board.menus }
   }
 }
