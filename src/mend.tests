@@ -1,3 +1,5 @@
+import random
+import ./board { Board }
 import ./legacy
 import ./rules
 import ./samples {
