@@ -106,19 +106,32 @@ fn improve_place(edit board: Board, week: Size, place: Int) {
   }
 }
 
+// Runs the rounds that care for variety, until one keeps the rules and the cuisine limit.
+fn search_with_variety(board: Board, effort: Size) -> Attempt {
+  claim result.menus.size == board.menus.size
+
+  var best = Attempt { menus: board.menus, rank: rank(board) }
+  for round in [Round.careful, :loose] {
+    run_round(round, board, effort, edit best)
+    if best.rank.faults == 0 and best.rank.excess == 0 { break }
+  }
+
+  best
+}
+
+// Returns the best menus that it finds, which may still break a rule.
 pub fn search(season: Season, start: [Menu], baseline: [Menu], effort: Size) -> Attempt {
   claim result.menus.size == start.size
 
-  var board = Board(season, start, baseline)
-  var best = Attempt { menus: start, rank: rank(board) }
-  for round in Round.all {
-    if round is :rules_only and best.rank.faults == 0 { break }
-    run_round(round, board, effort, edit best)
-    if best.rank.faults > 0 { continue }
+  board = Board(season, start, baseline)
+  var best = search_with_variety(board, effort)
+  if best.rank.faults > 0 {
+    run_round(:rules_only, board, effort, edit best)
 
-    // This round was blind to variety, so the others have to win it back.
-    if round is :rules_only { return search(season, best.menus, baseline, effort) }
-    if best.rank.excess == 0 { break }
+    // That round was blind to variety, so the others have to win it back.
+    if best.rank.faults == 0 {
+      best = search_with_variety(Board(season, best.menus, baseline), effort)
+    }
   }
 
   settled(season, best.menus, baseline)
