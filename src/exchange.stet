@@ -2,10 +2,10 @@
 // serving.
 import random { Rng }
 import ./board { Board, Substitution }
-import ./cooling { Cooling }
 import ./legacy { Forecast }
 import ./moves
 import ./priced_board { PricedBoard }
+import ./round { Round }
 import ./season { Menu, Season }
 
 // Moves change the waste by parts of a case, so a case's price sets the scale of the search. They
@@ -29,32 +29,40 @@ fn typical_case_cents(season: Season, forecast: Forecast, menus: [Menu]) -> Int 
 }
 
 // Every round cools to this part of the scale.
-const coldest = 0.02
+const final_heat = 0.02
 
-// Each round starts from the best menus so far. The first does nearly all the work, with small
-// moves. The short ones add wide moves, for menus that small ones can't reach. One of them starts
-// afresh, which suits a small season, and the other polishes the best so far, which suits a large
-// one.
-table Round | heat: F64 | is_wide: Bool {
-  main      | 1.0       | false
-  afresh    | 1.0       | true
-  polish    | coldest   | true
+// There's a round in each style, and each starts from the best menus so far. The first does nearly
+// all the work, with small moves. The short ones add wide moves, for menus that small ones can't
+// reach. `afresh` suits a small season, and `polish`, which stays near its start, a large one.
+table Style | heat: F64  | is_wide: Bool {
+  main      | 1.0        | false
+  afresh    | 1.0        | true
+  polish    | final_heat | true
 }
+
+// The main round takes this many steps for each that a wide round takes.
+const main_steps_per_wide_step = 40
+
+// Even at the least effort, a wide round tries about this many groups.
+const fewest_groups = 500
+
+// The part of a wide round's small moves that are replacements. The rest are exchanges.
+const replacement_chance = 0.2
 
 // A group takes longer to move the larger a menu is, so it's drawn that much less often.
 fn moves_per_group(season: Season) -> Int { 2 * season.recipes_per_week }
 
-// Even at the least effort, a wide round tries some hundreds of groups.
-fn Round.steps(self, season: Season, full_steps: Int) -> Int {
-  if @is_wide { max(full_steps / 40, 500 * moves_per_group(season)) } else { full_steps }
+fn Style.steps(self, season: Season, main_steps: Int) -> Int {
+  if not @is_wide { return main_steps }
+  max(main_steps / main_steps_per_wide_step, fewest_groups * moves_per_group(season))
 }
 
-fn Round.draw(self, season: Season, board: Board, edit rng: Rng, edit move: List<Substitution>) {
+fn Style.draw(self, season: Season, board: Board, edit rng: Rng, edit move: List<Substitution>) {
   if not @is_wide {
     moves.draw_exchange(board, edit rng, edit move)
   } else if rng.below(moves_per_group(season)) == 0 {
     moves.draw_group_exchange(board, edit rng, edit move)
-  } else if rng.chance(0.2) {
+  } else if rng.chance(replacement_chance) {
     // This costs no serving in a closed week, whose recipes may be in the way of an exchange.
     moves.draw_replacement(board, edit rng, edit move)
   } else {
@@ -70,8 +78,9 @@ fn is_allowed(board: Board, most_excess: Int) -> Bool {
     and board.excess <= most_excess
 }
 
-fn run_round(
-  round: Round,
+// Runs one round, and returns the least wasteful menus that it comes across.
+fn least_wasteful(
+  style: Style,
   season: Season,
   forecast: Forecast,
   start: [Menu],
@@ -81,16 +90,13 @@ fn run_round(
   var priced = PricedBoard(season, forecast, start)
   var best = copy start, best_cents = priced.cents()
   most_excess = priced.board.excess
-  steps = round.steps(season, effort * priced.board.unannounced_places())
-  var cooling = Cooling(scale * round.heat, scale * coldest, steps)
-  var rng = random.new(1), move = List<Substitution>()
-  for _ in 0..steps {
-    if best_cents == 0 { break }
-    cooling.step()
-    round.draw(season, priced.board, edit rng, edit move)
+  steps = style.steps(season, effort * priced.board.unannounced_places())
+  var round = Round(scale * style.heat, scale * final_heat, steps), move = List<Substitution>()
+  while best_cents != 0 and round.next_step() {
+    style.draw(season, priced.board, edit round.rng, edit move)
     before = priced.cents()
     if not priced.apply_if(move, board => is_allowed(board, most_excess)) { continue }
-    if not cooling.accepts(priced.cents() - before, edit rng) {
+    if not round.accepts(priced.cents() - before) {
       priced.undo(move)
     } else if priced.cents() < best_cents {
       best = priced.board.menus
@@ -109,8 +115,8 @@ pub fn reduce_waste(season: Season, forecast: Forecast, start: [Menu], effort: S
   if scale == 0 { return start }
 
   var best = copy start
-  for round in Round.all {
-    best = run_round(round, season, forecast, best, F64(scale), effort)
+  for style in Style.all {
+    best = least_wasteful(style, season, forecast, best, F64(scale), effort)
   }
 
   best

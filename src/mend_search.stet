@@ -1,23 +1,28 @@
 // The search for menus that keep the rules and the cuisine limit, and replace few of a baseline's
 // servings. It ignores waste.
-import random
 import ./availability
 import ./board { Board, Substitution }
-import ./cooling { Cooling }
 import ./moves
+import ./round { Round }
 import ./season { Menu, Season }
 
-// The search is tried with each of these sets of charges in turn, until one leaves nothing wrong.
-// The first stays close to the rotation and preserves its cycle, which is hard to find again when
-// few recipes are spare. The others get past announced weeks that the cycle doesn't fit.
-table Round | heat: F64 | clash: Int | shortfall: Int | excess: Int | over_ceiling: Int
+// A round starts at its heat, and charges this much for each of the board's counts. `careful` stays
+// near the rotation and preserves its cycle, which is hard to find again when few recipes are
+// spare. The others get past announced weeks that the cycle doesn't fit.
+table Charges | heat: F64 | clash: Int | shortfall: Int | excess: Int | over_ceiling: Int
     | replaced: Int {
   careful    | 0.5 | 1000 | 12 | 6 | 3 | 2
   loose      | 3.0 | 12   | 12 | 6 | 3 | 2
   rules_only | 3.0 | 12   | 12 | 0 | 0 | 0
 }
 
-fn Round.score(self, board: Board) -> Int {
+// A round ends at this part of its heat.
+const final_heat = 0.125
+
+// The part of the moves that are exchanges. The rest are replacements.
+const exchange_chance = 0.5
+
+fn Charges.score(self, board: Board) -> Int {
   @clash * board.clashes
     + @shortfall * board.shortfall
     + @excess * board.excess
@@ -28,6 +33,8 @@ fn Round.score(self, board: Board) -> Int {
 // Lower is better. The rules come first, then cuisines, then keeping the baseline's servings.
 pub data Rank { faults: Int, over_ceiling: Int, excess: Int, replaced: Int }
 pub Rank is Ordered
+
+const flawless = Rank { faults: 0, over_ceiling: 0, excess: 0, replaced: 0 }
 
 fn rank(board: Board) -> Rank {
   Rank {
@@ -58,26 +65,24 @@ pub fn filled(season: Season, rotation: [Menu]) -> List<Menu> {
   menus
 }
 
-fn run_round(round: Round, take board: Board, effort: Size, edit best: Attempt) {
+// Runs one round from this board, and updates `best` whenever it comes across a better rank.
+fn lower_charges(charges: Charges, take board: Board, effort: Size, edit best: Attempt) {
   proved require best.menus.size == board.menus.size
   claim best.menus.size == (old best).menus.size
 
-  steps = effort * board.unannounced_places()
-  var cooling = Cooling(round.heat, round.heat / 8.0, steps)
-  var rng = random.new(1), move = List<Substitution>()
-  for _ in 0..steps {
-    if best.rank == Rank { faults: 0, over_ceiling: 0, excess: 0, replaced: 0 } { return }
-    cooling.step()
-    if rng.chance(0.5) {
-      moves.draw_exchange(board, edit rng, edit move)
+  var round = Round(charges.heat, charges.heat * final_heat, effort * board.unannounced_places())
+  var move = List<Substitution>()
+  while best.rank != flawless and round.next_step() {
+    if round.rng.chance(exchange_chance) {
+      moves.draw_exchange(board, edit round.rng, edit move)
     } else {
-      moves.draw_replacement(board, edit rng, edit move)
+      moves.draw_replacement(board, edit round.rng, edit move)
     }
 
-    before = round.score(board)
+    before = charges.score(board)
     board.apply(move)
     if rank(board) < best.rank { best = Attempt { menus: board.menus, rank: rank(board) } }
-    if not cooling.accepts(round.score(board) - before, edit rng) { board.undo(move) }
+    if not round.accepts(charges.score(board) - before) { board.undo(move) }
   }
 }
 
@@ -111,8 +116,8 @@ fn search_with_variety(board: Board, effort: Size) -> Attempt {
   claim result.menus.size == board.menus.size
 
   var best = Attempt { menus: board.menus, rank: rank(board) }
-  for round in [Round.careful, :loose] {
-    run_round(round, board, effort, edit best)
+  for charges in [Charges.careful, :loose] {
+    lower_charges(charges, board, effort, edit best)
     if best.rank.faults == 0 and best.rank.excess == 0 { break }
   }
 
@@ -126,7 +131,7 @@ pub fn search(season: Season, start: [Menu], baseline: [Menu], effort: Size) -> 
   board = Board(season, start, baseline)
   var best = search_with_variety(board, effort)
   if best.rank.faults > 0 {
-    run_round(:rules_only, board, effort, edit best)
+    lower_charges(:rules_only, board, effort, edit best)
 
     // That round was blind to variety, so the others have to win it back.
     if best.rank.faults == 0 {
