@@ -85,9 +85,9 @@ fn Board.clashes_with(self, week: Size, recipe: Size) -> Int {
   clashes
 }
 
-// How much the part of a count that's above `limit` grows when `step` is added to it.
+// How much the part of a count that's above `limit` grows when it takes a step of 1 or -1.
 fn growth_above(limit: Int, count: Int, step: Int) -> Int {
-  max(count + step - limit, 0) - max(count - limit, 0)
+  if max(count, count + step) > limit { step } else { 0 }
 }
 
 // Counts a recipe on a menu if `step` is 1, and stops counting it if `step` is -1.
