@@ -2,9 +2,9 @@
 import sim
 import server/scenarios { CommandResult, run_command }
 import ./legacy { Kitchen }
+import ./samples { small_json }
 import ./season { Menu, Season }
 
-const small: [u8] = embed "../examples/small.json"
 const cases = embed "../test/cases/"
 
 // The contents of the season's file in test/cases that has this name.
@@ -42,17 +42,17 @@ test "the menus are printed, and their waste beside the old rotation's" with sce
     Total                81.76               2.72  79.04
 
     """
-  expect run_on(small) == CommandResult { stdout: expected }
+  expect run_on(small_json) == CommandResult { stdout: expected }
 }
 
 test "an announced week is marked" with scenarios {
-  season = small.replace(`"8 March"`, `"8 March", "announced": ["Basil beef", "Pesto pasta"]`)
+  season = small_json.replace(`"8 March"`, `"8 March", "announced": ["Basil beef", "Pesto pasta"]`)
   expect run_on(season).stdout
     .contains("\n8 March (announced)\n  Basil beef           Thai\n  Pesto pasta          Italian")
 }
 
 test "an announced week keeps its order, with no note, whatever Python's order" with scenarios {
-  season = small.replace(`"8 March"`, `"8 March", "announced": ["Basil beef", "Pesto pasta"]`)
+  season = small_json.replace(`"8 March"`, `"8 March", "announced": ["Basil beef", "Pesto pasta"]`)
   Kitchen.rotate.answer_next([[1, 2], [0, 3]])
   output = run_on(season).stdout
   expect output.contains("(announced)\n  Basil beef           Thai\n  Pesto pasta ")
@@ -60,13 +60,13 @@ test "an announced week keeps its order, with no note, whatever Python's order" 
 }
 
 test "a name can't add lines or escapes to the report" with scenarios {
-  season = small.replace("1 March", `1\nMarch`).replace("Pesto pasta", `Pesto\n\u001bpasta`)
+  season = small_json.replace("1 March", `1\nMarch`).replace("Pesto pasta", `Pesto\n\u001bpasta`)
   expect run_on(season).stdout.starts_with("1\u{fffd}March\n  Pesto\u{fffd}\u{fffd}pasta ")
 }
 
 test "the notes say where the old rotation broke a rule, and what was replaced" with scenarios {
   salad = `{"name": "Salad", "cuisine": "Greek", "diets": ["vegetarian"], "expected_orders": 1, "uses": {}}`
-  season = small
+  season = small_json
     .replace(`"Russian", "diets": ["vegetarian"]`, `"Russian"`)
     .replace(`"recipes": [`, "\"recipes\": [{salad},")
     .replace(`"1 March"`, `"1 March", "announced": ["Pesto pasta", "Chicken korma"]`)
@@ -79,7 +79,7 @@ test "the notes say where the old rotation broke a rule, and what was replaced" 
 }
 
 test "a week that's over a cuisine's limit has a note" with scenarios {
-  season = small
+  season = small_json
     .replace(`"diet_minimums"`, `"max_per_cuisine": 1, "diet_minimums"`)
     .replace("Indian", "Italian")
     .replace(`"1 March"`, `"1 March", "announced": ["Pesto pasta", "Chicken korma"]`)
@@ -152,7 +152,7 @@ test "the dearest stock that a file may have is added up, past 64 bits of cents"
   dearest = `"unit": "g", "case_size": 0.001, "case_price": 1000000, `
     + `"stock": {"amount": 1000000, "weeks_left": 1}`
   saffron = List.filled_by(100, number => "\{\"name\": \"saffron {number}\", {dearest}},").join("")
-  outcome = run_on(small.replace(`"ingredients": [`, `"ingredients": [` + saffron))
+  outcome = run_on(small_json.replace(`"ingredients": [`, `"ingredients": [` + saffron))
   expect outcome.stderr == ""
   expect outcome.stdout.lines().last()?.words().list()
     == ["Total", "100,000,000,000,000,081.76", "100,000,000,000,000,002.72", "79.04"]
@@ -160,7 +160,7 @@ test "the dearest stock that a file may have is added up, past 64 bits of cents"
 
 test "a failure in Python exits with 4, and no menus are printed" with scenarios {
   Kitchen.waste.answer_next([])
-  expect run_on(small) == CommandResult {
+  expect run_on(small_json) == CommandResult {
     exit_code: 4,
     stderr: "menus: the Python module failed: its waste doesn't match the ingredients\n",
   }
@@ -176,7 +176,7 @@ CrashingKitchen is Kitchen {
 
 test "a crash in Python exits with 4 too" with scenarios, Kitchen = CrashingKitchen {} {
   sim.allow_panics(1)
-  outcome = run_on(small)
+  outcome = run_on(small_json)
   expect outcome.exit_code == 4 and outcome.stdout == ""
   expect outcome.stderr.ends_with(
     "menus: the Python module failed: it crashed, or its answer is out of range\n"
@@ -184,7 +184,7 @@ test "a crash in Python exits with 4 too" with scenarios, Kitchen = CrashingKitc
 }
 
 test "rules that can't be kept exit with 1, and no menus are printed" with scenarios {
-  outcome = run_on(small.replace(`"vegetarian": 1`, `"vegetarian": 2`))
+  outcome = run_on(small_json.replace(`"vegetarian": 1`, `"vegetarian": 2`))
   expect outcome == CommandResult {
     exit_code: 1,
     stderr: "menus: the vegetarian minimum needs at least 4 recipes, and the season has 2\n",
@@ -207,16 +207,16 @@ test "a search that gives up exits with 1, and doesn't say that no menus exist" 
 }
 
 test "an effort of 0 exits with 2" with scenarios {
-  expect run_on(small, "--effort 0 season.json").exit_code == 2
+  expect run_on(small_json, "--effort 0 season.json").exit_code == 2
 }
 
 test "a missing file exits with 2" with scenarios {
-  expect run_on(small, "x")
+  expect run_on(small_json, "x")
     == CommandResult { exit_code: 2, stderr: "menus: \"x\": no such file or folder\n" }
 }
 
 test "a mistake in the file exits with 2, and is named" with scenarios {
-  expect run_on(small.replace("8 March", "1 March")) == CommandResult {
+  expect run_on(small_json.replace("8 March", "1 March")) == CommandResult {
     exit_code: 2,
     stderr: "menus: season.json: two weeks are named \"1 March\"\n",
   }
@@ -235,7 +235,7 @@ test "the list is for the report's menus, and has what isn't perishable too" wit
     8 March,rice,kg,14.25,0,0.00,0,0.00,6.25
 
     """
-  expect run_on(small, listing) == CommandResult { stdout: header + rows }
+  expect run_on(small_json, listing) == CommandResult { stdout: header + rows }
 }
 
 // A season with one week, in which one recipe is served.
@@ -301,7 +301,7 @@ test "that refusal names the ingredient and the week that have the figure" with 
 }
 
 test "a season that has no report has no list, for the same reason" with scenarios {
-  season = small.replace(`"vegetarian": 1`, each(`"vegetarian": 2`, `"vegetarian": -1`))
+  season = small_json.replace(`"vegetarian": 1`, each(`"vegetarian": 2`, `"vegetarian": -1`))
   expect run_on(season).exit_code != 0
   expect run_on(season, listing) == run_on(season)
 }
@@ -309,17 +309,11 @@ test "a season that has no report has no list, for the same reason" with scenari
 test "a wrong list from Python exits with 4, and none of it is printed" with scenarios {
   Kitchen.purchases.answer_next(:ledgers([]))
   problem = "its purchases don't match the season's ingredients and weeks"
-  expect run_on(small, listing)
+  expect run_on(small_json, listing)
     == CommandResult { exit_code: 4, stderr: "menus: the Python module failed: {problem}\n" }
 }
 
 // Whole seasons with shelf lives and stock.
-
-const shelf_lives: [u8] = embed "../test/cases/shelf_lives.json"
-const old_feta: [u8] = embed "../test/cases/old_feta.json"
-const stocked: [u8] = embed "../test/cases/stocked.json"
-const announced: [u8] = embed "../test/cases/announced.json"
-const tortillas: [u8] = embed "../test/cases/tortillas.json"
 
 test "recipes that share a case are served within its shelf life" with scenarios {
   expected = """
@@ -342,7 +336,7 @@ test "recipes that share a case are served within its shelf life" with scenarios
     Total                116.40               27.06  89.34
 
     """
-  expect run_on(shelf_lives) == CommandResult { stdout: expected }
+  expect run_on(case("case_shared_across_weeks")) == CommandResult { stdout: expected }
 }
 
 test "the list shows that case being carried" with scenarios {
@@ -357,7 +351,8 @@ test "the list shows that case being carried" with scenarios {
     22 March,rice,kg,13.5,0,0.00,0,0.00,1.9
 
     """
-  expect run_on(shelf_lives, listing) == CommandResult { stdout: header + rows }
+  expect run_on(case("case_shared_across_weeks"), listing)
+    == CommandResult { stdout: header + rows }
 }
 
 test "stock is used before it spoils" with scenarios {
@@ -378,7 +373,7 @@ test "stock is used before it spoils" with scenarios {
     Total                96.00               9.15  86.85
 
     """
-  expect run_on(old_feta) == CommandResult { stdout: expected }
+  expect run_on(case("stock_about_to_spoil")) == CommandResult { stdout: expected }
 }
 
 test "a rotation that already uses up the stock stays" with scenarios {
@@ -397,7 +392,7 @@ test "a rotation that already uses up the stock stays" with scenarios {
     Total                15.72               15.72   0.00
 
     """
-  expect run_on(stocked) == CommandResult { stdout: expected }
+  expect run_on(case("rotation_uses_up_stock")) == CommandResult { stdout: expected }
 }
 
 test "stock and leftovers age through announced weeks" with scenarios {
@@ -420,7 +415,8 @@ test "stock and leftovers age through announced weeks" with scenarios {
     5 April,rice,kg,0,0,0.00,0,0.00,17.5
 
     """
-  expect run_on(announced, listing) == CommandResult { stdout: header + rows }
+  expect run_on(case("stock_ages_in_announced_weeks"), listing)
+    == CommandResult { stdout: header + rows }
 }
 
 test "names are quoted, and a closed week has no rows" with scenarios {
@@ -428,11 +424,14 @@ test "names are quoted, and a closed week has no rows" with scenarios {
     + "\n"
     + `"March 1, 2027",basil,g,1250,2,48.00,750,18.00,0`
     + "\n"
-  expect run_on(tortillas, listing) == CommandResult { stdout: header + rows }
+  expect run_on(case("quoted_names_and_a_closed_week"), listing)
+    == CommandResult { stdout: header + rows }
 }
 
 test "a shelf life on what isn't perishable exits with 2" with scenarios {
-  season = shelf_lives.replace(`"rice"`, `"basmati"`).replace("false", `false, "keeps_weeks": 50`)
+  season = case("case_shared_across_weeks")
+    .replace(`"rice"`, `"basmati"`)
+    .replace("false", `false, "keeps_weeks": 50`)
   expect run_on(season) == CommandResult {
     exit_code: 2,
     stderr: "menus: season.json: \"basmati\" isn't perishable, so it can't have keeps_weeks\n",
@@ -441,15 +440,14 @@ test "a shelf life on what isn't perishable exits with 2" with scenarios {
 
 test "stock that would outlast its shelf life exits with 2" with scenarios {
   keeps = `"keeps_weeks": 2`
-  season = shelf_lives.replace(keeps, keeps + `, "stock": {"amount": 5, "weeks_left": 3}`)
+  season = case("case_shared_across_weeks")
+    .replace(keeps, keeps + `, "stock": {"amount": 5, "weeks_left": 3}`)
   problem = `"cream" has stock that needs a weeks_left from 1 to its keeps_weeks, 2`
   expect run_on(season, listing)
     == CommandResult { exit_code: 2, stderr: "menus: season.json: {problem}\n" }
 }
 
 // Whole seasons with an ingredient that isn't available.
-
-const no_feta: [u8] = embed "../test/cases/no_feta.json"
 
 const report_without_feta = """
   1 March
@@ -473,11 +471,12 @@ const report_without_feta = """
 
 fn with_feta_in_stock() -> List<u8> {
   switch = `"available": false`
-  no_feta.replace(switch, switch + `, "keeps_weeks": 3, "stock": {"amount": 9, "weeks_left": 2}`)
+  case("feta_unavailable")
+    .replace(switch, switch + `, "keeps_weeks": 3, "stock": {"amount": 9, "weeks_left": 2}`)
 }
 
 test "recipes that use it are off the menus and the old rotation, with a note each" with scenarios {
-  expect run_on(no_feta) == CommandResult { stdout: report_without_feta }
+  expect run_on(case("feta_unavailable")) == CommandResult { stdout: report_without_feta }
 }
 
 test "the list buys none of it, and has no notes" with scenarios {
@@ -488,7 +487,7 @@ test "the list buys none of it, and has no notes" with scenarios {
     8 March,rice,kg,14.25,0,0.00,0,0.00,6.25
 
     """
-  expect run_on(no_feta, listing) == CommandResult { stdout: header + rows }
+  expect run_on(case("feta_unavailable"), listing) == CommandResult { stdout: header + rows }
 }
 
 test "its stock is carried and wasted" with scenarios {
@@ -509,7 +508,7 @@ test "a note names the season's first that's lacking, and 0 isn't a use" with sc
     + `"perishable": false, "available": false}`
   pie = `{"name": "Chicken pie", "cuisine": "Greek", "expected_orders": 90, `
     + `"uses": {"cream": 0.05, "filo": 3}}`
-  season = no_feta
+  season = case("feta_unavailable")
     .replace(`"perishable": false}`, `"perishable": false}, ` + filo)
     .replace(`{"feta": 0.1}`, `{"filo": 4, "feta": 0.1}`)
     .replace(`{"basil": 10}`, `{"basil": 10, "feta": 0}`)
@@ -546,25 +545,24 @@ test "those notes come before any other, and the stock is in the table" with sce
 }
 
 test "too few remaining recipes exit with 1" with scenarios {
-  season = no_feta.replace(`"perishable": false`, `"perishable": false, "available": false`)
+  season = case("feta_unavailable")
+    .replace(`"perishable": false`, `"perishable": false, "available": false`)
   problem = "the rules need at least 4 recipes, and the season has 1; others are off the menus"
   expect run_on(season) == CommandResult { exit_code: 1, stderr: "menus: {problem}\n" }
 }
 
 test "too few remaining for a diet exit with 1" with scenarios {
-  season = no_feta.replace(`"Russian", "diets": ["vegetarian"]`, `"Russian"`)
+  season = case("feta_unavailable").replace(`"Russian", "diets": ["vegetarian"]`, `"Russian"`)
   problem = "the vegetarian minimum needs at least 2 recipes, and the season has 1; "
     + "others are off the menus"
   expect run_on(season) == CommandResult { exit_code: 1, stderr: "menus: {problem}\n" }
 }
 
 test "an `available` that isn't true or false exits with 2" with scenarios {
-  outcome = run_on(no_feta.replace(`"available": false`, `"available": "no"`))
+  outcome = run_on(case("feta_unavailable").replace(`"available": false`, `"available": "no"`))
   expect outcome.exit_code == 2 and outcome.stdout == ""
   expect outcome.stderr.contains("ingredients[2].available")
 }
-
-const announced_feta: [u8] = embed "../test/cases/announced_feta.json"
 
 test "an announced week keeps a recipe that's off the menus, with a note" with scenarios {
   expected = """
@@ -587,7 +585,7 @@ test "an announced week keeps a recipe that's off the menus, with a note" with s
     Note: 1 March is announced, so it keeps Spanakopita and still needs feta.
 
     """
-  expect run_on(announced_feta) == CommandResult { stdout: expected }
+  expect run_on(case("announced_week_lacks_feta")) == CommandResult { stdout: expected }
 }
 
 test "that week is bought for as usual, stock first" with scenarios {
@@ -599,11 +597,12 @@ test "that week is bought for as usual, stock first" with scenarios {
     8 March,rice,kg,14.25,0,0.00,0,0.00,6.25
 
     """
-  expect run_on(announced_feta, listing) == CommandResult { stdout: header + rows }
+  expect run_on(case("announced_week_lacks_feta"), listing)
+    == CommandResult { stdout: header + rows }
 }
 
 test "those notes go by week, then in announced order, and before any other" with scenarios {
-  season = announced_feta
+  season = case("announced_week_lacks_feta")
     .replace(`"repeat_after_weeks": 2`, `"repeat_after_weeks": 1, "max_per_cuisine": 1`)
     .replace(`"case_price": 24`, `"case_price": 24, "available": false`)
     .replace(`105`, `105, "announced": ["Prawn saganaki", "Spanakopita"]`)
@@ -622,7 +621,7 @@ test "those notes go by week, then in announced order, and before any other" wit
 // Whole seasons with a closed week.
 
 fn small_with_weeks(later: Str) -> List<u8> {
-  small.replace(`"demand_percent": 105}`, `"demand_percent": 0}` + later)
+  small_json.replace(`"demand_percent": 105}`, `"demand_percent": 0}` + later)
 }
 
 test "no dish is moved into a closed week to save waste" with scenarios {
@@ -742,14 +741,12 @@ test "nothing is bought for a week that's announced and closed" with scenarios {
 }
 
 test "any demand above 0 is a serving" with scenarios {
-  output = run_on(small.replace(`"demand_percent": 105`, `"demand_percent": 1`)).stdout
+  output = run_on(small_json.replace(`"demand_percent": 105`, `"demand_percent": 1`)).stdout
   expect output.contains("8 March\n  Pesto pasta          Italian  vegetarian\n  Basil beef ")
   expect not output.contains("Note: ")
 }
 
 // Whole seasons whose best menus are easy to miss.
-
-const two_italian: [u8] = embed "../test/cases/two_italian.json"
 
 test "a cuisine's limit is kept by a replacement that wastes no more" with scenarios {
   expected = """
@@ -766,10 +763,8 @@ test "a cuisine's limit is kept by a replacement that wastes no more" with scena
     Note: Basil beef is served in 1 week, against 0 in the old rotation.
 
     """
-  expect run_on(two_italian) == CommandResult { stdout: expected }
+  expect run_on(case("replacement_keeps_cuisine_limit")) == CommandResult { stdout: expected }
 }
-
-const cream_in_stock: [u8] = embed "../test/cases/cream_in_stock.json"
 
 test "whole menus trade places to use up stock" with scenarios {
   expected = """
@@ -794,21 +789,19 @@ test "whole menus trade places to use up stock" with scenarios {
     Total                54.00               0.00  54.00
 
     """
-  expect run_on(cream_in_stock) == CommandResult { stdout: expected }
+  expect run_on(case("whole_menus_trade_to_use_stock")) == CommandResult { stdout: expected }
 }
 
 test "they do so over 12 weeks too, with recipes to spare, and at a low effort" with scenarios {
   weeks = List.filled_by(each(0, 8), number => ", \{\"name\": \"week {number}\"}").join("")
   unpopular = `"cuisine": "French", "expected_orders": 1, "uses": {}}, `
   spare = List.filled_by(each(0, 20), number => "\{\"name\": \"dish {number}\", {unpopular}")
-  season = cream_in_stock
+  season = case("whole_menus_trade_to_use_stock")
     .replace(`"22 March"}`, `"22 March"}` + weeks)
     .replace(`"recipes": [`, `"recipes": [` + spare.join(""))
   output = run_on(season, "--effort {each(1, 500)} season.json").stdout
   expect output.lines().last()?.words().list() == ["Total", "54.00", "0.00", "54.00"]
 }
-
-const truffle: [u8] = embed "../test/cases/truffle.json"
 
 test "a very dear ingredient that no recipe uses doesn't spoil the plan" with scenarios {
   expected = """
@@ -864,5 +857,5 @@ test "a very dear ingredient that no recipe uses doesn't spoil the plan" with sc
     Total                    1,296.30               1,103.88  192.42
 
     """
-  expect run_on(truffle) == CommandResult { stdout: expected }
+  expect run_on(case("very_dear_unused_ingredient")) == CommandResult { stdout: expected }
 }

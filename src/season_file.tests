@@ -1,6 +1,6 @@
-const small: [u8] = embed "../examples/small.json"
+import ./samples { small_json }
 
-fn edited(original: Str, replacement: Str) -> List<u8> { small.replace(original, replacement) }
+fn edited(original: Str, replacement: Str) -> List<u8> { small_json.replace(original, replacement) }
 
 fn refusal(original: Str, replacement: Str) -> Text {
   _ = parse(edited(original, replacement)) catch e { return e.message }
@@ -105,7 +105,7 @@ test "a season needs a week" {
 }
 
 test "a damaged file is read or refused, with no panic" (position: u16, new_byte: u8?) {
-  var source = copy small
+  var source = copy small_json
   index = Int(position) % source.size
   if new_byte is some(byte) { source[index] = byte } else { source.truncate(index) }
   _ = parse(source) catch _ {}
