@@ -16,6 +16,15 @@ fn case(name: Str) -> List<u8> {
   panic("test/cases has no {name}.json")
 }
 
+// The same file, with `count` more entries at the start of one of its lists. Each has a name of its
+// own, and these other fields.
+fn with_more(list: Str, count: Int, fields: Str, season: [u8]) -> List<u8> {
+  start = "\"{list}\": ["
+  expect season.contains(start)
+  entries = List.filled_by(count, number => "\{\"name\": \"extra {number}\", {fields}}, ")
+  season.replace(start, start + entries.join(""))
+}
+
 // Runs the command on a machine whose file season.json has these contents.
 fn run_on(season: [u8], arguments: Str = "season.json") -> CommandResult {
   var outcome = CommandResult {}
@@ -46,13 +55,13 @@ test "the menus are printed, and their waste beside the old rotation's" with sce
 }
 
 test "an announced week is marked" with scenarios {
-  season = small_json.replace(`"8 March"`, `"8 March", "announced": ["Basil beef", "Pesto pasta"]`)
+  season = case("second_week_announced")
   expect run_on(season).stdout
     .contains("\n8 March (announced)\n  Basil beef           Thai\n  Pesto pasta          Italian")
 }
 
 test "an announced week keeps its order, with no note, whatever Python's order" with scenarios {
-  season = small_json.replace(`"8 March"`, `"8 March", "announced": ["Basil beef", "Pesto pasta"]`)
+  season = case("second_week_announced")
   Kitchen.rotate.answer_next([[1, 2], [0, 3]])
   output = run_on(season).stdout
   expect output.contains("(announced)\n  Basil beef           Thai\n  Pesto pasta ")
@@ -60,16 +69,12 @@ test "an announced week keeps its order, with no note, whatever Python's order" 
 }
 
 test "a name can't add lines or escapes to the report" with scenarios {
-  season = small_json.replace("1 March", `1\nMarch`).replace("Pesto pasta", `Pesto\n\u001bpasta`)
+  season = case("control_characters_in_names")
   expect run_on(season).stdout.starts_with("1\u{fffd}March\n  Pesto\u{fffd}\u{fffd}pasta ")
 }
 
 test "the notes say where the old rotation broke a rule, and what was replaced" with scenarios {
-  salad = `{"name": "Salad", "cuisine": "Greek", "diets": ["vegetarian"], "expected_orders": 1, "uses": {}}`
-  season = small_json
-    .replace(`"Russian", "diets": ["vegetarian"]`, `"Russian"`)
-    .replace(`"recipes": [`, "\"recipes\": [{salad},")
-    .replace(`"1 March"`, `"1 March", "announced": ["Pesto pasta", "Chicken korma"]`)
+  season = case("diet_needs_an_unpopular_recipe")
   notes = run_on(season).stdout.lines().filter(line => line.starts_with("Note: "))
   expect notes.size == 3
   expect notes[0]
@@ -79,10 +84,7 @@ test "the notes say where the old rotation broke a rule, and what was replaced" 
 }
 
 test "a week that's over a cuisine's limit has a note" with scenarios {
-  season = small_json
-    .replace(`"diet_minimums"`, `"max_per_cuisine": 1, "diet_minimums"`)
-    .replace("Indian", "Italian")
-    .replace(`"1 March"`, `"1 March", "announced": ["Pesto pasta", "Chicken korma"]`)
+  season = case("announced_week_over_cuisine_limit")
   expect run_on(season).stdout
     .ends_with("\n\nNote: 1 March has 2 Italian recipes, over the limit of 1.\n")
 }
@@ -151,8 +153,7 @@ test "a diet's minimum is kept though that adds waste, and the saving is negativ
 test "the dearest stock that a file may have is added up, past 64 bits of cents" with scenarios {
   dearest = `"unit": "g", "case_size": 0.001, "case_price": 1000000, `
     + `"stock": {"amount": 1000000, "weeks_left": 1}`
-  saffron = List.filled_by(100, number => "\{\"name\": \"saffron {number}\", {dearest}},").join("")
-  outcome = run_on(small_json.replace(`"ingredients": [`, `"ingredients": [` + saffron))
+  outcome = run_on(with_more("ingredients", 100, dearest, small_json))
   expect outcome.stderr == ""
   expect outcome.stdout.lines().last()?.words().list()
     == ["Total", "100,000,000,000,000,081.76", "100,000,000,000,000,002.72", "79.04"]
@@ -429,9 +430,7 @@ test "names are quoted, and a closed week has no rows" with scenarios {
 }
 
 test "a shelf life on what isn't perishable exits with 2" with scenarios {
-  season = case("case_shared_across_weeks")
-    .replace(`"rice"`, `"basmati"`)
-    .replace("false", `false, "keeps_weeks": 50`)
+  season = case("shelf_life_on_what_is_not_perishable")
   expect run_on(season) == CommandResult {
     exit_code: 2,
     stderr: "menus: season.json: \"basmati\" isn't perishable, so it can't have keeps_weeks\n",
@@ -469,12 +468,6 @@ const report_without_feta = """
 
   """
 
-fn with_feta_in_stock() -> List<u8> {
-  switch = `"available": false`
-  case("feta_unavailable")
-    .replace(switch, switch + `, "keeps_weeks": 3, "stock": {"amount": 9, "weeks_left": 2}`)
-}
-
 test "recipes that use it are off the menus and the old rotation, with a note each" with scenarios {
   expect run_on(case("feta_unavailable")) == CommandResult { stdout: report_without_feta }
 }
@@ -500,27 +493,18 @@ test "its stock is carried and wasted" with scenarios {
     8 March,rice,kg,14.25,0,0.00,0,0.00,6.25
 
     """
-  expect run_on(with_feta_in_stock(), listing) == CommandResult { stdout: header + rows }
+  expect run_on(case("feta_unavailable_but_in_stock"), listing)
+    == CommandResult { stdout: header + rows }
 }
 
 test "a note names the season's first that's lacking, and 0 isn't a use" with scenarios {
-  filo = `{"name": "filo", "unit": "sheets", "case_size": 200, "case_price": 18, `
-    + `"perishable": false, "available": false}`
-  pie = `{"name": "Chicken pie", "cuisine": "Greek", "expected_orders": 90, `
-    + `"uses": {"cream": 0.05, "filo": 3}}`
-  season = case("feta_unavailable")
-    .replace(`"perishable": false}`, `"perishable": false}, ` + filo)
-    .replace(`{"feta": 0.1}`, `{"filo": 4, "feta": 0.1}`)
-    .replace(`{"basil": 10}`, `{"basil": 10, "feta": 0}`)
-    .replace(`"feta": 0.05}}`, `"feta": 0.05}}, ` + pie)
+  season = case("feta_and_filo_unavailable")
   note = "Note: Chicken pie is off the menus, as filo isn't available.\n"
   expect run_on(season) == CommandResult { stdout: report_without_feta + note }
 }
 
 test "those notes come before any other, and the stock is in the table" with scenarios {
-  season = with_feta_in_stock()
-    .replace(`"expected_orders": 50`, `"expected_orders": 38`)
-    .replace(`"expected_orders": 40`, `"expected_orders": 55`)
+  season = case("feta_unavailable_and_rotation_invalid")
   expected = """
     1 March
       Chicken korma        Indian
@@ -602,10 +586,7 @@ test "that week is bought for as usual, stock first" with scenarios {
 }
 
 test "those notes go by week, then in announced order, and before any other" with scenarios {
-  season = case("announced_week_lacks_feta")
-    .replace(`"repeat_after_weeks": 2`, `"repeat_after_weeks": 1, "max_per_cuisine": 1`)
-    .replace(`"case_price": 24`, `"case_price": 24, "available": false`)
-    .replace(`105`, `105, "announced": ["Prawn saganaki", "Spanakopita"]`)
+  season = case("announced_weeks_lack_feta_and_basil")
   expect run_on(season).stdout.lines().filter(line => line.starts_with("Note: ")) == [
     "Note: Spanakopita is off the menus, as feta isn't available.",
     "Note: Prawn saganaki is off the menus, as basil isn't available.",
@@ -619,10 +600,6 @@ test "those notes go by week, then in announced order, and before any other" wit
 }
 
 // Whole seasons with a closed week.
-
-fn small_with_weeks(later: Str) -> List<u8> {
-  small_json.replace(`"demand_percent": 105}`, `"demand_percent": 0}` + later)
-}
 
 test "no dish is moved into a closed week to save waste" with scenarios {
   expected = """
@@ -640,19 +617,11 @@ test "no dish is moved into a closed week to save waste" with scenarios {
     Total                36.60               36.60   0.00
 
     """
-  expect run_on(small_with_weeks("")) == CommandResult { stdout: expected }
+  expect run_on(case("second_week_closed")) == CommandResult { stdout: expected }
 }
 
 test "dishes still move among the weeks around it" with scenarios {
-  feta = `{"name": "feta", "unit": "kg", "case_size": 10, "case_price": 90}`
-  greek = `{"name": "Spanakopita", "cuisine": "Greek", "diets": ["vegetarian"], `
-    + `"expected_orders": 46, "uses": {"feta": 0.05}}, `
-    + `{"name": "Prawn saganaki", "cuisine": "Greek", "expected_orders": 44, "uses": {"feta": 0.1}}`
-  season = small_with_weeks(`, {"name": "15 March", "demand_percent": 105}`)
-    .replace(`"repeat_after_weeks": 2`, `"repeat_after_weeks": 3`)
-    .replace(`"perishable": false}`, `"perishable": false}, ` + feta)
-    .replace(`"cream": 0.12,`, `"cream": 0.11,`)
-    .replace(`"basil": 12, "rice": 0.15}}`, `"basil": 12, "rice": 0.15}}, ` + greek)
+  season = case("recipes_move_around_a_closed_week")
   expected = """
     1 March
       Pesto pasta          Italian  vegetarian
@@ -677,8 +646,7 @@ test "dishes still move among the weeks around it" with scenarios {
 }
 
 test "a dish may lose its serving to a closed week to keep a rule, with a note" with scenarios {
-  season = small_with_weeks(`, {"name": "15 March", "announced": ["Pesto pasta", "Basil beef"]}`)
-    .replace(`"expected_orders": 40`, `"expected_orders": 55`)
+  season = case("serving_lost_to_a_closed_week")
   expected = """
     1 March
       Pesto pasta          Italian  vegetarian
@@ -793,12 +761,10 @@ test "whole menus trade places to use up stock" with scenarios {
 }
 
 test "they do so over 12 weeks too, with recipes to spare, and at a low effort" with scenarios {
-  weeks = List.filled_by(each(0, 8), number => ", \{\"name\": \"week {number}\"}").join("")
-  unpopular = `"cuisine": "French", "expected_orders": 1, "uses": {}}, `
-  spare = List.filled_by(each(0, 20), number => "\{\"name\": \"dish {number}\", {unpopular}")
-  season = case("whole_menus_trade_to_use_stock")
-    .replace(`"22 March"}`, `"22 March"}` + weeks)
-    .replace(`"recipes": [`, `"recipes": [` + spare.join(""))
+  unpopular = `"cuisine": "French", "expected_orders": 1, "uses": {}`
+  longer =
+    with_more("weeks", each(0, 8), `"demand_percent": 100`, case("whole_menus_trade_to_use_stock"))
+  season = with_more("recipes", each(0, 20), unpopular, longer)
   output = run_on(season, "--effort {each(1, 500)} season.json").stdout
   expect output.lines().last()?.words().list() == ["Total", "54.00", "0.00", "54.00"]
 }

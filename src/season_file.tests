@@ -49,10 +49,17 @@ test "a number out of range or a misspelled rule is refused" {
 const cream = `"name": "cream"`
 const rice = `"name": "rice"`
 
+// The basil, the cream and the rice, once the last two have been given these fields.
+fn ingredients_with(cream_fields: Str, rice_fields: Str) -> List<Ingredient> {
+  with_cream = edited(cream, "{cream}, {cream_fields}")
+  parse(with_cream.replace(rice, "{rice}, {rice_fields}")).ingredients
+}
+
 test "a shelf life and stock are read, and by default nothing keeps or is on hand" {
-  source = edited(cream, cream + `, "keeps_weeks": 3, "stock": {"amount": 4.5, "weeks_left": 3}`)
-    .replace(rice, rice + `, "stock": {"amount": 1000000}`)
-  ingredients = parse(source).ingredients
+  ingredients = ingredients_with(
+    cream_fields: `"keeps_weeks": 3, "stock": {"amount": 4.5, "weeks_left": 3}`,
+    rice_fields: `"stock": {"amount": 1000000}`,
+  )
   expect ingredients.map(each => Int(each.keeps_weeks)) == [1, 3, 1]
   expect ingredients.map(each => each.stock)
     == [Stock { amount: 0 }, Stock { amount: 4.5, weeks_left: 3 }, Stock { amount: 1_000_000 }]
@@ -87,8 +94,9 @@ test "a shelf life or an amount of stock that's out of range is refused" {
 }
 
 test "an ingredient is available unless the file says that it isn't" {
-  source = edited(cream, cream + `, "available": true`).replace(rice, rice + `, "available": false`)
-  expect parse(source).ingredients.map(each => each.is_available) == [true, true, false]
+  ingredients =
+    ingredients_with(cream_fields: `"available": true`, rice_fields: `"available": false`)
+  expect ingredients.map(each => each.is_available) == [true, true, false]
 }
 
 test "`available` is refused for the same values as `perishable`, in the same words" {
