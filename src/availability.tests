@@ -1,4 +1,4 @@
-import ./samples { basil, beef, cream, korma, pesto, rice, small, stroganoff, without }
+import ./testing/samples { basil, beef, cream, korma, pesto, rice, small, stroganoff, without }
 
 expect remaining(small()) == [pesto, korma, stroganoff, beef]
 

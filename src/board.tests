@@ -1,7 +1,8 @@
 import random
 import ./moves
 import ./rules
-import ./samples { Shape, excess, most_alike, servings, planted, with_closed_weeks }
+import ./testing/generators { Shape, planted, with_closed_weeks }
+import ./testing/measures { excess, most_alike, servings }
 
 test "the running counts match a recount after each move, and undo restores them" (seed: Int) {
   start = planted(seed, Shape { weeks: 6, per_week: 3, wait: 2, recipes: 12 })

@@ -2,8 +2,9 @@ import random
 import ./board { Board }
 import ./legacy
 import ./moves
-import ./samples { Shape, planted, small, with_shelf_lives }
 import ./season { Recipe, Stock }
+import ./testing/generators { Shape, planted, with_shelf_lives }
+import ./testing/samples { small }
 
 // If this fails after a change to the Python, the search is aiming at the wrong figure.
 test "the estimate is Python's price to the cent, after moves and undos" (seed: Int) {

@@ -1,11 +1,12 @@
 import ./estimate { Estimate }
 import ./legacy
 import ./rules
-import ./samples {
-  Planted, Shape, excess, locked_cycle, most_alike, planted, servings, small, with_closed_weeks,
-  with_shelf_lives,
-}
 import ./season { Stock }
+import ./testing/generators {
+  Planted, Shape, locked_cycle, planted, with_closed_weeks, with_shelf_lives,
+}
+import ./testing/measures { excess, most_alike, servings }
+import ./testing/samples { small }
 
 test "exchanges keep the rules and every serving, and never add waste or excess" (seed: Int) {
   start = planted(seed, Shape { weeks: 6, per_week: 3, wait: 2, recipes: 9 })

@@ -1,6 +1,6 @@
 // These tests call the real Python, unless they set its answer.
-import ./samples { basil, beef, cream, korma, pesto, small, stroganoff, without }
 import ./season { Recipe, Stock }
+import ./testing/samples { basil, beef, cream, korma, pesto, small, stroganoff, without }
 
 test "leftovers of whole cases are wasted each week, unless they keep" {
   priced = price(small(), [[pesto, korma], [stroganoff, beef]])

@@ -2,11 +2,12 @@ import random
 import ./board { Board }
 import ./legacy
 import ./rules
-import ./samples {
-  Shape, basil, beef, excess, korma, most_alike, pesto, planted, planted_with_scarce_diet,
-  random_season, servings, small, stroganoff, with_announced_off, without,
-}
 import ./season { Diet, Recipe }
+import ./testing/generators {
+  Shape, planted, planted_with_scarce_diet, random_season, with_announced_off,
+}
+import ./testing/measures { excess, most_alike, servings }
+import ./testing/samples { basil, beef, korma, pesto, small, stroganoff, without }
 
 const half_year = Shape { weeks: 26, per_week: 8, wait: 6, recipes: 80 }
 

@@ -1,6 +1,5 @@
-import ./samples {
-  Shape, basil, beef, cream, korma, pesto, planted, rice, small, stroganoff, without,
-}
+import ./testing/generators { Shape, planted }
+import ./testing/samples { basil, beef, cream, korma, pesto, rice, small, stroganoff, without }
 
 fn verdict(season: Season) -> Text {
   obstacle = find(season) else return "none"

@@ -3,11 +3,13 @@ import sim
 import system { FakeLog }
 import ./availability
 import ./legacy { Kitchen, Waste }
-import ./samples {
-  Shape, beef, excess, cuisine_counts, korma, pesto, planted, random_diet, random_season, servings,
-  small, stroganoff, with_announced_off, with_closed_weeks, with_shelf_lives, without,
-}
 import ./season { Diet, Ingredient, Money, Price, Recipe, Use, Week }
+import ./testing/generators {
+  Shape, planted, random_diet, random_season, with_announced_off, with_closed_weeks,
+  with_shelf_lives,
+}
+import ./testing/measures { cuisine_counts, excess, servings }
+import ./testing/samples { beef, korma, pesto, small, stroganoff, without }
 
 fn costing(dollars: Int) -> List<Waste> {
   nothing = Waste { amount: 0, cost: 0 }

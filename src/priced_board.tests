@@ -2,7 +2,7 @@ import random
 import ./legacy
 import ./moves
 import ./rules
-import ./samples { Shape, planted, with_shelf_lives }
+import ./testing/generators { Shape, planted, with_shelf_lives }
 
 test "the price is the board's, whether a move is applied, refused or undone" (seed: Int) {
   start = planted(seed, Shape { weeks: 5, per_week: 3, wait: 2, recipes: 10 })

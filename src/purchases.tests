@@ -1,8 +1,7 @@
 import ./legacy { Entry, Kitchen }
-import ./samples {
-  Shape, beef, korma, pesto, planted, rice, small, stroganoff, with_shelf_lives, without,
-}
 import ./season { Season, Stock }
+import ./testing/generators { Shape, planted, with_shelf_lives }
+import ./testing/samples { beef, korma, pesto, rice, small, without }
 
 // Basil keeps for two weeks, and is needed in the first and the last of three.
 fn sample_plan() -> Plan {

@@ -1,5 +1,5 @@
 import ./legacy
-import ./samples { beef, korma, pesto, small, stroganoff }
+import ./testing/samples { beef, korma, pesto, small, stroganoff }
 
 // One week, whose pesto and korma have one cuisine. They waste 36.60.
 fn with_excess() -> Season {

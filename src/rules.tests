@@ -1,4 +1,4 @@
-import ./samples { beef, cream, korma, pesto, small, stroganoff, without }
+import ./testing/samples { beef, cream, korma, pesto, small, stroganoff, without }
 
 fn verdict(season: Season, menus: List<Menu>) -> Text {
   breach = first_breach(season, menus) else return "valid"

@@ -1,5 +1,5 @@
 import system { FakeLog }
-import ./samples { beef, korma, pesto, small, stroganoff }
+import ./testing/samples { beef, korma, pesto, small, stroganoff }
 
 with Log = FakeLog.new()
 

@@ -1,4 +1,4 @@
-import ./samples { small_json }
+import ./testing/samples { small_json }
 
 fn edited(original: Str, replacement: Str) -> List<u8> { small_json.replace(original, replacement) }
 

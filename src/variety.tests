@@ -1,4 +1,4 @@
-import ./samples { beef, korma, pesto, small, stroganoff }
+import ./testing/samples { beef, korma, pesto, small, stroganoff }
 
 const rotation: List<Menu> = [[pesto, korma], [stroganoff, beef]]
 const shared_basil: List<Menu> = [[pesto, beef], [stroganoff, korma]]

@@ -3,8 +3,8 @@ import sim
 import server/scenarios { CommandResult }
 import /src/legacy { Kitchen }
 import /src/main { case, listing, run_on }
-import /src/samples { small_json }
 import /src/season { Menu, Season }
+import /src/testing/samples { small_json }
 
 // The rules can't be kept.
 

@@ -1,7 +1,7 @@
 // Which menus are chosen.
 import server/scenarios { CommandResult }
 import /src/main { case, run_on, with_more }
-import /src/samples { small_json }
+import /src/testing/samples { small_json }
 
 // The rules and the cuisine limit.
 

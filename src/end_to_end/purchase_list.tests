@@ -1,7 +1,7 @@
 // What --purchases prints.
 import server/scenarios { CommandResult }
 import /src/main { case, listing, run_on }
-import /src/samples { small_json }
+import /src/testing/samples { small_json }
 
 const header = "week,ingredient,unit,needed,cases,cost,wasted,waste_cost,carried\n"
 

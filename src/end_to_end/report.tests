@@ -2,7 +2,7 @@
 import server/scenarios { CommandResult }
 import /src/legacy { Kitchen }
 import /src/main { case, run_on, with_more }
-import /src/samples { small_json }
+import /src/testing/samples { small_json }
 
 test "the menus are printed, and their waste beside the old rotation's" with scenarios {
   expected = """

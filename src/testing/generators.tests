@@ -1,31 +1,9 @@
-// Seasons for tests.
+// Makes up seasons for tests. The same seed gives the same season.
 import random { Rng }
-import ./season {
+import /src/season {
   Diet, Ingredient, Menu, Money, Positive, Quantity, Recipe, Season, Stock, Use, Week,
 }
-import ./season_file
-
-pub const small_json: [u8] = embed "../examples/small.json"
-
-// Two weeks of two recipes, one of which has to be vegetarian, with no repeats.
-pub fn small() -> Season {
-  season_file.parse(small_json) catch e { panic("{e.message}") }
-}
-
-pub const pesto: Size = 0       // vegetarian, with basil
-pub const korma: Size = 1       // with cream
-pub const stroganoff: Size = 2  // vegetarian, with cream
-pub const beef: Size = 3        // with basil
-
-pub const basil: Size = 0
-pub const cream: Size = 1
-pub const rice: Size = 2  // in all but the pesto, and not perishable
-
-// The same season, in which these ingredients aren't available.
-pub fn without(ingredients: [Size], take season: Season) -> Season {
-  for ingredient in ingredients { season.ingredients[ingredient].is_available = false }
-  season
-}
+import ./measures { cuisine_counts }
 
 // How large a made-up season is.
 pub data Shape { weeks: Size, per_week: Positive, wait: Positive, recipes: Size }
@@ -206,36 +184,6 @@ pub fn locked_cycle(seed: Int, per_week: Positive, wait: Positive, turns: Positi
   Planted { season, menus }
 }
 
-pub fn cuisine_counts(season: Season, menu: Menu) -> List<Size> {
-  positions(season.cuisines.size).map(cuisine => {
-    menu.count(recipe => season.recipes[recipe].cuisine == cuisine)
-  })
-}
-
-// The recipes beyond their cuisine's limit, in the unannounced weeks.
-pub fn excess(season: Season, menus: [Menu]) -> Int {
-  var total = 0
-  for week, menu in menus {
-    if season.weeks[week].announced is none {
-      total += cuisine_counts(season, menu).sum(count => max(count - season.max_per_cuisine, 0))
-    }
-  }
-
-  total
-}
-
-// The most recipes of one cuisine in an unannounced week.
-pub fn most_alike(season: Season, menus: [Menu]) -> Int {
-  var most = 0
-  for week, menu in menus {
-    if season.weeks[week].announced is none {
-      for count in cuisine_counts(season, menu) { most = max(most, count) }
-    }
-  }
-
-  most
-}
-
 // The same season, with about a quarter of its weeks closed.
 pub fn with_closed_weeks(seed: Int, take season: Season) -> Season {
   var rng = random.new(seed)
@@ -244,11 +192,4 @@ pub fn with_closed_weeks(seed: Int, take season: Season) -> Season {
   }
 
   season
-}
-
-// Every serving of the season, in an order that doesn't depend on the weeks. A closed week has
-// none.
-pub fn servings(season: Season, menus: [Menu]) -> List<Size> {
-  weeks = positions(menus.size).filter(week => season.weeks[week].demand_percent > 0)
-  weeks.flat_map(week => menus[week]).sorted()
 }

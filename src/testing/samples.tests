@@ -1,0 +1,25 @@
+// A small season for tests, the names of what's in it, and ways to vary it.
+import /src/season { Season }
+import /src/season_file
+
+pub const small_json: [u8] = embed "../../examples/small.json"
+
+// Two weeks of two recipes, one of which has to be vegetarian, with no repeats.
+pub fn small() -> Season {
+  season_file.parse(small_json) catch e { panic("{e.message}") }
+}
+
+pub const pesto: Size = 0       // vegetarian, with basil
+pub const korma: Size = 1       // with cream
+pub const stroganoff: Size = 2  // vegetarian, with cream
+pub const beef: Size = 3        // with basil
+
+pub const basil: Size = 0
+pub const cream: Size = 1
+pub const rice: Size = 2  // in all but the pesto, and not perishable
+
+// The same season, in which these ingredients aren't available.
+pub fn without(ingredients: [Size], take season: Season) -> Season {
+  for ingredient in ingredients { season.ingredients[ingredient].is_available = false }
+  season
+}
