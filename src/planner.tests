@@ -9,7 +9,9 @@ import ./testing/generators {
   with_shelf_lives,
 }
 import ./testing/measures { cuisine_counts, excess, servings }
-import ./testing/samples { beef, korma, pesto, small, stroganoff, without }
+import ./testing/samples {
+  beef, italian, korma, one_italian_a_week, pesto, small, stroganoff, without,
+}
 
 fn costing(dollars: Int) -> List<Waste> {
   nothing = Waste { amount: 0, cost: 0 }
@@ -26,8 +28,7 @@ test "if Python prices the search's menus no lower, the old rotation stays" {
 test "if the searches panic, a valid old rotation is still served" with Log = FakeLog.new() {
   // A rotation with excess sets off all three searches, and they panic at a cuisine that isn't
   // listed, which no file can give them.
-  var season = Season { ..small(), max_per_cuisine: 1, cuisines: [] }
-  season.recipes[korma].cuisine = season.recipes[pesto].cuisine
+  season = Season { ..one_italian_a_week([korma], small()), cuisines: [] }
   sim.allow_panics(3)
   result = plan(season, 100)
   expect result.chosen == result.rotation
@@ -43,24 +44,20 @@ fn basil_first() -> Season {
 }
 
 test "a cuisine's limit is kept when that wastes no more than the old rotation" {
-  var season = Season { ..small(), max_per_cuisine: 1 }
-  season.recipes[korma].cuisine = season.recipes[pesto].cuisine
+  season = one_italian_a_week([korma], small())
   result = plan(season, 500)
   expect excess(season, result.rotation.menus) == 1 and excess(season, result.chosen.menus) == 0
 }
 
 test "a cuisine's limit gives way if keeping it would waste more than a valid rotation" {
-  var season = Season { ..basil_first(), max_per_cuisine: 1 }
-  season.recipes[beef].cuisine = season.recipes[pesto].cuisine
+  season = one_italian_a_week([beef], basil_first())
   result = plan(season, 500)
   expect excess(season, result.chosen.menus) == 1
   expect result.chosen.cents() <= result.rotation.cents()
 }
 
 test "where a cuisine's limit can't be kept, saving waste doesn't fill a week with that cuisine" {
-  var season = Season { ..small(), recipes_per_week: 3, max_per_cuisine: 1, diets: [] }
-  italian = season.recipes[pesto].cuisine
-  season.recipes[beef].cuisine = italian
+  var season = Season { ..one_italian_a_week([beef], small()), recipes_per_week: 3, diets: [] }
   season.recipes.push(Recipe { ..season.recipes[pesto], name: "Carbonara", uses: [] })
   season.recipes.push(Recipe { ..season.recipes[pesto], name: "Caprese", expected_orders: 4 })
 
@@ -72,8 +69,7 @@ test "where a cuisine's limit can't be kept, saving waste doesn't fill a week wi
 }
 
 test "a rotation is still valid if it lists an announced week in another order" {
-  var season = Season { ..basil_first(), max_per_cuisine: 1 }
-  season.recipes[beef].cuisine = season.recipes[pesto].cuisine
+  var season = one_italian_a_week([beef], basil_first())
   for name in ["Salad", "Soup"] {
     season.recipes.push(Recipe { ..season.recipes[korma], name, uses: [] })
   }

@@ -1,11 +1,9 @@
 import ./legacy
-import ./testing/samples { beef, korma, pesto, small, stroganoff }
+import ./testing/samples { beef, korma, one_italian_a_week, pesto, small, stroganoff }
 
 // One week, whose pesto and korma have one cuisine. They waste 36.60.
 fn with_excess() -> Season {
-  var season = Season { ..small(), max_per_cuisine: 1, weeks: [small().weeks[0]] }
-  season.recipes[korma].cuisine = season.recipes[pesto].cuisine
-  season
+  Season { ..one_italian_a_week([korma], small()), weeks: [small().weeks[0]] }
 }
 
 fn replaced(season: Season, budget_cents: Int) -> Menu {

@@ -1,14 +1,10 @@
-import ./testing/samples { beef, korma, pesto, small, stroganoff }
+import ./testing/samples { beef, korma, one_italian_a_week, pesto, small, stroganoff }
 
 const rotation: List<Menu> = [[pesto, korma], [stroganoff, beef]]
 const shared_basil: List<Menu> = [[pesto, beef], [stroganoff, korma]]
 
 // The two basil dishes have one cuisine, and a week may have only one of them.
-fn limited() -> Season {
-  var season = Season { ..small(), max_per_cuisine: 1 }
-  season.recipes[beef].cuisine = season.recipes[pesto].cuisine
-  season
-}
+fn limited() -> Season { one_italian_a_week([beef], small()) }
 
 expect is_kept(small(), rotation, shared_basil)
 expect not is_kept(small(), rotation, [[pesto, korma], [stroganoff, korma]])
@@ -32,8 +28,7 @@ test "a cuisine may go over its limit only if one was over it before" {
 }
 
 test "where a week was over the limit, none may go further over it" {
-  var season = limited()
-  season.recipes[korma].cuisine = season.recipes[pesto].cuisine
+  season = one_italian_a_week([beef, korma], small())
   even: List<Menu> = [[pesto, korma, stroganoff], [pesto, beef, stroganoff]]
   uneven: List<Menu> = [[pesto, korma, beef], [pesto, stroganoff]]
   expect not is_ceiling_kept(season, even, uneven) and is_ceiling_kept(season, uneven, even)

@@ -18,6 +18,16 @@ pub const basil: Size = 0
 pub const cream: Size = 1
 pub const rice: Size = 2  // in all but the pesto, and not perishable
 
+pub const italian: Size = 0  // the pesto's cuisine
+
+// The same season, in which a week may have only one recipe of a cuisine, and these recipes are
+// Italian, as the pesto is.
+pub fn one_italian_a_week(also_italian: [Size], take season: Season) -> Season {
+  season.max_per_cuisine = 1
+  for recipe in also_italian { season.recipes[recipe].cuisine = italian }
+  season
+}
+
 // The same season, in which these ingredients aren't available.
 pub fn without(ingredients: [Size], take season: Season) -> Season {
   for ingredient in ingredients { season.ingredients[ingredient].is_available = false }
