@@ -1,4 +1,6 @@
-import ./testing/samples { basil, beef, cream, korma, pesto, rice, small, stroganoff, without }
+import ./testing/samples {
+  basil, beef, cream, korma, pesto, rice, set_portion, small, stroganoff, without,
+}
 
 expect remaining(small()) == [pesto, korma, stroganoff, beef]
 
@@ -11,8 +13,8 @@ test "every recipe that uses the ingredient is off, whether or not it's perishab
 test "an amount of 0 isn't a use, and any more is, even with no orders" {
   var season = without([basil], small())
   season.recipes[pesto].expected_orders = 0
-  season.recipes[pesto].uses[0].per_order = 0.001
-  season.recipes[beef].uses[0].per_order = 0
+  set_portion(edit season, pesto, basil, 0.001)
+  set_portion(edit season, beef, basil, 0)
   expect remaining(season) == [korma, stroganoff, beef]
 }
 

@@ -4,7 +4,7 @@ import ./legacy
 import ./moves
 import ./season { Recipe, Stock }
 import ./testing/generators { Shape, planted, with_shelf_lives }
-import ./testing/samples { small }
+import ./testing/samples { basil, beef, korma, pesto, set_portion, small, stroganoff }
 
 // If this fails after a change to the Python, the search is aiming at the wrong figure.
 test "the estimate is Python's price to the cent, after moves and undos" (seed: Int) {
@@ -41,7 +41,7 @@ test "the largest numbers that a file may have don't overflow" {
     for edit use in recipe.uses { use.per_order = 1_000_000 }
   }
 
-  menus: List<Menu> = [[0, 3], [1, 2]]
+  menus: List<Menu> = [[pesto, beef], [korma, stroganoff]]
   forecast = legacy.forecast(season)
   expect Estimate(season, forecast, menus).cents == legacy.price(season, menus).cents()
 }
@@ -49,13 +49,14 @@ test "the largest numbers that a file may have don't overflow" {
 test "a week's needs of something that keeps may pass 64 bits" {
   var season = small()
   season.weeks[0].demand_percent = 1000
-  season.recipes[0].expected_orders = 100_000_000
-  season.recipes[0].uses[0].per_order = 1_000_000
-  season.recipes = List.filled_by(12, number => Recipe { ..season.recipes[0], name: "{number}" })
-  edit basil = season.ingredients[0]
-  basil.case_size = 999_999.997
-  basil.keeps_weeks = Int.max_value()
-  basil.stock = Stock { amount: 1_000_000, weeks_left: Int.max_value() }
+  season.recipes[pesto].expected_orders = 100_000_000
+  set_portion(edit season, pesto, basil, 1_000_000)
+  season.recipes =
+    List.filled_by(12, number => Recipe { ..season.recipes[pesto], name: "{number}" })
+  edit ingredient = season.ingredients[basil]
+  ingredient.case_size = 999_999.997
+  ingredient.keeps_weeks = Int.max_value()
+  ingredient.stock = Stock { amount: 1_000_000, weeks_left: Int.max_value() }
 
   menus: List<Menu> = [List.filled_by(12, recipe => Size(recipe)), []]
   forecast = legacy.forecast(season)

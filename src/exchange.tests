@@ -6,13 +6,17 @@ import ./testing/generators {
   Planted, Shape, locked_cycle, planted, with_closed_weeks, with_shelf_lives,
 }
 import ./testing/measures { excess, most_alike, servings }
-import ./testing/samples { small }
+import ./testing/samples { basil, beef, korma, pesto, small, stroganoff }
+
+fn exchanged(season: Season, start: [Menu], effort: Size) -> List<Menu> {
+  reduce_waste(season, legacy.forecast(season), start, effort)
+}
 
 test "exchanges keep the rules and every serving, and never add waste or excess" (seed: Int) {
   start = planted(seed, Shape { weeks: 6, per_week: 3, wait: 2, recipes: 9 })
   drawn = if each(false, true) { with_closed_weeks(seed, start.season) } else { start.season }
   season = Season { ..drawn, max_per_cuisine: 1 }
-  menus = reduce_waste(season, legacy.forecast(season), start.menus, 30)
+  menus = exchanged(season, start.menus, effort: 30)
 
   expect rules.first_breach(season, menus) is none
   expect servings(season, menus) == servings(season, start.menus)
@@ -45,7 +49,7 @@ fn least_waste(season: Season, start: [Menu]) -> i128 {
 test "on small seasons, it finds what trying every arrangement finds" {
   Planted { season, menus } =
     planted(each(0..40), Shape { weeks: 2, per_week: 3, wait: 2, recipes: 6 })
-  found = reduce_waste(season, legacy.forecast(season), menus, 500)
+  found = exchanged(season, menus, effort: 500)
   expect legacy.price(season, found).cents() == least_waste(season, menus)
 }
 
@@ -53,7 +57,7 @@ test "with shelf lives and stock too, it finds what trying every arrangement fin
   seed = each(0..40)
   start = planted(seed, Shape { weeks: 2, per_week: 3, wait: 2, recipes: 6 })
   season = with_shelf_lives(seed, start.season)
-  found = reduce_waste(season, legacy.forecast(season), start.menus, 500)
+  found = exchanged(season, start.menus, effort: 500)
   expect legacy.price(season, found).cents() == least_waste(season, start.menus)
 }
 
@@ -64,26 +68,26 @@ fn one_a_week() -> Season {
 
 test "recipes move to neighboring weeks to share a case that keeps" {
   var season = one_a_week()
-  season.ingredients[0].keeps_weeks = 2
-  found = reduce_waste(season, legacy.forecast(season), [[0], [1], [2], [3]], 500)
-  expect legacy.price(season, found).waste[0].amount == 40
+  season.ingredients[basil].keeps_weeks = 2
+  found = exchanged(season, [[pesto], [korma], [stroganoff], [beef]], effort: 500)
+  expect legacy.price(season, found).waste[basil].amount == 40
 }
 
 test "a recipe moves to the first week to use up stock" {
   var season = one_a_week()
-  season.ingredients[0].stock = Stock { amount: 360, weeks_left: 1 }
-  expect reduce_waste(season, legacy.forecast(season), [[0], [1], [2], [3]], 500)[0] == [3]
+  season.ingredients[basil].stock = Stock { amount: 360, weeks_left: 1 }
+  expect exchanged(season, [[pesto], [korma], [stroganoff], [beef]], effort: 500)[0] == [beef]
 }
 
 test "recipes that all return as soon as they may are moved together" {
   var season = small(), start = List<Menu>()
   season.weeks = List.filled(8, season.weeks[0])
   for week in 0..8 {
-    start.push(if week % 2 == 0 { [0, 1] } else { [2, 3] })
+    start.push(if week % 2 == 0 { [pesto, korma] } else { [stroganoff, beef] })
   }
 
-  found = reduce_waste(season, legacy.forecast(season), start, 100)
-  expect found.all(menu => menu.sorted() == [0, 3] or menu.sorted() == [1, 2])
+  found = exchanged(season, start, effort: 100)
+  expect found.all(menu => menu.sorted() == [pesto, beef] or menu.sorted() == [korma, stroganoff])
 }
 
 // Tries every order of the cycle's menus from this position on.
@@ -108,23 +112,24 @@ test "where recipes can only move together, no other order of whole menus wastes
   wait = each(2, 3, 4)
   start = locked_cycle(seed, per_week: each(2, 3, 5), wait, turns: each(1, 3))
   season = with_shelf_lives(seed, start.season)
-  found = reduce_waste(season, legacy.forecast(season), start.menus, 200)
+  found = exchanged(season, start.menus, effort: 200)
   var cycle = copy start.menus[..wait]
   expect legacy.price(season, found).cents() <= least_reordered_waste(season, edit cycle, 0)
 }
 
 test "a closed week's recipe is replaced if it's in the way of an exchange" {
   var season = one_a_week()
-  season.ingredients[0].stock = Stock { amount: 360, weeks_left: 1 }
+  season.ingredients[basil].stock = Stock { amount: 360, weeks_left: 1 }
   season.weeks.push(season.weeks[0])
   season.weeks[1].demand_percent = 0
-  season.weeks[2].announced = [0]
-  season.weeks[3].announced = [1]
-  expect reduce_waste(season, legacy.forecast(season), [[0], [3], [0], [1], [3]], 500)[0] == [3]
+  season.weeks[2].announced = [pesto]
+  season.weeks[3].announced = [korma]
+  expect exchanged(season, [[pesto], [beef], [pesto], [korma], [beef]], effort: 500)[0] == [beef]
 }
 
 test "with nothing perishable, the menus stay as they are" {
   var season = small()
   for edit ingredient in season.ingredients { ingredient.is_perishable = false }
-  expect reduce_waste(season, legacy.forecast(season), [[0, 1], [2, 3]], 100) == [[0, 1], [2, 3]]
+  expect exchanged(season, [[pesto, korma], [stroganoff, beef]], effort: 100)
+    == [[pesto, korma], [stroganoff, beef]]
 }

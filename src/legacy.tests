@@ -1,6 +1,8 @@
 // These tests call the real Python, unless they set its answer.
-import ./season { Recipe, Stock }
-import ./testing/samples { basil, beef, cream, korma, pesto, small, stroganoff, without }
+import ./season { Stock }
+import ./testing/samples {
+  add_twin, basil, beef, cream, korma, no_such_recipe, pesto, rice, small, stroganoff, without,
+}
 
 test "leftovers of whole cases are wasted each week, unless they keep" {
   priced = price(small(), [[pesto, korma], [stroganoff, beef]])
@@ -15,24 +17,24 @@ test "leftovers of whole cases are wasted each week, unless they keep" {
 }
 
 test "recipes in one week share a case" {
-  expect price(small(), [[pesto, beef], []]).waste[0] == Waste { amount: 40, cost: 0.96 }
+  expect price(small(), [[pesto, beef], []]).waste[basil] == Waste { amount: 40, cost: 0.96 }
 }
 
 test "an exact number of cases wastes nothing, and one order more opens another" {
   var season = small()
   season.recipes[pesto].expected_orders = 200
-  expect price(season, [[pesto], []]).waste[0] == Waste { amount: 0, cost: 0 }
+  expect price(season, [[pesto], []]).waste[basil] == Waste { amount: 0, cost: 0 }
   season.recipes[pesto].expected_orders = 201
-  expect price(season, [[pesto], []]).waste[0] == Waste { amount: 990, cost: 23.76 }
+  expect price(season, [[pesto], []]).waste[basil] == Waste { amount: 990, cost: 23.76 }
 }
 
 // The waste of basil, at 24.00 for 1,000 g, if pesto takes 600 g in each week that has a P.
 fn basil_waste(weeks: Str, keeps_weeks: Int, stock: Stock = Stock {}) -> Waste {
   var season = small()
   season.weeks = List.filled(weeks.size, season.weeks[0])
-  season.ingredients[0].keeps_weeks = keeps_weeks
-  season.ingredients[0].stock = stock
-  price(season, weeks.bytes.map(week => if week == 'P' { [pesto] } else { Menu() })).waste[0]
+  season.ingredients[basil].keeps_weeks = keeps_weeks
+  season.ingredients[basil].stock = stock
+  price(season, weeks.bytes.map(week => if week == 'P' { [pesto] } else { Menu() })).waste[basil]
 }
 
 test "a leftover is used up to its last good week, and ages while it isn't needed" {
@@ -57,8 +59,8 @@ test "stock is used first, and is wasted at the case price after its own weeks" 
 
 test "stock that isn't perishable is never waste" {
   var season = small()
-  season.ingredients[2].stock.amount = 500
-  expect old_rotation(season).waste[2] == Waste { amount: 0, cost: 0 }
+  season.ingredients[rice].stock.amount = 500
+  expect old_rotation(season).waste[rice] == Waste { amount: 0, cost: 0 }
 }
 
 expect forecast(small()) == [[60, 50, 40, 30], [63, 53, 42, 32]]
@@ -83,8 +85,8 @@ test "the rotation saves a recipe for the week that announced it" {
 
 test "over a longer season, the rotation goes by popularity times the weeks waited" {
   var season = small()
-  salad: Size = 4
-  season.recipes.push(Recipe { ..season.recipes[beef], name: "Salad", expected_orders: 20 })
+  salad = add_twin(edit season, of: beef, name: "Salad")
+  season.recipes[salad].expected_orders = 20
   season.recipes[beef].weeks_since_served = 5
   season.weeks = List.filled(7, season.weeks[0])
   season.weeks[4].announced = [salad, korma]
@@ -126,8 +128,8 @@ test "a rotation with a recipe that's off the menus in any other week is refused
 }
 
 test "a rotation that doesn't fit the season is refused" {
-  missing_week: List<Menu> = [[0, 1]]
-  unknown_recipe: List<Menu> = [[0, 1], [2, 4]]
+  missing_week: List<Menu> = [[pesto, korma]]
+  unknown_recipe: List<Menu> = [[pesto, korma], [stroganoff, no_such_recipe]]
   Kitchen.rotate.answer_next(if each(true, false) { missing_week } else { unknown_recipe })
   expect old_rotation(small()) fails KitchenError { .. }
 }
@@ -139,8 +141,13 @@ test "waste that leaves out an ingredient is refused" {
 
 test "waste of an ingredient that keeps is refused" {
   nothing = Waste { amount: 0, cost: 0 }
-  rice = if each(true, false) { Waste { amount: 1, cost: 0 } } else { Waste { amount: 0, cost: 7 } }
-  Kitchen.waste.answer_next([nothing, nothing, rice])
+  wasted = if each(true, false) {
+    Waste { amount: 1, cost: 0 }
+  } else {
+    Waste { amount: 0, cost: 7 }
+  }
+
+  Kitchen.waste.answer_next([nothing, nothing, wasted])
   expect old_rotation(small()) fails KitchenError {
     message: "it wastes rice, which isn't perishable",
   }
@@ -153,5 +160,5 @@ test "costs whose total passes 64 bits are added up exactly" {
 }
 
 test "an exception in Python becomes a failure" {
-  expect price(small(), [[9], []]) fails KitchenError { .. }
+  expect price(small(), [[no_such_recipe], []]) fails KitchenError { .. }
 }

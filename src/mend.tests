@@ -2,12 +2,14 @@ import random
 import ./board { Board }
 import ./legacy
 import ./rules
-import ./season { Diet, Recipe }
+import ./season { Diet }
 import ./testing/generators {
   Shape, planted, planted_with_scarce_diet, random_season, with_announced_off,
 }
 import ./testing/measures { excess, most_alike, servings }
-import ./testing/samples { basil, beef, korma, pesto, small, stroganoff, without }
+import ./testing/samples {
+  add_twin, basil, beef, korma, pesto, small, stroganoff, vegetarian, without,
+}
 
 const half_year = Shape { weeks: 26, per_week: 8, wait: 6, recipes: 80 }
 
@@ -31,8 +33,8 @@ test "it finds menus when every recipe of a diet has to return as soon as it may
   var rng = random.new(each(0..4))
   var season = random_season(edit rng, Shape { weeks: 26, per_week: 12, wait: 6, recipes: 90 })
   for edit recipe in season.recipes { recipe.weeks_since_served = none }
-  vegetarian = Set.of(List.filled_by(30, number => Size(number * 3)))
-  season.diets = [Diet { name: "vegetarian", minimum: 5, recipes: vegetarian }]
+  suitable = Set.of(List.filled_by(30, number => Size(number * 3)))
+  season.diets = [Diet { name: "vegetarian", minimum: 5, recipes: suitable }]
   expect_mended(season, 300)
 }
 
@@ -61,17 +63,19 @@ test "a rotation that keeps every rule is left alone" {
 
 test "a recipe is replaced only if exchanges aren't enough" {
   var season = small()
-  season.recipes.push(season.recipes[beef])
-  expect servings(season, mend(season, [[pesto, stroganoff], [korma, beef]], 500)) == [0, 1, 2, 3]
+  salad = add_twin(edit season, of: beef, name: "Salad")
+  expect servings(season, mend(season, [[pesto, stroganoff], [korma, beef]], 500))
+    == [pesto, korma, stroganoff, beef]
 
-  kept = servings(season, mend(season, [[pesto, korma], [beef, 4]], 500))
+  kept = servings(season, mend(season, [[pesto, korma], [beef, salad]], 500))
   expect kept.has(pesto) and kept.has(stroganoff) and Set.of(kept).size == 4
 }
 
 test "a season that's hard to mend still loses only the servings that its diet needs" {
   season = planted_with_scarce_diet(1, half_year, minimum: 3, spare: 1)
   rotation = legacy.old_rotation(season).menus
-  lacking = 26 * 3 - servings(season, rotation).count(recipe => season.diets[0].recipes.has(recipe))
+  lacking = 26 * 3
+    - servings(season, rotation).count(recipe => season.diets[vegetarian].recipes.has(recipe))
   board = Board(season, mend(season, rotation, 1000), baseline: rotation)
   expect board.faults() == 0 and board.replaced == lacking
 }
@@ -113,7 +117,11 @@ test "no recipe loses a serving that it could simply have back" {
 
 test "a rotation with the wrong sizes, or that ignores an announcement, is mended" {
   var season = small()
-  rotations: List<List<Menu>> = [[[], [0, 1, 2, 3]], [[1, 1], [2]], [[0, 1], [2, 3]]]
+  rotations: List<List<Menu>> = [
+    [[], [pesto, korma, stroganoff, beef]],
+    [[korma, korma], [stroganoff]],
+    [[pesto, korma], [stroganoff, beef]],
+  ]
   season.weeks[0].announced = [beef, stroganoff]
   expect rules.first_breach(season, mend(season, rotations[each(0..3)], 500)) is none
 }
@@ -133,8 +141,7 @@ test "mending the excess gives no week more of one cuisine than the worst one ha
 
 test "neither a short menu nor a diet is made up with a recipe that's off the menus" {
   var season = without([basil], Season { ..small(), repeat_after_weeks: 1 })
-  salad: Size = 4
-  season.recipes.push(Recipe { ..season.recipes[korma], name: "Salad" })
+  salad = add_twin(edit season, of: korma, name: "Salad")
   rotations: List<List<Menu>> = [[[], []], [[korma, salad], [korma, salad]]]
   menus = mend(season, rotations[each(0..2)], each(0, 500))
   expect rules.first_breach(season, menus) is none
@@ -150,9 +157,8 @@ test "a long, tight season is mended without repeating what's announced and off 
 test "a closed week is mended with a spare recipe, and not with one that's served" {
   var season = small()
   season.weeks[1].demand_percent = 0
-  salad: Size = 4
-  season.recipes.push(Recipe { ..season.recipes[pesto], name: "Salad" })
-  season.diets[0].recipes.add(salad)
+  salad = add_twin(edit season, of: pesto, name: "Salad")
+  season.diets[vegetarian].recipes.add(salad)
   menus = mend(season, [[pesto, stroganoff], [korma, beef]], 500)
   expect rules.are_valid(season, menus) and menus[0].sorted() == [pesto, stroganoff]
 }

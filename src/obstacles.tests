@@ -1,5 +1,7 @@
 import ./testing/generators { Shape, planted }
-import ./testing/samples { basil, beef, cream, korma, pesto, rice, small, stroganoff, without }
+import ./testing/samples {
+  basil, beef, cream, korma, pesto, rice, small, stroganoff, vegetarian, without,
+}
 
 fn verdict(season: Season) -> Text {
   obstacle = find(season) else return "none"
@@ -20,9 +22,9 @@ test "too few recipes are counted over the wait, or the season if that's shorter
 
 test "a diet's minimum has to fit its recipes, and the week" {
   var season = small()
-  season.diets[0].minimum = 2
+  season.diets[vegetarian].minimum = 2
   expect verdict(season) == "the vegetarian minimum needs at least 4 recipes, and the season has 2"
-  season.diets[0].minimum = 3
+  season.diets[vegetarian].minimum = 3
   expect verdict(season) == "the vegetarian minimum is more than a week's 2 recipes"
 }
 
@@ -50,7 +52,7 @@ test "a diet's message says if the recipes that are off wouldn't help it" {
   message = "the vegetarian minimum needs at least 2 recipes, and the season has 1; "
     + "others are off the menus"
   expect verdict(season) == message
-  season.diets[0].recipes = Set.of([korma])
+  season.diets[vegetarian].recipes = Set.of([korma])
   expect verdict(season) == "{message}, but none of them is vegetarian"
 }
 

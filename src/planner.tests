@@ -10,7 +10,8 @@ import ./testing/generators {
 }
 import ./testing/measures { cuisine_counts, excess, servings }
 import ./testing/samples {
-  beef, italian, korma, one_italian_a_week, pesto, small, stroganoff, without,
+  add_twin, basil, beef, italian, korma, one_italian_a_week, pesto, set_portion, small, stroganoff,
+  vegetarian, without,
 }
 
 fn costing(dollars: Int) -> List<Waste> {
@@ -39,7 +40,7 @@ test "if the searches panic, a valid old rotation is still served" with Log = Fa
 fn basil_first() -> Season {
   var season = small()
   season.recipes[beef].expected_orders = 55
-  season.recipes[beef].uses[0].per_order = 7
+  set_portion(edit season, beef, basil, 7)
   season
 }
 
@@ -70,20 +71,19 @@ test "where a cuisine's limit can't be kept, saving waste doesn't fill a week wi
 
 test "a rotation is still valid if it lists an announced week in another order" {
   var season = one_italian_a_week([beef], basil_first())
-  for name in ["Salad", "Soup"] {
-    season.recipes.push(Recipe { ..season.recipes[korma], name, uses: [] })
-  }
-
-  season.diets[0].recipes.add(4)
-  season.weeks.push(Week { name: "15 March", demand_percent: 100, announced: [4, 5] })
-  Kitchen.rotate.answer_next([[pesto, beef], [korma, stroganoff], [5, 4]])
+  salad = add_twin(edit season, of: korma, name: "Salad")
+  soup = add_twin(edit season, of: korma, name: "Soup")
+  for recipe in [salad, soup] { season.recipes[recipe].uses = [] }
+  season.diets[vegetarian].recipes.add(salad)
+  season.weeks.push(Week { name: "15 March", demand_percent: 100, announced: [salad, soup] })
+  Kitchen.rotate.answer_next([[pesto, beef], [korma, stroganoff], [soup, salad]])
   result = plan(season, 500)
   expect result.chosen.cents() <= result.rotation.cents()
 }
 
 test "a diet's minimum is kept even if that wastes more than the old rotation" {
   var season = basil_first()
-  season.diets[0].recipes = Set.of([pesto, beef])
+  season.diets[vegetarian].recipes = Set.of([pesto, beef])
   result = plan(season, 500)
   expect result.chosen.menus.all(menu => menu.has(pesto) != menu.has(beef))
   expect result.chosen.cents() > result.rotation.cents()

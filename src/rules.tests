@@ -1,4 +1,4 @@
-import ./testing/samples { beef, cream, korma, pesto, small, stroganoff, without }
+import ./testing/samples { beef, cream, korma, no_such_recipe, pesto, small, stroganoff, without }
 
 fn verdict(season: Season, menus: List<Menu>) -> Text {
   breach = first_breach(season, menus) else return "valid"
@@ -11,7 +11,7 @@ expect with_second_week([stroganoff, beef]) == "valid"
 expect with_second_week([]) == "8 March has 0 recipes instead of 2"
 expect with_second_week([stroganoff, beef, korma]) == "8 March has 3 recipes instead of 2"
 expect with_second_week([stroganoff, stroganoff]) == "8 March has Mushroom stroganoff twice"
-expect with_second_week([stroganoff, 4]) == "8 March has a recipe that doesn't exist"
+expect with_second_week([stroganoff, no_such_recipe]) == "8 March has a recipe that doesn't exist"
 expect with_second_week([beef, korma]) == "8 March has 0 vegetarian of the 1 required"
 expect with_second_week([beef, pesto]) == "8 March brings back Pesto pasta too soon"
 

@@ -1,5 +1,5 @@
 import system { FakeLog }
-import ./testing/samples { beef, korma, pesto, small, stroganoff }
+import ./testing/samples { beef, korma, no_such_recipe, pesto, small, stroganoff }
 
 with Log = FakeLog.new()
 
@@ -14,7 +14,7 @@ test "menus that keep the rules are used, with no warning" {
 test "menus that break a rule, or have the wrong number of weeks, give way to the start" {
   wrong: List<List<Menu>> = [
     [[pesto, stroganoff], [korma, beef]],
-    [[pesto, korma], [stroganoff, 9]],
+    [[pesto, korma], [stroganoff, no_such_recipe]],
     [[pesto, korma]],
     [[pesto, korma], [stroganoff, beef], [pesto, korma]],
   ]

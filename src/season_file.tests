@@ -1,4 +1,4 @@
-import ./testing/samples { small_json }
+import ./testing/samples { beef, cream, korma, pesto, rice, small_json, stroganoff, vegetarian }
 
 fn edited(original: Str, replacement: Str) -> List<u8> { small_json.replace(original, replacement) }
 
@@ -9,11 +9,12 @@ fn refusal(original: Str, replacement: Str) -> Text {
 
 test "names become positions, and what's left out has its default" {
   season = parse(edited(`"1 March"`, `"1 March", "announced": ["Basil beef", "Pesto pasta"]`))
-  expect season.diets == [Diet { name: "vegetarian", minimum: 1, recipes: Set.of([0, 2]) }]
-  expect season.recipes[1].uses
-    == [Use { ingredient: 1, per_order: 0.12 }, Use { ingredient: 2, per_order: 0.15 }]
+  expect season.diets
+    == [Diet { name: "vegetarian", minimum: 1, recipes: Set.of([pesto, stroganoff]) }]
+  expect season.recipes[korma].uses
+    == [Use { ingredient: cream, per_order: 0.12 }, Use { ingredient: rice, per_order: 0.15 }]
   expect season.weeks == [
-    Week { name: "1 March", demand_percent: 100, announced: [3, 0] },
+    Week { name: "1 March", demand_percent: 100, announced: [beef, pesto] },
     Week { name: "8 March", demand_percent: 105, announced: none },
   ]
   expect season.ingredients.map(each => each.is_perishable) == [true, true, false]
@@ -24,7 +25,7 @@ test "case and stray spaces don't make a new cuisine or diet" {
   season = parse(edited(`"Thai"`, `" italian", "diets": ["Vegetarian"]`))
   expect season.cuisines == ["Italian", "Indian", "Russian"]
   expect season.recipes.map(recipe => recipe.cuisine) == [0, 1, 2, 0]
-  expect season.diets[0].recipes == Set.of([0, 2, 3])
+  expect season.diets[vegetarian].recipes == Set.of([pesto, stroganoff, beef])
 }
 
 test "a name that's unknown or repeated is refused" {
@@ -46,13 +47,13 @@ test "a number out of range or a misspelled rule is refused" {
   expect refusal("diet_minimums", "diet_minimum").contains("diet_minimum")
 }
 
-const cream = `"name": "cream"`
-const rice = `"name": "rice"`
+const cream_name = `"name": "cream"`
+const rice_name = `"name": "rice"`
 
 // The basil, the cream and the rice, once the last two have been given these fields.
 fn ingredients_with(cream_fields: Str, rice_fields: Str) -> List<Ingredient> {
-  with_cream = edited(cream, "{cream}, {cream_fields}")
-  parse(with_cream.replace(rice, "{rice}, {rice_fields}")).ingredients
+  with_cream = edited(cream_name, "{cream_name}, {cream_fields}")
+  parse(with_cream.replace(rice_name, "{rice_name}, {rice_fields}")).ingredients
 }
 
 test "a shelf life and stock are read, and by default nothing keeps or is on hand" {
@@ -67,9 +68,9 @@ test "a shelf life and stock are read, and by default nothing keeps or is on han
 
 test "what isn't perishable can't have a count of weeks" {
   weeks = each(0, 1, 50)
-  expect refusal(rice, "{rice}, \"keeps_weeks\": {weeks}")
+  expect refusal(rice_name, "{rice_name}, \"keeps_weeks\": {weeks}")
     == `"rice" isn't perishable, so it can't have keeps_weeks`
-  expect refusal(rice, "{rice}, \"stock\": \{\"amount\": 0, \"weeks_left\": {weeks}}")
+  expect refusal(rice_name, "{rice_name}, \"stock\": \{\"amount\": 0, \"weeks_left\": {weeks}}")
     == `"rice" isn't perishable, so its stock can't have weeks_left`
 }
 
@@ -81,15 +82,18 @@ test "a perishable's stock needs weeks left, within its shelf life" {
     `{"amount": 5, "weeks_left": 3}`,
   )
   problem = `"cream" has stock that needs a weeks_left from 1 to its keeps_weeks`
-  expect refusal(cream, "{cream}, \"keeps_weeks\": 2, \"stock\": {stock}") == "{problem}, 2"
-  expect refusal(cream, "{cream}, \"stock\": {stock}") == "{problem}, 1"
+  expect refusal(cream_name, "{cream_name}, \"keeps_weeks\": 2, \"stock\": {stock}")
+    == "{problem}, 2"
+  expect refusal(cream_name, "{cream_name}, \"stock\": {stock}") == "{problem}, 1"
 }
 
 test "a shelf life or an amount of stock that's out of range is refused" {
-  expect refusal(cream, cream + `, "keeps_weeks": 0`) == `"cream" needs a keeps_weeks of at least 1`
-  expect refusal(cream, cream + `, "keeps_weeks": 1.5`).contains("ingredients[1].keeps_weeks")
+  expect refusal(cream_name, cream_name + `, "keeps_weeks": 0`)
+    == `"cream" needs a keeps_weeks of at least 1`
+  expect refusal(cream_name, cream_name + `, "keeps_weeks": 1.5`)
+    .contains("ingredients[1].keeps_weeks")
   amount = each("-1", "1000000.001", "0.0005")
-  expect refusal(rice, "{rice}, \"stock\": \{\"amount\": {amount}}")
+  expect refusal(rice_name, "{rice_name}, \"stock\": \{\"amount\": {amount}}")
     .contains("ingredients[2].stock.amount")
 }
 
@@ -101,10 +105,10 @@ test "an ingredient is available unless the file says that it isn't" {
 
 test "`available` is refused for the same values as `perishable`, in the same words" {
   value = each(`"no"`, `"false"`, "0", "1", "null", "[]")
-  message = refusal(cream, "{cream}, \"available\": {value}")
+  message = refusal(cream_name, "{cream_name}, \"available\": {value}")
   expect message.contains("ingredients[1].available")
   expect message.replace("available", "perishable")
-    == refusal(cream, "{cream}, \"perishable\": {value}")
+    == refusal(cream_name, "{cream_name}, \"perishable\": {value}")
 }
 
 test "a season needs a week" {

@@ -2,7 +2,7 @@
 import server/scenarios { CommandResult }
 import /src/legacy { Kitchen }
 import /src/main { case, run_on, with_more }
-import /src/testing/samples { small_json }
+import /src/testing/samples { beef, korma, pesto, small_json, stroganoff }
 
 test "the menus are printed, and their waste beside the old rotation's" with scenarios {
   expected = """
@@ -31,7 +31,7 @@ test "an announced week is marked" with scenarios {
 
 test "an announced week keeps its order, with no note, whatever Python's order" with scenarios {
   season = case("second_week_announced")
-  Kitchen.rotate.answer_next([[1, 2], [0, 3]])
+  Kitchen.rotate.answer_next([[korma, stroganoff], [pesto, beef]])
   output = run_on(season).stdout
   expect output.contains("(announced)\n  Basil beef           Thai\n  Pesto pasta ")
   expect not output.contains("Note: ")
