@@ -3,14 +3,8 @@
 import itertools
 import json
 
-from model import SPRING, check_output, cuisine_notes, run
-
-
-def planned(season):
-    """The menus, once all that's printed with them has been checked."""
-    parsed, result = run(json.dumps(season))
-    assert (result.returncode, result.stderr) == (0, ""), result.stderr
-    return check_output(parsed, result.stdout)[0]
+from checks import planned
+from generators import SPRING
 
 
 def announcing(menus, season):
@@ -19,20 +13,20 @@ def announcing(menus, season):
 
 
 spring = json.loads(SPRING.read_text())
-menus = planned(spring)
+menus = planned(spring).menus
 
 # With all but the last week announced as printed, that week still keeps the cuisine limit.
-assert cuisine_notes(spring, planned(announcing(menus[:12], spring))) == []
+assert planned(announcing(menus[:12], spring)).keeps_cuisine_limit
 
-# Wherever the old rotation is valid, check_output tries every replacement in a week that's over the limit.
+# Wherever the old rotation is valid, check_report tries every replacement in a week that's over the limit.
 for weeks, limit in itertools.product(range(10, 13), (1, 2)):
     planned(announcing(menus[:weeks], spring) | {"max_per_cuisine": limit})
 
 # A very dear ingredient changes no menu if it's unused, or if only the announced week can use it.
 truffle = {"name": "truffle", "unit": "g", "case_size": 1000, "case_price": 100000}
-assert planned(spring | {"ingredients": spring["ingredients"] + [truffle]}) == menus
+assert planned(spring | {"ingredients": spring["ingredients"] + [truffle]}).menus == menus
 spring["ingredients"].append(truffle | {"available": False})
 spring["recipes"][0]["uses"]["truffle"] = 1
-dear = planned(spring)
+dear = planned(spring).menus
 spring["ingredients"][-1]["case_price"] = 1
-assert planned(spring) == dear
+assert planned(spring).menus == dear
