@@ -122,7 +122,7 @@ The season is refused with exit code 1 if too few recipes remain, overall or for
 
 ## Limits
 **Time.** These timings are rough, and depend on the machine and the season. At the default effort,
-the 13 weeks of examples/spring.json take about a second. A year of 12 recipes a week takes about 7
+the 13 weeks of examples/spring.json take under a second. A year of 12 recipes a week takes about 7
 seconds, and a year of 40 about 35. If every ingredient keeps, 13 weeks of 12 recipes take about 2
 seconds, 13 weeks of 40 about 6, and a year of 12 about 15.
 
